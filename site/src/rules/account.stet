@@ -1,0 +1,102 @@
+// One shop's account for one book: every parcel that it has been sent, oldest first, and their
+// totals.
+import ./consignment { Consignment }
+import ./units { Copies, Month, Pence }
+
+pub type Account {
+  pub readonly parcels: List<Consignment> = [],
+  pub readonly arriving: Copies = 0,
+  pub readonly on_shelf: Copies = 0,
+  pub readonly sold: Copies = 0,
+  pub readonly returning: Copies = 0,
+  pub readonly paid: Pence = 0,
+  pub readonly refunded: Pence = 0,
+}
+  claim @arriving == @parcels.sum(parcel => parcel.arriving)
+  claim @on_shelf == @parcels.sum(parcel => parcel.on_shelf)
+  claim @sold == @parcels.sum(parcel => parcel.sold)
+  claim @returning == @parcels.sum(parcel => parcel.returning)
+  claim @paid == @parcels.sum(parcel => parcel.paid)
+  claim @refunded == @parcels.sum(parcel => parcel.refunded)
+
+// Some copies that changed hands, and the money that went the other way.
+pub data Trade { copies: Copies = 0, money: Pence = 0 }
+
+pub fn Account.new() -> Account { Account {} }
+
+// The copies that have left the warehouse for this shop, and aren't back in it.
+pub spec fn Account.copies_out(self) -> Int { @arriving + @on_shelf + @sold + @returning }
+
+// No invoice has been added, dropped or rewritten since `before`.
+pub spec fn Account.has_invoices_of(self, before: Account) -> Bool {
+  @parcels.size == before.parcels.size
+    and every i in 0..@parcels.size { @parcels[i].has_terms_of(before.parcels[i]) }
+}
+
+pub fn Account.buy(edit self, copies: Copies, price: Pence, now: Month) {
+  claim @parcels == old @parcels + if copies > 0 { [Consignment(copies, price, now)] } else { [] }
+  claim @copies_out() == old @copies_out() + copies
+  claim @paid == old @paid + copies * price and @refunded == old @refunded
+
+  if copies == 0 { return }
+  @parcels.push(Consignment(copies, price, now))
+  @arriving += copies
+  @paid += copies * price
+}
+
+// Unloads the vans at both ends, and returns what reached the warehouse with its refund.
+pub fn Account.unload(edit self) -> Trade {
+  claim @has_invoices_of(old self)
+  claim result.copies == old @returning
+  claim result.money == (old @parcels).sum(parcel => parcel.returning * parcel.price)
+  claim @copies_out() == old @copies_out() - result.copies
+  claim @paid == old @paid and @refunded == old @refunded + result.money
+
+  refund = @parcels.sum(parcel => parcel.returning * parcel.price)
+  for edit parcel in @parcels { parcel.unload() }
+  @on_shelf += replace(edit @arriving, 0)
+  @refunded += refund
+  Trade { copies: replace(edit @returning, 0), money: refund }
+}
+
+// Sells the oldest copies first, and returns how many of the readers got one.
+pub fn Account.sell(edit self, readers: Copies) -> Copies {
+  claim @has_invoices_of(old self)
+  claim result == min(readers, old @on_shelf) and @sold == old @sold + result
+  claim @copies_out() == old @copies_out()
+  claim @paid == old @paid and @refunded == old @refunded
+
+  var served: Copies = 0
+  for at, edit parcel in @parcels {
+    invariant served == min(readers, (old @parcels)[..at].sum(done => done.on_shelf))
+    invariant @parcels.sum(it => it.on_shelf) == @on_shelf - served
+    invariant @parcels.sum(it => it.sold) == @sold + served
+
+    served += parcel.sell(readers - served)
+  }
+
+  @on_shelf -= served
+  @sold += served
+  served
+}
+
+// Sends back the oldest copies first, and returns how many were old enough to go.
+pub fn Account.send_back(edit self, unwanted: Copies, now: Month) -> Copies {
+  claim @has_invoices_of(old self)
+  claim result <= unwanted and @returning == old @returning + result
+  claim @copies_out() == old @copies_out()
+  claim @paid == old @paid and @refunded == old @refunded
+
+  var packed: Copies = 0
+  for edit parcel in @parcels {
+    invariant packed <= unwanted
+    invariant @parcels.sum(it => it.on_shelf) == @on_shelf - packed
+    invariant @parcels.sum(it => it.returning) == @returning + packed
+
+    packed += parcel.send_back(unwanted - packed, now)
+  }
+
+  @on_shelf -= packed
+  @returning += packed
+  packed
+}

@@ -1,0 +1,32 @@
+// Ten copies were sent in January at £7.20, and ten in February at £6.
+fn two_parcels() -> Account {
+  var account = Account()
+  account.buy(10, 720, 0)
+  account.buy(10, 600, 1)
+  _ = account.unload()
+  account
+}
+
+test "a return that spans two parcels refunds each at its own price" {
+  var account = two_parcels()
+  expect account.sell(7) == 7
+  expect account.send_back(8, 4) == 8
+  expect account.refunded == 0
+  expect account.unload() == Trade { copies: 8, money: 3 * 720 + 5 * 600 }
+  expect account.on_shelf == 5
+  expect account.unload() == Trade {}
+}
+
+test "a parcel can't go back until three months after it was sent" {
+  var account = two_parcels()
+  expect account.send_back(20, 2) == 0
+  expect account.send_back(20, 3) == 10
+  expect account.send_back(20, 4) == 10
+}
+
+test "copies on the road can't be sold, and sold copies can't go back" {
+  var account = two_parcels()
+  account.buy(10, 600, 2)
+  expect account.sell(25) == 20
+  expect account.send_back(30, 9) == 0
+}

@@ -1,0 +1,75 @@
+// A consignment is one parcel of one book, sent to one shop at one price. Its copies stay on its
+// record for good, which is how a return finds the price that was paid for it.
+import ./units { Copies, Month, Pence }
+
+// A shop has to give a parcel this long before it may send any of it back.
+pub const months_before_return = 3
+
+pub type Consignment {
+  pub readonly sent_in: Month,
+  pub readonly price: Pence,
+  pub readonly copies: Copies,
+  pub readonly arriving: Copies,
+  pub readonly on_shelf: Copies = 0,
+  pub readonly sold: Copies = 0,
+  pub readonly returning: Copies = 0,
+  pub readonly returned: Copies = 0,
+  pub readonly paid: Pence,
+  pub readonly refunded: Pence = 0,
+}
+  claim @copies == @arriving + @on_shelf + @sold + @returning + @returned
+  // A copy is refunded at exactly the price that was paid for it.
+  claim @paid == @copies * @price and @refunded == @returned * @price
+
+pub fn Consignment.new(copies: Copies, price: Pence, sent_in: Month) -> Consignment {
+  claim result.copies == copies and result.arriving == copies
+  claim result.price == price and result.sent_in == sent_in
+
+  Consignment { sent_in, price, copies, arriving: copies, paid: copies * price }
+}
+
+// Whether this is the same invoice as `other`, wherever its copies have got to since.
+pub spec fn Consignment.has_terms_of(self, other: Consignment) -> Bool {
+  @sent_in == other.sent_in and @price == other.price and @copies == other.copies
+}
+
+// The copies on the road reach the end of their journey, and those that came back are refunded.
+pub fn Consignment.unload(edit self) {
+  claim @has_terms_of(old self)
+  claim @on_shelf == old (@on_shelf + @arriving) and @returned == old (@returned + @returning)
+
+  @on_shelf += @arriving
+  @arriving = 0
+  @refunded += @returning * @price
+  @returned += @returning
+  @returning = 0
+}
+
+// Returns how many of the readers got a copy.
+pub fn Consignment.sell(edit self, readers: Copies) -> Copies {
+  claim @has_terms_of(old self)
+  claim result == min(readers, old @on_shelf) and @sold == old @sold + result
+
+  copies = min(readers, @on_shelf)
+  @on_shelf -= copies
+  @sold += copies
+  copies
+}
+
+// Puts up to `unwanted` copies on the road back, and returns how many went.
+pub fn Consignment.send_back(edit self, unwanted: Copies, now: Month) -> Copies {
+  claim @has_terms_of(old self)
+  claim @returning == old @returning + result and @sold == old @sold
+  claim result == if now - @sent_in < 3 { 0 } else { min(unwanted, old @on_shelf) }
+
+  if now - @sent_in < months_before_return { return 0 }
+  copies = min(unwanted, @on_shelf)
+  @on_shelf -= copies
+  @returning += copies
+  copies
+}
+
+// However prices change, a shop can't profit by a return, or get money back for a copy it sold.
+pub proof fn sold_copies_stay_paid_for(parcel: Consignment) {
+  claim parcel.paid - parcel.refunded >= parcel.sold * parcel.price
+}
