@@ -1,0 +1,89 @@
+// Every copy of one book that has been printed, and where it is now.
+import ./account { Account, Trade }
+import ./units { Copies, Month, Pence }
+
+pub const shop_count = 20
+pub type ShopId = Int where 0 <= it < shop_count
+
+pub type Stock {
+  pub readonly printed: Copies = 0,
+  pub readonly in_warehouse: Copies = 0,
+  pub readonly pulped: Copies = 0,
+  pub readonly accounts: List<Account>,
+  pub readonly paid: Pence = 0,
+  pub readonly refunded: Pence = 0,
+}
+  claim @accounts.size == shop_count
+  claim @printed == @in_warehouse + @accounts.sum(account => account.copies_out()) + @pulped
+  claim @paid == @accounts.sum(account => account.paid)
+  claim @refunded == @accounts.sum(account => account.refunded)
+
+pub data Whereabouts { in_warehouse: Int, in_transit: Int, in_shops: Int, sold: Int, pulped: Int }
+
+pub fn Stock.new() -> Stock { Stock { accounts: List.filled(shop_count, Account()) } }
+
+pub fn Stock.whereabouts(self) -> Whereabouts {
+  // Every printed copy is in the warehouse, in transit, in a shop, sold or pulped.
+  claim @printed
+    == result.in_warehouse + result.in_transit + result.in_shops + result.sold + result.pulped
+
+  var in_transit = 0, in_shops = 0, sold = 0
+  for at, account in @accounts {
+    invariant in_transit + in_shops + sold == @accounts[..at].sum(done => done.copies_out())
+
+    in_transit += account.arriving + account.returning
+    in_shops += account.on_shelf
+    sold += account.sold
+  }
+
+  Whereabouts { in_warehouse: @in_warehouse, in_transit, in_shops, sold, pulped: @pulped }
+}
+
+pub fn Stock.receive_printing(edit self, copies: Copies) {
+  claim @printed == old @printed + copies and @in_warehouse == old @in_warehouse + copies
+
+  @printed += copies
+  @in_warehouse += copies
+}
+
+pub fn Stock.pulp(edit self, copies: Copies) {
+  require copies <= @in_warehouse
+  claim @printed == old @printed and @pulped == old @pulped + copies
+
+  @in_warehouse -= copies
+  @pulped += copies
+}
+
+pub fn Stock.send(edit self, shop: ShopId, copies: Copies, price: Pence, now: Month) {
+  require copies <= @in_warehouse
+  claim @printed == old @printed and @in_warehouse == old @in_warehouse - copies
+  claim @paid == old @paid + copies * price and @refunded == old @refunded
+
+  @in_warehouse -= copies
+  @accounts[shop].buy(copies, price, now)
+  @paid += copies * price
+}
+
+// Ends the journeys to and from one shop, and returns what came back.
+pub fn Stock.unload(edit self, shop: ShopId) -> Trade {
+  claim @printed == old @printed and @in_warehouse == old @in_warehouse + result.copies
+  claim @paid == old @paid and @refunded == old @refunded + result.money
+
+  back = @accounts[shop].unload()
+  @in_warehouse += back.copies
+  @refunded += back.money
+  back
+}
+
+pub fn Stock.sell(edit self, shop: ShopId, readers: Copies) -> Copies {
+  claim @printed == old @printed
+  claim result == min(readers, old @accounts[shop].on_shelf)
+
+  @accounts[shop].sell(readers)
+}
+
+pub fn Stock.send_back(edit self, shop: ShopId, unwanted: Copies, now: Month) -> Copies {
+  claim @printed == old @printed
+
+  @accounts[shop].send_back(unwanted, now)
+}
