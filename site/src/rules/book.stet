@@ -1,0 +1,127 @@
+// One title on the publisher's list, and what a month of trade does to it.
+import ./buyer { Buyer }
+import ./choices { Campaign, CoverPrice, PrintRun, Printing, Publicity }
+import ./figures { Figures }
+import ./manuscripts { Manuscript }
+import ./rationing { ration }
+import ./shops { Shop }
+import ./stock { Stock, Whereabouts, shop_count }
+import ./units { Copies, Month }
+
+pub data Record { month: Month, figures: Figures, copies: Whereabouts, was_promoted: Bool }
+
+pub type Book {
+  pub readonly manuscript: Manuscript,
+  pub readonly stock: Stock = Stock(),
+  pub readonly price: CoverPrice = :standard,
+  pub readonly printings: List<Printing> = [],
+  pub readonly campaign: Campaign? = none,
+
+  // The month in which the first copies left for the shops.
+  pub readonly published_in: Month? = none,
+  pub readonly history: List<Record> = [],
+
+  // Last month's figures, for each shop.
+  pub readonly latest: List<Figures> = List.filled(shop_count, Figures {}),
+  buyers: List<Buyer>,
+}
+
+pub fn Book.new(manuscript: Manuscript) -> Book {
+  claim result.stock.printed == 0 and result.net_takings() == 0
+
+  reach = manuscript.fame.reach
+  Book { manuscript, buyers: Shop.all.map(shop => Buyer(shop.greed, reach * shop.share / 100)) }
+}
+
+pub fn Book.title(self) -> Str { @manuscript.work.title }
+
+pub fn Book.last_month(self) -> Figures { figures.total(@latest) }
+
+pub fn Book.at_printer(self, now: Month) -> List<Printing> {
+  @printings.filter(printing => printing.due() >= now).sorted_by(printing => printing.due())
+}
+
+// The age is 0 in the book's first month on the shelves, and none before then.
+pub fn Book.age_in(self, month: Month) -> Month? { Month.of(month - try @published_in - 1) }
+
+// What the shops have paid for this book, less what they've been refunded.
+pub fn Book.net_takings(self) -> Int { @stock.paid - @stock.refunded }
+
+pub fn Book.order_printing(edit self, run: PrintRun, now: Month) {
+  @printings.push(Printing { run, ordered_in: now })
+}
+
+pub fn Book.promote(edit self, publicity: Publicity) { @campaign = Campaign { publicity } }
+
+pub fn Book.reprice(edit self, price: CoverPrice) { @price = price }
+
+pub fn Book.pulp(edit self, copies: Copies) {
+  require copies <= @stock.in_warehouse
+
+  @stock.pulp(copies)
+}
+
+pub fn Book.trade(edit self, now: Month) {
+  // New copies come only from the printings that are due.
+  claim @stock.printed == old @stock.printed + old @copies_due(now)
+
+  @stock.receive_printing(@copies_due(now))
+  if @stock.printed == 0 { return }
+  if @published_in is none { @published_in = now }
+
+  was_promoted = @campaign is not none and @age_in(now) is not none
+  if @age_in(now) is some(age) { @open_shops(age, now) }
+  @fill_orders(now)
+  if was_promoted { @count_down_campaign() }
+  @history.push(Record {
+    month: now,
+    figures: @last_month(),
+    copies: @stock.whereabouts(),
+    was_promoted,
+  })
+}
+
+pub fn Book.copies_due(self, month: Month) -> Copies {
+  @printings.sum(printing => if printing.due() == month { printing.run.copies } else { 0 })
+}
+
+// The vans arrive, readers buy what they can find, and each shop packs up what it can't sell.
+fn Book.open_shops(edit self, age: Month, now: Month) {
+  claim @stock.printed == old @stock.printed
+
+  boost = @campaign?.publicity.boost else 0
+  readers = @manuscript.appeal.readers_by_shop(age, now, @price.pull * (100 + boost) / 100)
+  for shop in 0..shop_count {
+    back = @stock.unload(shop)
+    sold = @stock.sell(shop, readers[shop])
+    unsold = @stock.accounts[shop].on_shelf
+    @buyers[shop].note_sales(sold, unsold)
+    sent_back = @stock.send_back(shop, @buyers[shop].surplus(unsold), now)
+    @latest[shop] = Figures {
+      readers: readers[shop],
+      sold,
+      sent_back,
+      returned: back.copies,
+      refunds: back.money,
+    }
+  }
+}
+
+// An order that can't be filled lapses, and the shop asks again next month.
+fn Book.fill_orders(edit self, now: Month) {
+  claim @stock.printed == old @stock.printed
+
+  orders = List.filled_by(shop_count, id => @buyers[id].order(@stock.accounts[id].on_shelf))
+  for id, sent in ration(@stock.in_warehouse, orders) {
+    price = Shop.all[id].trade_price(@price.pence)
+    @stock.send(id, sent, price, now)
+    @buyers[id].note_delivery(orders[id], sent)
+    @latest[id] = Figures { ..@latest[id], ordered: orders[id], sent, takings: sent * price }
+  }
+}
+
+fn Book.count_down_campaign(edit self) {
+  running = @campaign else return
+  months_left = running.months_left - 1
+  @campaign = if months_left > 0 { Campaign { ..running, months_left } } else { none }
+}

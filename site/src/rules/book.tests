@@ -1,0 +1,111 @@
+import ./readers { Appeal }
+
+fn book_with(appeal: Appeal) -> Book { Book(Manuscript { ..manuscripts.first_novel(0), appeal }) }
+
+fn steady_book() -> Book { book_with(Appeal { splash: 0, fade: 0, steady: 250 }) }
+
+fn Book.trade_through(edit self, first: Month, last: Month) {
+  for month in first..=last { @trade(month) }
+}
+
+fn Book.lifetime(self) -> Figures { figures.total(@history.map(record => record.figures)) }
+
+test "a printing arrives after its months at the printer, and only once" {
+  (run, months, copies) = each((PrintRun.tiny, 1, 400), (PrintRun.huge, 5, 10_000))
+  var book = steady_book()
+  book.order_printing(run, 0)
+  for month in 0..8 {
+    book.trade(month)
+    expect book.stock.printed == if month + 1 < months { 0 } else { copies }
+  }
+}
+
+test "a shortage makes an echo: the same readers, far larger orders, and then returns" {
+  var supplied = steady_book(), starved = steady_book()
+  supplied.order_printing(:huge, 0)
+  starved.order_printing(:tiny, 4)
+  starved.order_printing(:huge, 5)
+  supplied.trade_through(0, 16)
+  starved.trade_through(0, 16)
+
+  expect starved.lifetime().readers == supplied.lifetime().readers
+  expect starved.history[5].figures.ordered > 3 * supplied.history[5].figures.ordered
+  expect starved.lifetime().returned > 3 * supplied.lifetime().returned
+}
+
+test "shops that sell out order the same, however many readers they turned away" {
+  var modest = book_with(Appeal { splash: 0, fade: 0, steady: 2000 })
+  var enormous = book_with(Appeal { splash: 0, fade: 0, steady: 90_000 })
+  modest.order_printing(:tiny, 0)
+  enormous.order_printing(:tiny, 0)
+  enormous.promote(:posters)
+  for month in 0..6 {
+    modest.trade(month)
+    enormous.trade(month)
+    expect modest.latest.map(shop => shop.ordered) == enormous.latest.map(shop => shop.ordered)
+  }
+}
+
+test "publicity waits for the launch, and adds its readers for three months" {
+  var plain = book_with(Appeal { splash: 0, fade: 0, steady: 10_000 })
+  plain.order_printing(:medium, 0)
+  var promoted = copy plain
+  promoted.promote(:tour)
+  plain.trade_through(0, 7)
+  promoted.trade_through(0, 7)
+  expect percent_of_readers(promoted, plain) == [145, 145, 145, 100, 100]
+  expect promoted.history.map(record => record.was_promoted)
+    == [false, true, true, true, false, false]
+}
+
+test "the cover price changes how many readers come" {
+  (price, percent) = each((CoverPrice.bargain, 135), (CoverPrice.premium, 62))
+  var plain = book_with(Appeal { splash: 0, fade: 0, steady: 10_000 })
+  plain.order_printing(:tiny, 0)
+  var repriced = copy plain
+  repriced.reprice(price)
+  plain.trade_through(0, 1)
+  repriced.trade_through(0, 1)
+  expect percent_of_readers(repriced, plain) == [percent]
+}
+
+// Compares the two books' readers in each month that they were on sale.
+fn percent_of_readers(book: Book, base: Book) -> List<Int> {
+  List.filled_by(base.history.size - 1, i => {
+    whole = base.history[i + 1].figures.readers
+    (100 * book.history[i + 1].figures.readers + whole / 2) / whole
+  })
+}
+
+// A slow model of one shop, which writes its price inside every single copy.
+data PencilledShop { arriving: List<Int> = [], shelf: List<Int> = [], returning: List<Int> = [] }
+
+fn PencilledShop.follow(edit self, month: Figures, price: Int) {
+  expect month.returned == @returning.size and month.refunds == @returning.sum()
+  @shelf.extend(@arriving)
+  expect month.sold == min(month.readers, @shelf.size)
+  @returning = @shelf[month.sold..month.sold + month.sent_back]
+  @shelf.remove_range(0, month.sold + month.sent_back)
+  @arriving = List.filled(month.sent, price)
+  expect month.takings == @arriving.sum()
+}
+
+test "sales and refunds match a model that follows each copy" (
+  seed: u8,
+  plan: [(PrintRun?, CoverPrice); 12],
+) {
+  var book = Book(manuscripts.first_novel(seed))
+  var models = List.filled(20, PencilledShop {})
+  for month, (printing, price) in plan {
+    if printing is some(run) { book.order_printing(run, month) }
+    book.reprice(price)
+    book.trade(month)
+    for id, shop in Shop.all {
+      models[id].follow(book.latest[id], price.pence - price.pence * shop.discount / 100)
+    }
+
+    expect book.stock.whereabouts().in_shops == models.sum(model => model.shelf.size)
+  }
+
+  expect book.net_takings() == book.lifetime().takings - book.lifetime().refunds
+}

@@ -1,0 +1,45 @@
+// The price lists that the player chooses from.
+import ./units { Copies, Month, Pence }
+
+pub table PrintRun | copies: Copies | unit_cost: Pence | months: Month {
+  tiny             | 400            | 430              | 1
+  small            | 1000           | 330              | 2
+  medium           | 2500           | 260              | 3
+  large            | 5000           | 215              | 4
+  huge             | 10_000         | 180              | 5
+}
+
+// Large printings are cheaper per copy but arrive late.
+claim every small: PrintRun {
+  every large: PrintRun {
+    if large.copies > small.copies {
+      large.unit_cost < small.unit_cost and large.months > small.months
+    }
+  }
+}
+
+pub fn PrintRun.cost(self) -> Pence { @copies * @unit_cost }
+
+pub data Printing { run: PrintRun, ordered_in: Month }
+
+// A printing is ordered as one month begins, and delivered as this one ends.
+pub fn Printing.due(self) -> Month { @ordered_in + @run.months - 1 }
+
+// `boost` is the percentage of readers that it adds.
+pub table Publicity | label: Str    | cost: Pence | boost: Int {
+  reviews           | "Reviews"     | 40_000      | 20
+  tour              | "Author tour" | 150_000     | 45
+  posters           | "Posters"     | 500_000     | 90
+}
+
+pub const campaign_months = 3
+
+// Only the months in which the book is on sale count, so a campaign can wait for a launch.
+pub data Campaign { publicity: Publicity, months_left: Int = campaign_months }
+
+// `pull` is the percentage of the usual readers who will pay that much.
+pub table CoverPrice | pence: Pence | pull: Int {
+  bargain            | 1000         | 135
+  standard           | 1200         | 100
+  premium            | 1500         | 62
+}

@@ -1,0 +1,29 @@
+// What happened to a book in a month, either at one shop or at them all.
+import ./units { Copies, Pence }
+
+pub data Figures {
+  // The player learns these two only from a visit or the annual chart.
+  readers: Copies = 0,
+  sold: Copies = 0,
+  ordered: Copies = 0,
+  sent: Copies = 0,
+
+  // Copies are sent back in one month, and are returned to the warehouse in the next.
+  sent_back: Copies = 0,
+  returned: Copies = 0,
+  takings: Pence = 0,
+  refunds: Pence = 0,
+}
+
+pub fn total(parts: [Figures]) -> Figures {
+  Figures {
+    readers: parts.sum(part => part.readers),
+    sold: parts.sum(part => part.sold),
+    ordered: parts.sum(part => part.ordered),
+    sent: parts.sum(part => part.sent),
+    sent_back: parts.sum(part => part.sent_back),
+    returned: parts.sum(part => part.returned),
+    takings: parts.sum(part => part.takings),
+    refunds: parts.sum(part => part.refunds),
+  }
+}
