@@ -2,7 +2,7 @@ import ./units { Month }
 
 pub const years = 5
 
-// The player takes over in May, four months after the first novel went to the shops.
+// The player takes over in May, four months after the first novel went to the printer.
 pub const opening_month: Month = 4
 pub const closing_month: Month = years * 12
 

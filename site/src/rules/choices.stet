@@ -2,11 +2,11 @@
 import ./units { Copies, Month, Pence }
 
 pub table PrintRun | copies: Copies | unit_cost: Pence | months: Month {
-  tiny             | 400            | 430              | 1
-  small            | 1000           | 330              | 2
-  medium           | 2500           | 260              | 3
-  large            | 5000           | 215              | 4
-  huge             | 10_000         | 180              | 5
+  tiny             | 400            | 390              | 1
+  small            | 1000           | 300              | 2
+  medium           | 2500           | 235              | 3
+  large            | 5000           | 190              | 4
+  huge             | 10_000         | 160              | 5
 }
 
 // Large printings are cheaper per copy but arrive late.

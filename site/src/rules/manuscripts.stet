@@ -10,8 +10,8 @@ import ./units { Copies, Month, Pence }
 // `reach` is what such an author's book usually sells in its first month, across all the shops.
 pub table Fame | label: Str        | advance: Pence | reach: Copies {
   unknown      | "First book"      | 150_000        | 250
-  known        | "Has a following" | 900_000        | 600
-  famous       | "Household name"  | 3_600_000      | 1600
+  known        | "Has a following" | 700_000        | 600
+  famous       | "Household name"  | 2_800_000      | 1600
 }
 
 // What the publisher's own reader makes of a manuscript. She's right more often than not.
@@ -49,8 +49,8 @@ pub fn first_novel(seed: Int) -> Manuscript {
   var luck = random.stream(seed, 0)
   is_hit = luck.below(2) == 0
   appeal = Appeal {
-    splash: luck.between(850, 1150),
-    fade: luck.between(68, 76),
+    splash: luck.between(1000, 1250),
+    fade: luck.between(70, 76),
     swell: if is_hit { luck.between(900, 1400) } else { 0 },
     crest: luck.between(7, 9),
     steady: luck.between(70, 110),
@@ -69,7 +69,7 @@ fn appraise(work: Work, fame: Fame, edit luck: random.Rng) -> Manuscript {
     fade: luck.between(55, 72),
     swell: if is_hit { fame.reach * luck.between(150, 320) / 100 } else { 0 },
     crest: luck.between(5, 9),
-    steady: fame.reach * work.genre.staying_power * quality / 70_000,
+    steady: fame.reach * work.genre.staying_power * quality / 55_000,
     tastes: tastes(work.genre, edit luck),
     seed: luck.below(1_000_000),
   }

@@ -1,0 +1,53 @@
+// What it costs to stay open, and how much the bank will lend.
+import ./book { Book }
+import ./units { Month, Pence }
+
+pub const office_rent = 80_000
+pub const carriage_per_copy = 30
+pub const storage_per_copy = 5
+pub const interest_percent = 1
+pub const basic_overdraft = 500_000
+
+// A book joins the backlist once it has been on the shelves for this many months.
+pub const backlist_age = 12
+
+pub table Cost | label: Str {
+  advances     | "Advances"
+  printing     | "Printing"
+  publicity    | "Publicity"
+  carriage     | "Carriage"
+  storage      | "Storage"
+  office       | "Office"
+  interest     | "Interest"
+}
+
+pub data Expense { month: Month, cost: Cost, amount: Pence }
+
+// The bills for a month whose trade has just ended. Interest is on what was owed during it.
+pub fn monthly_bills(books: [Book], cash: Int, month: Month) -> List<Expense> {
+  carried = books.sum(book => book.latest.sum(shop => shop.sent + shop.returned))
+  stored = books.sum(book => book.stock.in_warehouse)
+  [
+    Expense { month, cost: :carriage, amount: carried * carriage_per_copy },
+    Expense { month, cost: :storage, amount: stored * storage_per_copy },
+    Expense { month, cost: :office, amount: office_rent },
+    Expense { month, cost: :interest, amount: max(0, -cash) * interest_percent / 100 },
+  ]
+}
+
+pub fn is_backlist(book: Book, month: Month) -> Bool {
+  book.age_in(month) is some(age) and age >= backlist_age
+}
+
+// What the backlist took in the twelve months before `now`, after refunds.
+pub fn backlist_takings(books: [Book], now: Month) -> Int {
+  books.sum(book => book.history.sum(record => {
+    counts = now - 12 <= record.month < now and is_backlist(book, record.month)
+    if counts { record.figures.takings - record.figures.refunds } else { 0 }
+  }))
+}
+
+// The bank puts no faith in a new book's orders. It lends against the backlist alone.
+pub fn overdraft_limit(books: [Book], now: Month) -> Pence {
+  basic_overdraft + max(0, backlist_takings(books, now)) / 2
+}

@@ -1,0 +1,158 @@
+// The publishing house: its books, its money, and the moves that a player can make.
+import ./book { Book }
+import ./calendar { closing_month, opening_month }
+import ./choices { CoverPrice, PrintRun, Publicity }
+import ./costs { Cost, Expense }
+import ./manuscripts { Fame, Manuscript }
+import ./shops { Shop }
+import ./units { Copies, Month, Pence }
+
+pub const founding_cash = 900_000
+
+// A book is known by its place in the house's list.
+pub type Move =
+  | print(book: Int, run: PrintRun)
+  | promote(book: Int, publicity: Publicity)
+  | reprice(book: Int, price: CoverPrice)
+  | pulp(book: Int, copies: Copies)
+  | sign(fame: Fame)
+  | visit(shop: Shop)
+  | end_month
+
+pub table Refusal  | reason: Str {
+  game_over        | "The game is over."
+  no_such_book     | "That book isn't on your list."
+  too_dear         | "That's more than the bank will lend you."
+  press_booked     | "The printer takes one order a month for each book."
+  already_promoted | "One campaign has to end before the next begins."
+  not_in_warehouse | "There aren't that many copies in the warehouse."
+  not_on_offer     | "That manuscript isn't on offer."
+  already_visited  | "You have time for one visit a month."
+}
+
+// A house that ends a month beyond its overdraft is warned, and is closed if it ends the next one
+// there too.
+pub type Standing = trading | warned | bankrupt | retired
+
+pub type House {
+  pub readonly seed: Int,
+  pub readonly month: Month = 0,
+  pub readonly standing: Standing = :trading,
+  pub readonly cash: Int = founding_cash,
+  pub readonly books: List<Book>,
+  pub readonly expenses: List<Expense> = [],
+  pub readonly offers: List<Manuscript> = [],
+  pub readonly visited: Shop? = none,
+}
+  // Every penny is accounted for, and what leaves in refunds is just what the parcels record.
+  claim @cash
+    == founding_cash
+      + @books.sum(book => book.stock.paid - book.stock.refunded)
+      - @expenses.sum(expense => expense.amount)
+
+// The first months are played for you. Two cautious printings have sold into the shops and run out.
+pub fn House.new(seed: Int) -> House {
+  var house = House { seed, books: [Book(manuscripts.first_novel(seed))] }
+  for month in 0..opening_month {
+    if month == 0 { house.order_printing(0, :small) }
+    if month == 2 { house.order_printing(0, :tiny) }
+    house.end_month()
+  }
+
+  house
+}
+
+pub fn House.is_over(self) -> Bool { @standing is :bankrupt | :retired }
+
+pub fn House.overdraft_limit(self) -> Pence { costs.overdraft_limit(@books, @month) }
+
+pub fn House.spendable(self) -> Int { @cash + @overdraft_limit() }
+
+// Returns why a move can't be made, or none if it can.
+pub fn House.refusal(self, move: Move) -> Refusal? {
+  if @is_over() { return :game_over }
+  match move {
+    :print(id, _) | :promote(id, _) | :reprice(id, _) | :pulp(id, _)
+      if not (0 <= id < @books.size) => :no_such_book
+    :print(id, _) if @books[id].printings.last()?.ordered_in == @month => :press_booked
+    :print(_, run) => @refusal_to_pay(run.cost())
+    :promote(id, _) if @books[id].campaign is not none => :already_promoted
+    :promote(_, publicity) => @refusal_to_pay(publicity.cost)
+    :pulp(id, copies) if copies > @books[id].stock.in_warehouse => :not_in_warehouse
+    :sign(fame) if Int(fame) >= @offers.size => :not_on_offer
+    :sign(fame) => @refusal_to_pay(@offers[Int(fame)].advance)
+    :visit(_) if @visited is not none => :already_visited
+    :reprice(_, _) | :pulp(_, _) | :visit(_) | :end_month => none
+  }
+}
+
+fn House.refusal_to_pay(self, amount: Pence) -> Refusal? {
+  if amount > @spendable() { :too_dear } else { none }
+}
+
+pub fn House.play(edit self, move: Move) fails Refusal {
+  claim if fails { identical(self, old self) }
+  claim if old @is_over() { fails } else if move is :end_month { succeeds }
+
+  if @refusal(move) is some(refusal) { fail refusal }
+  match move {
+    :print(id, run) => @order_printing(id, run)
+    :promote(id, publicity) => @promote(id, publicity)
+    :reprice(id, price) => @books[id].reprice(price)
+    :pulp(id, copies) => @books[id].pulp(copies)
+    :sign(fame) => @sign(@offers[Int(fame)])
+    :visit(shop) => @visited = shop
+    :end_month => @end_month()
+  }
+}
+
+fn House.spend(edit self, cost: Cost, amount: Pence) {
+  @cash -= amount
+  @expenses.push(Expense { month: @month, cost, amount })
+}
+
+fn House.order_printing(edit self, id: Int, run: PrintRun) {
+  @spend(:printing, run.cost())
+  @books[id].order_printing(run, @month)
+}
+
+fn House.promote(edit self, id: Int, publicity: Publicity) {
+  @spend(:publicity, publicity.cost)
+  @books[id].promote(publicity)
+}
+
+// Signing one manuscript sends the others to rival publishers.
+fn House.sign(edit self, take manuscript: Manuscript) {
+  @spend(:advances, manuscript.advance)
+  @books.push(Book(manuscript))
+  @offers.clear()
+}
+
+fn House.end_month(edit self) {
+  cash_during_month = @cash
+  for id in 0..@books.size { @trade(id) }
+  for bill in costs.monthly_bills(@books, cash_during_month, @month) {
+    @spend(bill.cost, bill.amount)
+  }
+
+  @month += 1
+  @visited = none
+  @standing = next_standing(@standing, @spendable() >= 0, @month >= closing_month)
+  round = manuscripts.round_in(@month)
+  if round != manuscripts.round_in(@month - 1) {
+    @offers = if round is some(number) { manuscripts.offers(@seed, number) } else { [] }
+  }
+}
+
+fn House.trade(edit self, id: Int) {
+  before = @books[id].net_takings()
+  @books[id].trade(@month)
+  @cash += @books[id].net_takings() - before
+}
+
+table next_standing(standing: Standing, is_within_limit: Bool, is_time_up: Bool) -> Standing {
+  :warned | false | _    => :bankrupt
+  _       | _     | true => :retired
+  _       | false | _    => :warned
+  _       | true  | _    => :trading
+}
