@@ -1,0 +1,15 @@
+// The game that's being played, which is kept in the browser and shared by its tabs.
+import storage
+import ./rules/diary { Diary, Seed }
+import ./rules/house { Move }
+
+var first_seed = random_seed()
+live saved = storage.slot("sale-or-return", Diary { seed: @first_seed })
+
+pub live house = @saved.value.replay()
+
+pub fn random_seed() -> Seed { 1 + Random.below(99_999) }
+
+pub fn play(move: Move) {
+  if @house.refusal(move) is none { @saved.change(it => it.moves.push(move)) }
+}

@@ -1,0 +1,20 @@
+// Helpers for the page tests.
+import json
+import test_tabs { BrowserTab, css, open_blank_tab }
+import ./rules/diary { Diary, Seed }
+import ./rules/house { Move }
+
+// The first novel fades away in one of these games, and catches on in the other.
+pub const echo_seed: Seed = 1
+pub const hit_seed: Seed = 2
+
+pub fn open_game(seed: Seed, moves: [Move] = []) -> BrowserTab {
+  tab = open_blank_tab()
+  tab.store(:local, "sale-or-return", json.encode(Diary { seed, moves }))
+  tab.visit("/")
+  tab
+}
+
+pub fn end_months(tab: BrowserTab, count: Int) {
+  for _ in 0..count { tab.click(css(".turn .primary")) }
+}

@@ -1,0 +1,53 @@
+// The bar along the top: the date, the money, and the button that moves time on.
+import icons { Icon }
+import ../game
+import ../rules/calendar
+import ./format { date, month_name, pounds }
+
+pub view Masthead() {
+  <header class="masthead">
+    <h1>"Sale " <i>"or"</i> " Return"</h1>
+    <dl>
+      <div>
+        <dt id="today">{date(game.house.month)}</dt>
+        <dd><Timeline/></dd>
+      </div>
+      <div>
+        <dt>"Cash"</dt>
+        <dd id="cash" class.danger={game.house.cash < 0}>{pounds(game.house.cash)}</dd>
+      </div>
+      <div
+        tabindex="0"
+        data-tip="The bank lends £5,000, plus half of what your books over a year old took in the last twelve months."
+      >
+        <dt>"Overdraft limit"</dt>
+        <dd id="overdraft">{pounds(game.house.overdraft_limit())}</dd>
+      </div>
+    </dl>
+    <div class="turn">
+      <button class="primary" on.click={game.play(:end_month)}>
+        "End {month_name(game.house.month)}" <Icon name={icons.arrow_right}/>
+      </button>
+    </div>
+  </header>
+}
+
+// There's a tick for each month of the game, with a gap between the years.
+view Timeline() {
+  <svg
+    viewBox="0 0 200 20"
+    role="img"
+    aria-label="{calendar.closing_month - game.house.month} months left"
+  >
+    for month in 0..calendar.closing_month {
+      <rect
+        class.past={month < game.house.month}
+        class.now={month == game.house.month}
+        x={month * 3 + month / 12 * 5}
+        y={if month == game.house.month { 0 } else { 4 }}
+        width="2"
+        height={if month == game.house.month { 20 } else { 12 }}
+      />
+    }
+  </svg>
+}
