@@ -9,6 +9,7 @@
   --background: light-dark(#f8f2e6, #191613);
   --card: light-dark(#fffdf7, #221e1a);
   --rule: light-dark(#d9cdb6, #463e34);
+  --hatching: repeating-linear-gradient(135deg, #8c806c26 0 2px, transparent 0 8px);
 
   /* Each of these means the same thing wherever it's drawn. */
   --ordered: light-dark(#d98a16, #eba93f);

@@ -18,3 +18,9 @@ pub fn open_game(seed: Seed, moves: [Move] = []) -> BrowserTab {
 pub fn end_months(tab: BrowserTab, count: Int) {
   for _ in 0..count { tab.click(css(".turn .primary")) }
 }
+
+// The classic mistake: 5,000 copies of a novel that's already fading. They reach the shops in
+// August, and 2,395 are sent back in November.
+pub fn open_overprinted_echo(months_played: Int) -> BrowserTab {
+  open_game(echo_seed, [Move.print(0, :large)] + List.filled(months_played, Move.end_month))
+}

@@ -1,0 +1,65 @@
+// What the player is allowed to know. Orders and returns are known at once, but readers and sales
+// only when the year's chart comes out.
+import ./book { Book }
+import ./house { House }
+import ./units { Copies, Month }
+
+// Readers and sales are known for the months before this one.
+pub fn revealed_until(house: House) -> Month {
+  if house.is_over() { house.month } else { house.month / 12 * 12 }
+}
+
+pub data KnownMonth {
+  key month: Month,
+  ordered: Copies,
+  sent: Copies,
+  returned: Copies,
+  readers: Copies?,
+  was_promoted: Bool,
+}
+
+pub fn known_months(house: House, book: Book) -> List<KnownMonth> {
+  // The true readers are given once their year or the game has ended, and never before.
+  claim result.size == book.history.size
+  claim every i, record in book.history {
+    is_out = house.is_over() and record.month < house.month or record.month / 12 < house.month / 12
+    result[i].readers == if is_out { some(record.figures.readers) } else { none }
+  }
+
+  book.history.map(record => KnownMonth {
+    month: record.month,
+    ordered: record.figures.ordered,
+    sent: record.figures.sent,
+    returned: record.figures.returned,
+    readers: if record.month < revealed_until(house) { record.figures.readers } else { none },
+    was_promoted: record.was_promoted,
+  })
+}
+
+// Where a book's copies are, as far as the player can tell.
+pub data KnownCopies {
+  in_warehouse: Int,
+  in_transit: Int,
+  in_shops_or_sold: Int,
+  sold: Int,
+  pulped: Int,
+}
+
+pub fn known_copies(house: House, book: Book) -> KnownCopies {
+  claim book.stock.printed
+    == result.in_warehouse
+      + result.in_transit
+      + result.in_shops_or_sold
+      + result.sold
+      + result.pulped
+
+  truth = book.stock.whereabouts()
+  sold = book.history.last_where(record => record.month < revealed_until(house))?.copies.sold else 0
+  KnownCopies {
+    in_warehouse: truth.in_warehouse,
+    in_transit: truth.in_transit,
+    in_shops_or_sold: truth.in_shops + truth.sold - sold,
+    sold,
+    pulped: truth.pulped,
+  }
+}

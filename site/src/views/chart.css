@@ -1,0 +1,52 @@
+.chart { margin: 0 }
+.ordered { color: var(--ordered) }
+.sent { color: var(--sent) }
+.returned { color: var(--returned) }
+.readers { color: var(--readers) }
+
+figcaption { display: flex; flex-wrap: wrap; gap: 0 1.1rem; font-size: 0.82rem }
+.when { margin-right: auto; font-weight: 600 }
+.key.ordered { color: light-dark(#95590a, var(--ordered)) }
+.key::before { content: "■ " / "" }
+.key.ordered::before { color: var(--ordered) }
+.key b { display: inline-block; min-width: 2.6em }
+
+.plot { position: relative; height: var(--chart-height, 11rem); margin: 0.9rem 0 1.4rem 2.9rem }
+svg { position: absolute; inset: 0; width: 100%; height: 100%; overflow: visible }
+line, polyline { vector-effect: non-scaling-stroke }
+line { stroke: var(--rule); stroke-opacity: 0.6 }
+line.axis { stroke: var(--foreground) }
+polygon { fill: currentColor; opacity: 0.22 }
+polyline { fill: none; stroke: currentColor; stroke-width: 2.5; stroke-linejoin: round }
+.readers polygon { opacity: 0.5 }
+.bar { fill: currentColor }
+.cursor { fill: var(--foreground); opacity: 0.07 }
+
+.unveils { animation: unveil 2s 0.8s ease-in-out backwards }
+
+@keyframes unveil {
+  from { clip-path: inset(0 100% 0 0) }
+  to { clip-path: inset(0) }
+}
+
+.fog { position: absolute; inset-block: 0; container-type: inline-size; background: var(--hatching) }
+.fog span { display: block; padding: 0.3rem 0.4rem; font: italic 0.8rem/1.1 var(--font-heading) }
+
+@container (max-width: 3.8rem) {
+  .fog span { display: none }
+}
+
+.level, .tick, .due, .promoted { position: absolute; font-size: 0.72rem; white-space: nowrap }
+.level { right: calc(100% + 0.4rem); translate: 0 -50%; color: var(--muted-foreground) }
+.tick { top: calc(100% + 0.2rem); translate: -50%; color: var(--muted-foreground) }
+.promoted { bottom: 100%; translate: -50% 25%; color: var(--primary-text) }
+
+.due {
+  padding-inline: 0.4rem;
+  translate: -50% -100%;
+  rotate: 180deg;
+  writing-mode: vertical-rl;
+  color: var(--sent);
+  background: var(--card);
+  border: 1px dashed;
+}
