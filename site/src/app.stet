@@ -1,5 +1,7 @@
+import widgets/toasts
 import widgets/tooltips
 import ./game
+import ./views/desk { Desk }
 import ./views/masthead { Masthead }
 import ./views/order_book { OrderBook }
 
@@ -8,7 +10,9 @@ view Page() {
     <Masthead/>
     <main>
       <OrderBook book={game.house.books[0]}/>
+      <Desk id={0} book={game.house.books[0]}/>
     </main>
+    <toasts.ToastList/>
     <tooltips.Tooltips/>
   </div>
 }

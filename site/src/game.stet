@@ -1,5 +1,6 @@
 // The game that's being played, which is kept in the browser and shared by its tabs.
 import storage
+import widgets/toasts
 import ./rules/diary { Diary, Seed }
 import ./rules/house { Move }
 
@@ -7,9 +8,15 @@ var first_seed = random_seed()
 live saved = storage.slot("sale-or-return", Diary { seed: @first_seed })
 
 pub live house = @saved.value.replay()
+pub live can_undo = @saved.value.last_decision() is not none
 
 pub fn random_seed() -> Seed { 1 + Random.below(99_999) }
 
 pub fn play(move: Move) {
-  if @house.refusal(move) is none { @saved.change(it => it.moves.push(move)) }
+  match @house.refusal(move) {
+    some(refusal) => toasts.show(refusal.reason, kind: :warning)
+    none => @saved.change(it => it.moves.push(move))
+  }
 }
+
+pub fn undo() { @saved.change(it => it.undo()) }

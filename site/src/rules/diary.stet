@@ -18,3 +18,25 @@ pub fn Diary.replay(self) -> House {
 
   house
 }
+
+// Returns the position of this month's latest decision. A visit can't be taken back, because the
+// player can't forget what they saw.
+pub fn Diary.last_decision(self) -> Int? {
+  at = try @moves.find_last_where(move => move is not :visit(_))
+  if @moves[at] is :end_month { none } else { at }
+}
+
+pub fn Diary.undo(edit self) {
+  if @last_decision() is some(at) { _ = @moves.remove(at) }
+}
+
+test "undo passes over a visit, and stops at the start of the month" {
+  var diary = Diary {
+    seed: 1,
+    moves: [:print(0, :tiny), :end_month, :sign(:unknown), :visit(:owl)],
+  }
+
+  diary.undo()
+  diary.undo()
+  expect diary.moves == [:print(0, :tiny), :end_month, :visit(:owl)]
+}

@@ -25,6 +25,13 @@ pub view Masthead() {
       </div>
     </dl>
     <div class="turn">
+      <button
+        disabled={not game.can_undo}
+        data-tip="Take back this month's last decision"
+        on.click={game.undo()}
+      >
+        <Icon name={icons.undo_2}/> "Undo"
+      </button>
       <button class="primary" on.click={game.play(:end_month)}>
         "End {month_name(game.house.month)}" <Icon name={icons.arrow_right}/>
       </button>

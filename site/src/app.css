@@ -1,0 +1,6 @@
+main {
+  display: grid;
+  grid-template-columns: minmax(0, 1fr) 21.5rem;
+  gap: 0.75rem;
+  padding: 0.75rem var(--gutter) 2rem;
+}
