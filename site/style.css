@@ -8,6 +8,8 @@
   --gutter: max(0.9rem, (100vw - 1400px) / 2 + 0.9rem);
   --background: light-dark(#f8f2e6, #191613);
   --card: light-dark(#fffdf7, #221e1a);
+  --secondary: light-dark(#f3ebda, #332d26);
+  --accent: light-dark(#ebe0c8, #3d362d);
   --rule: light-dark(#d9cdb6, #463e34);
   --hatching: repeating-linear-gradient(135deg, #8c806c26 0 2px, transparent 0 8px);
 
@@ -17,6 +19,8 @@
   --returned: light-dark(#bf2f38, #f0757b);
   --readers: light-dark(#12806f, #45c4ae);
 }
+
+h1, h2, h3 { font-family: var(--font-heading) }
 
 .panel {
   min-width: 0;

@@ -2,7 +2,11 @@ main {
   display: grid;
   grid-template-columns: minmax(0, 1fr) 21.5rem;
   gap: 0.75rem;
-  padding: 0.75rem var(--gutter) 2rem;
+  padding: 0.6rem var(--gutter) 2rem;
 }
 
-.trade { display: grid; gap: 0.75rem; grid-template: auto 1fr / minmax(0, 1fr) }
+.trade, .book, .office { display: grid; grid-template: auto 1fr / minmax(0, 1fr); gap: 0.75rem; margin: 0; padding: 0 }
+
+@media (max-width: 1000px) {
+  main { grid-template-columns: minmax(0, 1fr); padding-bottom: 5rem }
+}

@@ -1,9 +1,12 @@
+import widgets/tabs
 import widgets/toasts
 import widgets/tooltips
-import ./game
+import ./screen
 import ./views/desk { Desk }
 import ./views/masthead { Masthead }
+import ./views/offers { Offers }
 import ./views/order_book { OrderBook }
+import ./views/shelf { Shelf }
 import ./views/street { Street }
 
 view Page() {
@@ -11,11 +14,20 @@ view Page() {
     <Masthead/>
     <main>
       <div class="trade">
-        <Street book={game.house.books[0]}/>
-        <OrderBook book={game.house.books[0]}/>
+        <Shelf/>
+        <tabs.Panel id="books" class="book">
+          <Street book={screen.book}/>
+          <OrderBook book={screen.book}/>
+        </tabs.Panel>
       </div>
-      <Desk id={0} book={game.house.books[0]}/>
+      <div class="office">
+        <Desk id={screen.book_id} book={screen.book}/>
+      </div>
     </main>
+    match screen.sheet {
+      some(:offers) => <Offers/>
+      none => {}
+    }
     <toasts.ToastList/>
     <tooltips.Tooltips/>
   </div>

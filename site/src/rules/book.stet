@@ -41,6 +41,10 @@ pub fn Book.at_printer(self, now: Month) -> List<Printing> {
   @printings.filter(printing => printing.due() >= now).sorted_by(printing => printing.due())
 }
 
+pub fn Book.needs_printing(self, now: Month) -> Bool {
+  @stock.in_warehouse == 0 and @at_printer(now).is_empty()
+}
+
 // The age is 0 in the book's first month on the shelves, and none before then.
 pub fn Book.age_in(self, month: Month) -> Month? { Month.of(month - try @published_in - 1) }
 

@@ -11,7 +11,7 @@
   border-bottom: 3px double var(--rule);
 }
 
-h1 { font-size: 1.65rem; white-space: nowrap }
+h1 { margin: 0; font-size: 1.65rem; white-space: nowrap }
 h1 i { color: var(--primary-text); font-weight: 400 }
 
 dl { display: flex; gap: 1.75rem; margin: 0 auto 0 0 }

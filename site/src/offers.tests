@@ -1,0 +1,44 @@
+import test_tabs { css, role }
+import ./playing { echo_seed, end_months, open_game }
+
+with test_tabs
+
+test "a manuscript is signed, printed, and ordered as the offer said" {
+  tab = open_game(echo_seed)
+  tab.click("Read manuscripts")
+  expect tab.texts(css("#spendable")) == ["£15,223"]
+  expect tab.is_disabled("£22,400 is out of reach")
+  expect tab.has_text(
+    css("#offer-unknown"),
+    "about 250 in the first month, and will order twice that",
+  )
+
+  tab.click("Sign for £1,500")
+  expect tab.texts(css("#cash")) == ["£8,723"] and tab.count(role(:tab)) == 2
+  expect tab.has_text(css(".street h2"), "Night Moths") and tab.count(css(".flag")) == 2
+
+  tab.click(css("#print-tiny"))
+  expect tab.count(css(".flag")) == 1
+  tab.click("End May")
+  expect tab.texts(css("#summary")) == ["Shops ordered 510 copies in May. You sent 400."]
+  tab.click(css("[role=tab]:first-child"))
+  expect tab.texts(css("#summary")) == ["Shops ordered 3,879 copies in May. You sent none."]
+}
+
+test "undoing a signing takes the open book away, and brings the offers back" {
+  tab = open_game(echo_seed)
+  tab.click("Read manuscripts")
+  tab.click("Sign for £6,300")
+  tab.click("Undo")
+  expect tab.has_text(css(".street h2"), "The Salt Orchard")
+  expect tab.texts(css("#cash")) == ["£10,223"] and tab.is_visible("Read manuscripts")
+}
+
+test "more manuscripts come when the tray says" {
+  tab = open_game(echo_seed, moves: [:sign(:unknown)])
+  end_months(tab, 3)
+  expect tab.is_visible("More manuscripts in September")
+  tab.click("End August")
+  tab.click("Read manuscripts")
+  expect tab.count(css("dialog article")) == 3
+}

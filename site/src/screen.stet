@@ -1,0 +1,18 @@
+// What the player is looking at. None of this is saved.
+import ./game
+
+pub type Sheet = offers
+
+var chosen = 0
+
+// The chosen book can vanish, when its signing is undone here or in another tab.
+pub live book_id = min(@chosen, game.house.books.size - 1)
+pub live book = game.house.books[@book_id]
+
+pub var sheet: Sheet? = none
+
+pub fn choose(id: Int) { @chosen = id }
+
+pub fn open(next: Sheet) { @sheet = next }
+
+pub fn close() { @sheet = none }
