@@ -9,4 +9,5 @@ main {
 
 @media (max-width: 1000px) {
   main { grid-template-columns: minmax(0, 1fr); padding-bottom: 5rem }
+  .office { display: contents }
 }

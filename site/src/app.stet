@@ -6,6 +6,7 @@ import ./views/desk { Desk }
 import ./views/masthead { Masthead }
 import ./views/offers { Offers }
 import ./views/order_book { OrderBook }
+import ./views/post { Post }
 import ./views/shelf { Shelf }
 import ./views/street { Street }
 
@@ -21,6 +22,7 @@ view Page() {
         </tabs.Panel>
       </div>
       <div class="office">
+        <Post/>
         <Desk id={screen.book_id} book={screen.book}/>
       </div>
     </main>

@@ -44,6 +44,9 @@ pub fn Account.buy(edit self, copies: Copies, price: Pence, now: Month) {
   @paid += copies * price
 }
 
+// What will be refunded when the copies that are on their way back arrive.
+pub fn Account.refund_due(self) -> Int { @parcels.sum(parcel => parcel.returning * parcel.price) }
+
 // Unloads the vans at both ends, and returns what reached the warehouse with its refund.
 pub fn Account.unload(edit self) -> Trade {
   claim @has_invoices_of(old self)
@@ -52,7 +55,7 @@ pub fn Account.unload(edit self) -> Trade {
   claim @copies_out() == old @copies_out() - result.copies
   claim @paid == old @paid and @refunded == old @refunded + result.money
 
-  refund = @parcels.sum(parcel => parcel.returning * parcel.price)
+  refund = @refund_due()
   for edit parcel in @parcels { parcel.unload() }
   @on_shelf += replace(edit @arriving, 0)
   @refunded += refund

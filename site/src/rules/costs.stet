@@ -11,14 +11,15 @@ pub const basic_overdraft = 500_000
 // A book joins the backlist once it has been on the shelves for this many months.
 pub const backlist_age = 12
 
-pub table Cost | label: Str {
-  advances     | "Advances"
-  printing     | "Printing"
-  publicity    | "Publicity"
-  carriage     | "Carriage"
-  storage      | "Storage"
-  office       | "Office"
-  interest     | "Interest"
+// A bill comes by itself as each month ends. The other costs are the player's choices.
+pub table Cost | label: Str  | is_bill: Bool {
+  advances     | "Advances"  | false
+  printing     | "Printing"  | false
+  publicity    | "Publicity" | false
+  carriage     | "Carriage"  | true
+  storage      | "Storage"   | true
+  office       | "Office"    | true
+  interest     | "Interest"  | true
 }
 
 pub data Expense { month: Month, cost: Cost, amount: Pence }

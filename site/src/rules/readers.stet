@@ -43,6 +43,11 @@ pub fn Appeal.readers_at(self, age: Month) -> Copies {
   faded(@splash, @fade, age) + @swell_at(age) + @steady_at(age)
 }
 
+// The critics praise seven hits in ten, and three in ten of the rest.
+pub fn Appeal.is_praised(self) -> Bool {
+  @seed % 10 < if @swell > 0 { 7 } else { 3 }
+}
+
 // Returns how many people come into each shop for the book. `pull` is the effect of its price and
 // publicity, as a percentage. The luck in this depends only on the book and the month.
 pub fn Appeal.readers_by_shop(self, age: Month, now: Month, pull: Int) -> List<Copies> {

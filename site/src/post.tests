@@ -1,0 +1,39 @@
+import test_tabs { css }
+import ./playing { echo_seed, end_months, open_game, open_overprinted_echo }
+
+with test_tabs
+
+test "the refund that the carrier warns of is the one that's paid" {
+  tab = open_overprinted_echo(7)
+  expect tab.texts(css(".urgent")) == [
+    "The carrier: 2,395 copies of “The Salt Orchard” are on their way back. You'll refund £15,815 this month.",
+  ]
+
+  // A new price makes no difference to what the shops paid.
+  tab.click(css("#price-{each("bargain", "premium")}"))
+  tab.click("End December")
+  expect tab.has_text(css(".post"), "refunded £15,815 ")
+}
+
+test "the bookkeeper's bills leave out what the player chose to spend" {
+  expect open_overprinted_echo(1).texts(css(".post li")).last()
+    == "The bookkeeper: In May we took £0, refunded £0 and paid £800 in bills."
+}
+
+test "a delivery is announced with the month's takings" {
+  // The bills are £800, carriage on 4,007 copies, storage of 993, and interest on £1,687.
+  expect open_overprinted_echo(4).texts(css(".post li")) == [
+    "The printer: We've delivered 5,000 copies of “The Salt Orchard”.",
+    "The bookkeeper: In August we took £26,724, refunded £0 and paid £2,069 in bills.",
+  ]
+}
+
+test "the bank warns of an overdraft that's been passed" {
+  tab = open_game(echo_seed, moves: [:print(0, :large), :promote(0, :posters)])
+  expect tab.count(css(".urgent")) == 0
+  end_months(tab, 1)
+  expect tab.has_text(
+    css(".urgent"),
+    "You are £120 beyond your overdraft. If you still are when June ends",
+  )
+}

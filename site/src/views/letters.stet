@@ -1,0 +1,105 @@
+// The month's post, with the most urgent letters first.
+import ../rules/book { Book }
+import ../rules/calendar { closing_month, opening_month }
+import ../rules/costs
+import ../rules/figures
+import ../rules/house { House }
+import ../rules/units { Month }
+import ./format { copies, month_name, pounds }
+
+pub data Letter { from: Text, text: Text, is_urgent: Bool = false }
+
+// Fewer returns than this are everyday business, and only the bookkeeper mentions them.
+const notable_returns = 100
+
+pub fn letters(house: House) -> List<Letter> {
+  now = house.month
+  var post: List<Letter?> = [from_bank(house), advice(now)]
+  for book in house.books { post.push(returns_notice(book)) }
+  for book in house.books.reversed() {
+    post.extend([delivery_note(book, now), review(book, now), backlist_note(book, now)])
+  }
+
+  post.push(from_bookkeeper(house))
+  post.filter_map(letter => letter)
+}
+
+fn from_bank(house: House) -> Letter? {
+  if house.standing is not :warned { return none }
+  Letter {
+    from: "The bank",
+    text: "You are {pounds(-house.spendable())} beyond your overdraft. If you still are when {month_name(house.month)} ends, we shall close the account.",
+    is_urgent: true,
+  }
+}
+
+fn advice(now: Month) -> Letter? {
+  if now == closing_month - 6 {
+    return Letter {
+      from: "Your partner",
+      text: "We sell up in six months. The buyer will pay for steady readers, and take off every copy left in a shop.",
+    }
+  }
+
+  Letter { from: "Your partner", text: try early_advice(now - opening_month) }
+}
+
+table early_advice(months_played: Int) -> Str? {
+  0    => "The warehouse is bare and orders are pouring in! But a shop that goes short asks for more than it needs, and can send back what it doesn't sell. Choose a print run below, then end the month."
+  1    => "One book won't pay the rent for five years. Quiet books that keep selling will."
+  2    => "Watch what follows a big delivery. If the shops order again, there are readers. If they go silent, put the money aside."
+  else => none
+}
+
+fn returns_notice(book: Book) -> Letter? {
+  count = book.last_month().sent_back
+  if count < notable_returns { return none }
+  refund = book.stock.accounts.sum(account => account.refund_due())
+  Letter {
+    from: "The carrier",
+    text: "{copies(count)} of “{book.title()}” are on their way back. You'll refund {pounds(refund)} this month.",
+    is_urgent: true,
+  }
+}
+
+fn delivery_note(book: Book, now: Month) -> Letter? {
+  count = book.copies_due(now - 1)
+  if count == 0 { return none }
+  Letter { from: "The printer", text: "We've delivered {copies(count)} of “{book.title()}”." }
+}
+
+const praise: List<Text> = [
+  "is the book you'll be pressing on your friends.",
+  "is being passed from hand to hand, and no wonder.",
+  "will be on every train by the end of the season.",
+]
+
+const faint_praise: List<Text> = [
+  "has a most attractive cover.",
+  "is much discussed, chiefly by its publisher.",
+  "passes the time, though so does the time.",
+]
+
+fn review(book: Book, now: Month) -> Letter? {
+  if book.age_in(now) != 2 { return none }
+  remarks = if book.manuscript.appeal.is_praised() { praise } else { faint_praise }
+  Letter { from: "The Sunday critic", text: "“{book.title()}” {remarks[now % remarks.size]}" }
+}
+
+fn backlist_note(book: Book, now: Month) -> Letter? {
+  if book.age_in(now) != costs.backlist_age { return none }
+  Letter {
+    from: "The bank",
+    text: "“{book.title()}” is a year old, so we'll lend against what it takes from now on.",
+  }
+}
+
+fn from_bookkeeper(house: House) -> Letter {
+  month = house.month - 1
+  trade = figures.total(house.books.map(book => book.last_month()))
+  bills = house.expenses.filter(it => it.month == month and it.cost.is_bill).sum(it => it.amount)
+  Letter {
+    from: "The bookkeeper",
+    text: "In {month_name(month)} we took {pounds(trade.takings)}, refunded {pounds(trade.refunds)} and paid {pounds(bills)} in bills.",
+  }
+}
