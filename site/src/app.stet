@@ -8,6 +8,7 @@ import ./views/offers { Offers }
 import ./views/order_book { OrderBook }
 import ./views/post { Post }
 import ./views/shelf { Shelf }
+import ./views/shop_sheet { ShopSheet }
 import ./views/street { Street }
 
 view Page() {
@@ -28,6 +29,7 @@ view Page() {
     </main>
     match screen.sheet {
       some(:offers) => <Offers/>
+      some(:shop(shop)) => <ShopSheet shop={shop} book={screen.book}/>
       none => {}
     }
     <toasts.ToastList/>

@@ -1,7 +1,8 @@
 // What the player is looking at. None of this is saved.
 import ./game
+import ./rules/shops { Shop }
 
-pub type Sheet = offers
+pub type Sheet = offers | shop(Shop)
 
 var chosen = 0
 

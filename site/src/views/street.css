@@ -23,7 +23,12 @@ p { margin: 0; font: italic 1.05rem var(--font-heading) }
 .yard { grid-column: span 2 }
 .yard, .premises { display: block; border-radius: 0; background: linear-gradient(transparent 91.8%, light-dark(#d8d0c2, #57524b) 0) }
 
-.road { position: relative; height: 1.5rem; background: light-dark(#a59e95, #35322f) }
+.premises { padding: 0 }
+.premises :global(svg) { transform-origin: bottom; transition: scale 0.15s }
+.premises:hover :global(svg) { scale: 1.07 }
+
+.hint { position: absolute; right: 0.7rem; font-size: 0.78rem; line-height: 1.5rem }
+.road { position: relative; height: 1.5rem; background: light-dark(#b8b1a7, #35322f) }
 .outward, .homeward { position: absolute; bottom: 0; width: 7.2rem; pointer-events: none }
 .outward { left: 58%; animation: drive-out 1.2s ease-out }
 .homeward { left: 2%; animation: drive-home 1.4s ease-out }

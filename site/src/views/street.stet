@@ -1,8 +1,10 @@
 // The high street, showing last month's trade in the chosen book.
 import ../game
 import ../rules/book { Book }
+import ../rules/figures { Figures }
 import ../rules/shops { Shop }
 import ../rules/units { Month }
+import ../screen
 import ./buildings { Printworks, Shopfront, Van, Warehouse }
 import ./format { copies, month_name, short_month }
 
@@ -34,6 +36,9 @@ pub view Street(book: Book) {
       for shop in Shop.all[10..] { <Premises shop={shop} book={book}/> }
     </div>
     <div class="road">
+      if game.house.visited is none and not game.house.is_over() {
+        <span class="hint">"Pick a shop to see what's really selling"</span>
+      }
       if @trade.sent_back > 0 {
         <div class="homeward" key={@now}>
           <Van label="{@trade.sent_back.with_commas()} unsold" is_returning={true}/>
@@ -45,19 +50,25 @@ pub view Street(book: Book) {
 
 view Premises(shop: Shop, book: Book) {
   live trade = book.latest[shop.id()]
-  live returns = if @trade.sent_back > 0 {
-    " It's sending {@trade.sent_back.with_commas()} back."
-  } else {
-    ""
-  }
 
-  <div
-    class="premises"
+  <button
+    class="plain premises"
     id="shop-{shop.name}"
-    data-tip="{shop.label} ordered {@trade.ordered.with_commas()} and was sent {@trade.sent.with_commas()}.{@returns}"
+    aria-label={shop.label}
+    data-tip={describe_trade(shop, @trade)}
+    on.click={screen.open(:shop(shop))}
   >
     <Shopfront shop={shop} trade={@trade}/>
-  </div>
+  </button>
+}
+
+fn describe_trade(shop: Shop, trade: Figures) -> Text {
+  if trade.sent_back > 0 {
+    return "{shop.label} is sending back {copies(trade.sent_back)}."
+  }
+
+  if trade.ordered == 0 { return "{shop.label} ordered none." }
+  "{shop.label} ordered {copies(trade.ordered)}, and was sent {trade.sent.with_commas()}."
 }
 
 fn summary(book: Book, now: Month) -> Text {

@@ -1,0 +1,37 @@
+import test_tabs { css }
+import ./playing { echo_seed, open_game, open_overprinted_echo }
+
+with test_tabs
+
+test "a visit shows one shop's sales, and there's one visit a month" {
+  tab = open_game(echo_seed)
+  tab.click("Chapters")
+  expect tab.count(css("#shelves")) == 0
+  tab.click("Go in and count the shelves")
+  expect tab.texts(css("#shelves td")) == ["The Salt Orchard", "71", "19", "“We had enough.”"]
+  tab.press("escape")
+  expect tab.is_disabled("Undo")
+
+  tab.reload()
+  tab.click("Endpaper")
+  expect tab.is_visible("You've used this month's visit on Chapters.")
+  expect tab.count(css("#shelves")) == 0
+  tab.click("Close")
+
+  tab.click("End May")
+  tab.click("Endpaper")
+  tab.click("Go in and count the shelves")
+  expect tab.texts(css("#shelves td")) == ["The Salt Orchard", "0", "0", "“We had none to sell.”"]
+}
+
+test "a shop's account refunds its returns at the price on their invoice" {
+  tab = open_overprinted_echo(7)
+  expect tab.attribute("Stacks", "data-tip") == "Stacks is sending back 493 copies."
+  tab.click(css("#price-premium"))
+  tab.click("End December")
+  tab.reload()
+  tab.click("Stacks")
+  cells = tab.texts(css("#invoices td"))
+  expect [cells[0], cells[2], cells[4], cells[5]] == ["August, year 1", "£6.00", "493", "£2,958.00"]
+  expect cells[6..12] == ["March, year 1", "79", "£6.00", "£474.00", "0", "£0.00"]
+}

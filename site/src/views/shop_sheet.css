@@ -1,0 +1,5 @@
+.front { display: grid; grid-template-columns: 6.5rem 1fr; gap: 1.2rem; align-items: center }
+.front > :global(svg) { margin-top: -1.5rem }
+p { margin: 0.5rem 0 }
+h3 { font-size: 1.15rem }
+.ledger { max-height: 17rem }

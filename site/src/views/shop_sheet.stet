@@ -1,0 +1,108 @@
+// One shop: a visit to its shelves, and its account for the chosen book.
+import fields
+import extra/data_table { column }
+import ../game
+import ../rules/book { Book }
+import ../rules/shops { Shop }
+import ../rules/visits
+import ./buildings { Shopfront }
+import ./format { date, exact_pounds, month_name }
+import ./sheet { Sheet }
+
+pub view ShopSheet(shop: Shop, book: Book) {
+  <Sheet title={shop.label}>
+    <div class="front">
+      <Shopfront shop={shop}/>
+      <div>
+        <p>
+          "It has {shop.share}% of the town's trade, and gets {shop.discount}% off the cover price. "
+          "Its best section is " <b>{shop.favourite.label}</b> "."
+        </p>
+        match game.house.visited {
+          none => {
+            <button class="primary" on.click={game.play(:visit(shop))}>
+              "Go in and count the shelves"
+            </button>
+            <p class="muted">"You have time for one visit a month."</p>
+          }
+          some(other) if other != shop => <p class="muted">
+            "You've used this month's visit on {other.label}."
+          </p>
+          some(_) => <p class="muted">
+            "One shop is only a hint. Its customers have their own tastes."
+          </p>
+        }
+      </div>
+    </div>
+    if game.house.visited == shop { <Shelves shop={shop}/> }
+    <Invoices shop={shop} book={book}/>
+  </Sheet>
+}
+
+data ShelfRow { title: Text, sold: Int, on_shelf: Int, remark: Text }
+ShelfRow is fields.Fields
+
+view Shelves(shop: Shop) {
+  live rows = visits.sightings(game.house, shop).map(it => ShelfRow {
+    title: it.title,
+    sold: it.sold,
+    on_shelf: it.on_shelf,
+    remark: "“{it.supply.remark}”",
+  })
+
+  live columns = [
+    column("title", "Book"),
+    column("sold", "Sold in {month_name(game.house.month - 1)}"),
+    column("on_shelf", "On the shelf"),
+    column("remark", "The bookseller says", sortable: false),
+  ]
+  live table = data_table.table(@rows, row => row.title, @columns, is_paged: false)
+
+  <h3>"On the shelves"</h3>
+  <data_table.Table table={@table} label="On the shelves" class="ledger" id="shelves"/>
+}
+
+data Invoice { month: Int, copies: Int, price: Int, paid: Int, returned: Int, refunded: Int }
+Invoice is fields.Fields
+
+view Invoices(shop: Shop, book: Book) {
+  live rows = book.stock.accounts[shop.id()].parcels.map(it => Invoice {
+    month: it.sent_in,
+    copies: it.copies,
+    price: it.price,
+    paid: it.paid,
+    returned: it.returned,
+    refunded: it.refunded,
+  })
+
+  live columns = [
+    column("month", "Sent in"),
+    column("copies", "Copies"),
+    column("price", "Each"),
+    column("paid", "Paid"),
+    column("returned", "Returned"),
+    column("refunded", "Refunded"),
+  ]
+  live table =
+    data_table.table(@rows, row => "{row.month}", @columns, default_sort: "-month", is_paged: false)
+
+  <h3>"Its account for " <i>{book.title()}</i></h3>
+  <data_table.Table
+    table={@table}
+    label="Invoices"
+    empty="You haven't sent it any yet."
+    class="ledger"
+    id="invoices"
+    cards={false}
+  >
+    view cell(row, field) {
+      match field {
+        "month" => "{date(row.month)}"
+        "price" => "{exact_pounds(row.price)}"
+        "paid" => "{exact_pounds(row.paid)}"
+        "refunded" => "{exact_pounds(row.refunded)}"
+        else => "{@table.cell_text(row, field)}"
+      }
+    }
+  </data_table.Table>
+}
