@@ -7,6 +7,7 @@ import ./views/masthead { Masthead }
 import ./views/offers { Offers }
 import ./views/order_book { OrderBook }
 import ./views/post { Post }
+import ./views/report { Report }
 import ./views/shelf { Shelf }
 import ./views/shop_sheet { ShopSheet }
 import ./views/street { Street }
@@ -30,6 +31,7 @@ view Page() {
     match screen.sheet {
       some(:offers) => <Offers/>
       some(:shop(shop)) => <ShopSheet shop={shop} book={screen.book}/>
+      some(:report) => <Report/>
       none => {}
     }
     <toasts.ToastList/>

@@ -2,7 +2,7 @@
 import ./game
 import ./rules/shops { Shop }
 
-pub type Sheet = offers | shop(Shop)
+pub type Sheet = offers | shop(Shop) | report
 
 var chosen = 0
 
@@ -17,3 +17,8 @@ pub fn choose(id: Int) { @chosen = id }
 pub fn open(next: Sheet) { @sheet = next }
 
 pub fn close() { @sheet = none }
+
+pub fn end_month() {
+  game.play(:end_month)
+  if game.house.month % 12 == 0 { @sheet = :report }
+}

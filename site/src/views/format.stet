@@ -15,6 +15,9 @@ pub fn copies(count: Int) -> Text {
   "{count.with_commas()} {if count == 1 { "copy" } else { "copies" }}"
 }
 
+// Puts commas in a table's cell, if it holds a number.
+pub fn grouped(cell: Str) -> Text { cell.to_int()?.with_commas() else cell }
+
 pub fn month_name(month: Month) -> Text { month_of_year(month).label }
 
 pub fn short_month(month: Month) -> Text { month_name(month).first_bytes(3) }

@@ -24,6 +24,7 @@ rect { fill: var(--rule) }
 rect.past { fill: var(--foreground) }
 rect.now { fill: var(--primary-text) }
 
+nav { display: flex }
 .turn { display: flex; gap: 0.5rem }
 .turn .primary { min-width: 10.5rem }
 

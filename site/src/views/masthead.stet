@@ -2,6 +2,7 @@
 import icons { Icon }
 import ../game
 import ../rules/calendar
+import ../screen
 import ./format { date, month_name, pounds }
 
 pub view Masthead() {
@@ -24,6 +25,11 @@ pub view Masthead() {
         <dd id="overdraft">{pounds(game.house.overdraft_limit())}</dd>
       </div>
     </dl>
+    <nav aria-label="Game">
+      <button class="ghost" aria-label="Annual chart" on.click={screen.open(:report)}>
+        <Icon name={icons.chart_area}/> <span class="wide-only">"Annual chart"</span>
+      </button>
+    </nav>
     <div class="turn">
       <button
         disabled={not game.can_undo}
@@ -32,7 +38,7 @@ pub view Masthead() {
       >
         <Icon name={icons.undo_2}/> "Undo"
       </button>
-      <button class="primary" on.click={game.play(:end_month)}>
+      <button class="primary" on.click={screen.end_month()}>
         "End {month_name(game.house.month)}" <Icon name={icons.arrow_right}/>
       </button>
     </div>

@@ -6,7 +6,7 @@ import ../rules/book { Book }
 import ../rules/shops { Shop }
 import ../rules/visits
 import ./buildings { Shopfront }
-import ./format { date, exact_pounds, month_name }
+import ./format { date, exact_pounds, grouped, month_name }
 import ./sheet { Sheet }
 
 pub view ShopSheet(shop: Shop, book: Book) {
@@ -101,7 +101,7 @@ view Invoices(shop: Shop, book: Book) {
         "price" => "{exact_pounds(row.price)}"
         "paid" => "{exact_pounds(row.paid)}"
         "refunded" => "{exact_pounds(row.refunded)}"
-        else => "{@table.cell_text(row, field)}"
+        else => "{grouped(@table.cell_text(row, field))}"
       }
     }
   </data_table.Table>

@@ -1,0 +1,48 @@
+import test_tabs { css }
+import ./playing { echo_seed, end_months, hit_seed, open_game, open_overprinted_echo }
+import ./rules/house { Move }
+
+with test_tabs
+
+test "there's no chart before the first year ends" {
+  tab = open_overprinted_echo(7)
+  tab.click("Annual chart")
+  expect tab.has_text(css("dialog"), "The first chart comes out when December ends.")
+}
+
+test "December ends with the chart, which uncovers an echo and balances the books" {
+  tab = open_overprinted_echo(7)
+  tab.click("End December")
+  expect tab.texts(css(".stamp")) == ["An echo"]
+  expect tab.texts(css("#story")) == [
+    "Shops ordered 21,730 copies. The readers numbered 5,013, and 2,644 of them found none to buy.",
+  ]
+  expect tab.texts(css("#ranking td"))
+    == ["The Salt Orchard", "5,013", "2,369", "21,730", "5,413", "2,395", "642"]
+  expect tab.count(css("dialog .fog")) == 0
+
+  // Printing is £3,000 + £1,560 + £9,500, and carriage is 30p on 5,413 + 2,395 copies.
+  expect tab.texts(css(".accounts dd")) == [
+    "£9,000", "£36,192", "−£15,815", "£0", "−£14,060", "£0", "−£2,342", "−£392", "−£9,600", "−£26",
+    "£2,956",
+  ]
+  expect tab.texts(css("#cash")) == ["£2,956"]
+}
+
+test "the same opening can turn out to be a hit" {
+  tab = open_game(hit_seed, moves: [:print(0, :large)])
+  end_months(tab, 8)
+  expect tab.texts(css(".stamp")) == ["A real hit"]
+}
+
+test "any book and any past year can be looked up" {
+  opening = [Move.print(0, :small), Move.sign(:unknown), Move.print(1, :small)]
+  tab = open_game(echo_seed, moves: opening + List.filled(20, Move.end_month))
+  tab.click("Annual chart")
+  expect tab.texts(css("dialog .when")) == ["December, year 2"]
+  tab.click("Year 1")
+  expect tab.texts(css("#ranking .link")) == ["The Salt Orchard", "Night Moths"]
+  tab.click(css("#ranking .link", text: "Night Moths"))
+  expect tab.texts(css("dialog h3")) == ["Night Moths"]
+  expect (tab.attribute(css("dialog g.ordered polyline"), "points") else "").starts_with("5,-510 ")
+}
