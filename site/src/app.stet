@@ -1,8 +1,10 @@
 import widgets/tabs
 import widgets/toasts
 import widgets/tooltips
+import ./game
 import ./screen
 import ./views/desk { Desk }
+import ./views/ending { Ending, NewGame }
 import ./views/masthead { Masthead }
 import ./views/offers { Offers }
 import ./views/order_book { OrderBook }
@@ -32,6 +34,8 @@ view Page() {
       some(:offers) => <Offers/>
       some(:shop(shop)) => <ShopSheet shop={shop} book={screen.book}/>
       some(:report) => <Report/>
+      some(:ending) => if game.house.is_over() { <Ending/> }
+      some(:new_game) => <NewGame/>
       none => {}
     }
     <toasts.ToastList/>

@@ -12,6 +12,8 @@ pub live can_undo = @saved.value.last_decision() is not none
 
 pub fn random_seed() -> Seed { 1 + Random.below(99_999) }
 
+pub fn start(seed: Seed) { @saved.set(Diary { seed }) }
+
 pub fn play(move: Move) {
   match @house.refusal(move) {
     some(refusal) => toasts.show(refusal.reason, kind: :warning)

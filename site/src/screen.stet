@@ -1,8 +1,9 @@
 // What the player is looking at. None of this is saved.
 import ./game
+import ./rules/diary { Seed }
 import ./rules/shops { Shop }
 
-pub type Sheet = offers | shop(Shop) | report
+pub type Sheet = offers | shop(Shop) | report | ending | new_game
 
 var chosen = 0
 
@@ -20,5 +21,15 @@ pub fn close() { @sheet = none }
 
 pub fn end_month() {
   game.play(:end_month)
-  if game.house.month % 12 == 0 { @sheet = :report }
+  if game.house.is_over() {
+    @sheet = :ending
+  } else if game.house.month % 12 == 0 {
+    @sheet = :report
+  }
+}
+
+pub fn start_game(seed: Seed) {
+  game.start(seed)
+  @chosen = 0
+  @sheet = none
 }

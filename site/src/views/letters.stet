@@ -13,6 +13,15 @@ pub data Letter { from: Text, text: Text, is_urgent: Bool = false }
 const notable_returns = 100
 
 pub fn letters(house: House) -> List<Letter> {
+  if house.is_over() {
+    return [
+      Letter {
+        from: "Your partner",
+        text: "The office is shut. Every chart now shows its readers.",
+      },
+    ]
+  }
+
   now = house.month
   var post: List<Letter?> = [from_bank(house), advice(now)]
   for book in house.books { post.push(returns_notice(book)) }

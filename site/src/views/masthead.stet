@@ -29,20 +29,36 @@ pub view Masthead() {
       <button class="ghost" aria-label="Annual chart" on.click={screen.open(:report)}>
         <Icon name={icons.chart_area}/> <span class="wide-only">"Annual chart"</span>
       </button>
-    </nav>
-    <div class="turn">
       <button
-        disabled={not game.can_undo}
-        data-tip="Take back this month's last decision"
-        on.click={game.undo()}
+        class="ghost icon"
+        aria-label="New game"
+        data-tip="New game"
+        on.click={screen.open(:new_game)}
       >
-        <Icon name={icons.undo_2}/> "Undo"
+        <Icon name={icons.rotate_ccw}/>
       </button>
+    </nav>
+    <TurnButtons/>
+  </header>
+}
+
+view TurnButtons() {
+  <div class="turn">
+    <button
+      disabled={not game.can_undo}
+      data-tip="Take back this month's last decision"
+      on.click={game.undo()}
+    >
+      <Icon name={icons.undo_2}/> "Undo"
+    </button>
+    if game.house.is_over() {
+      <button class="primary" on.click={screen.open(:ending)}>"See how it ended"</button>
+    } else {
       <button class="primary" on.click={screen.end_month()}>
         "End {month_name(game.house.month)}" <Icon name={icons.arrow_right}/>
       </button>
-    </div>
-  </header>
+    }
+  </div>
 }
 
 // There's a tick for each month of the game, with a gap between the years.

@@ -1,0 +1,49 @@
+import test_tabs { css }
+import ./playing { echo_seed, end_months, hit_seed, open_game }
+import ./rules/players { Player }
+
+with test_tabs
+
+test "a second month beyond the overdraft ends the game, and nothing more can be done" {
+  tab = open_game(echo_seed, moves: [:print(0, :large), :promote(0, :posters)])
+  end_months(tab, 2)
+  expect tab.texts(css("#debt")) == ["In July, year 1, you owed £5,971."]
+  expect tab.has_text(css("#lifetime"), "You printed 1,400 copies, and readers bought 1,400.")
+  tab.click("See the true readers")
+  expect tab.texts(css("dialog .when")) == ["June, year 1"] and tab.count(css(".fog")) == 0
+  tab.click("Close")
+  tab.click(css("#price-bargain"))
+  expect tab.is_visible("The game is over.")
+}
+
+fn read_pounds(text: Text) -> Int {
+  text.replace("−", "-").replace("£", "").replace(",", "").to_int() else panic("not a sum")
+}
+
+test "five years end with a valuation that adds up, and another game can begin" {
+  moves = Player.wary.moves(hit_seed)
+  tab = open_game(hit_seed, moves: moves[..moves.size - 1])
+  tab.click("End December")
+  [cash, refunds, backlist, worth] =
+    tab.texts(css("#worth dd")).map(read_pounds) else panic("no valuation")
+  expect [cash] == tab.texts(css("#cash")).map(read_pounds) and refunds < 0 < backlist
+
+  // Each line is rounded to the pound.
+  expect (cash + refunds + backlist - worth).abs() <= 1
+
+  tab.reload()
+  tab.click("See how it ended")
+  tab.click("Play again")
+  tab.type(css("dialog input"), "1")
+  tab.click("Start")
+  expect tab.texts(css("#today, #cash")) == ["May, year 1", "£10,223"]
+}
+
+test "a new game that's abandoned, or has a bad number, leaves the old one alone" {
+  tab = open_game(echo_seed, moves: [:end_month])
+  tab.click("New game")
+  tab.type(css("dialog input"), each("", "0", "100000", "x"))
+  tab.click("Give up this game and start")
+  tab.click("Close")
+  expect tab.texts(css("#today")) == ["June, year 1"]
+}

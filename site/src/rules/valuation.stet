@@ -1,0 +1,60 @@
+// What the house is worth when the game ends.
+import ./book { Book }
+import ./consignment { Consignment }
+import ./house { House }
+import ./units { Copies, Month }
+
+// A buyer pays £3 for each steady reader that the coming year will bring.
+const pence_per_steady_reader = 300
+
+pub data Valuation { cash: Int, owed_to_shops: Int, steady_readers: Int }
+
+pub fn Valuation.of(house: House) -> Valuation {
+  Valuation {
+    cash: house.cash,
+    owed_to_shops: house.books.sum(
+      book => book.stock.accounts.sum(it => it.parcels.sum(refundable))
+    ),
+    steady_readers: house.books.sum(book => steady_readers(book, house.month)),
+  }
+}
+
+pub fn Valuation.goodwill(self) -> Int { @steady_readers * pence_per_steady_reader }
+
+pub fn Valuation.worth(self) -> Int { @cash - @owed_to_shops + @goodwill() }
+
+fn refundable(parcel: Consignment) -> Int {
+  // Stuffing the shops at the last minute gains nothing, since only a sale is left paid for.
+  claim parcel.paid - parcel.refunded - result == parcel.sold * parcel.price
+
+  (parcel.arriving + parcel.on_shelf + parcel.returning) * parcel.price
+}
+
+fn steady_readers(book: Book, now: Month) -> Copies {
+  age = book.age_in(now) else return 0
+  book.manuscript.appeal.steady_at(age) * 12
+}
+
+pub fn reputation(worth: Int) -> Str {
+  match worth / 100 {
+    pounds if pounds < 30_000 => "A labour of love"
+    pounds if pounds < 100_000 => "A going concern"
+    pounds if pounds < 200_000 => "A respected imprint"
+    pounds if pounds < 400_000 => "A great house"
+    else => "A legend of the trade"
+  }
+}
+
+expect reputation(-1) == "A labour of love" and reputation(10_000_000) == "A respected imprint"
+
+test "a book that was never printed adds nothing, and copies on the road count against the house" {
+  var house = House(1)
+  house.play(:sign(:unknown))
+  house.play(:print(0, :tiny))
+  house.play(:end_month)
+
+  // The novel's 98 steady readers a month are down to 95, and its shelves are bare.
+  valuation = Valuation.of(house)
+  expect valuation.goodwill() == 95 * 12 * 300
+  expect valuation.owed_to_shops == house.books[0].last_month().takings
+}
