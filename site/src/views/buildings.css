@@ -30,7 +30,7 @@ text { text-anchor: middle; font: 700 12px var(--font-sans) }
 .box { fill: #c99a62 }
 
 .unfilled { fill: #f7bc5c }
-.filled { fill: #fff }
+.filled, .whole { fill: #fff }
 .slip { filter: drop-shadow(0 1px 1px #0005) }
 .slip text { fill: #2a231b; font-size: 13px }
 .crate rect { fill: #bf2f38; stroke: #fff6dc }

@@ -42,7 +42,10 @@ const roofs: List<Text> = ["M0 1L40-13L80 1z", "M1 1l9-10h60l9 10z", "M2 1v-4h24
 // The slip fills from the left with the share of the order that was sent.
 view OrderSlip(trade: Figures) {
   <g class="slip" transform="translate(14 -36)">
-    <path class="unfilled" d="M0 0h52v20h-21l-5 4-5-4h-21z"/>
+    <path
+      class={if trade.sent < trade.ordered { "unfilled" } else { "whole" }}
+      d="M0 0h52v20h-21l-5 4-5-4h-21z"
+    />
     <rect class="filled" width={52 * trade.sent / trade.ordered} height="20"/>
     <text x="26" y="15">{trade.ordered.with_commas()}</text>
   </g>

@@ -11,7 +11,7 @@ figcaption { display: flex; flex-wrap: wrap; gap: 0 1.1rem; font-size: 0.82rem }
 .key.ordered::before { color: var(--ordered) }
 .key b { display: inline-block; min-width: 2.6em }
 
-.plot { position: relative; height: var(--chart-height, 11rem); margin: 0.9rem 0 1.4rem 2.9rem }
+.plot { position: relative; height: var(--chart-height, 10rem); margin: 1.3rem 0 1.4rem 2.9rem }
 svg { position: absolute; inset: 0; width: 100%; height: 100%; overflow: visible }
 line, polyline { vector-effect: non-scaling-stroke }
 line { stroke: var(--rule); stroke-opacity: 0.6 }
@@ -29,17 +29,21 @@ polyline { fill: none; stroke: currentColor; stroke-width: 2.5; stroke-linejoin:
   to { clip-path: inset(0) }
 }
 
-.fog { position: absolute; inset-block: 0; container-type: inline-size; background: var(--hatching) }
-.fog span { display: block; padding: 0.3rem 0.4rem; font: italic 0.8rem/1.1 var(--font-heading) }
+.fog { position: absolute; inset-block: 0; background: var(--hatching) }
 
-@container (max-width: 3.8rem) {
-  .fog span { display: none }
+.fog span {
+  position: absolute;
+  bottom: 100%;
+  left: 50%;
+  translate: -50%;
+  font: italic 0.8rem/1.2 var(--font-heading);
+  white-space: nowrap;
 }
 
 .level, .tick, .due, .promoted { position: absolute; font-size: 0.72rem; white-space: nowrap }
 .level { right: calc(100% + 0.4rem); translate: 0 -50%; color: var(--muted-foreground) }
 .tick { top: calc(100% + 0.2rem); translate: -50%; color: var(--muted-foreground) }
-.promoted { bottom: 100%; translate: -50% 25%; color: var(--primary-text) }
+.promoted { top: 0; translate: -50%; color: var(--primary-text) }
 
 .due {
   padding-inline: 0.4rem;
@@ -49,4 +53,9 @@ polyline { fill: none; stroke: currentColor; stroke-width: 2.5; stroke-linejoin:
   color: var(--sent);
   background: var(--card);
   border: 1px dashed;
+}
+
+@media (max-width: 720px) {
+  figcaption { display: grid; grid-template-columns: 1fr 1fr }
+  .when { grid-column: span 2 }
 }

@@ -39,7 +39,7 @@ pub view Chart(
     >
       <Fog frame={@frame} hidden={@months.filter(it => it.readers is none)}/>
       <svg viewBox={@frame.view_box()} preserveAspectRatio="none" aria-hidden="true">
-        <Trade frame={@frame} months={@months}/>
+        <Orders frame={@frame} months={@months}/>
         if @pointed is some(month) and month == @current?.month {
           <rect
             class="cursor"
@@ -61,6 +61,9 @@ pub view Chart(
           values={@months.filter_map(it => it.readers.map(readers => (it.month, Int(readers))))}
         />
       </svg>
+      <svg viewBox={@frame.view_box()} preserveAspectRatio="none" aria-hidden="true">
+        <Bars months={@months}/>
+      </svg>
       <Labels frame={@frame} months={@months} coming={coming}/>
     </div>
   </figure>
@@ -77,11 +80,14 @@ view Readout(known: KnownMonth) {
   </figcaption>
 }
 
-view Trade(frame: Frame, months: List<KnownMonth>) {
+view Orders(frame: Frame, months: List<KnownMonth>) {
   for level in frame.grid_levels() {
     <line class.axis={level == 0} x1={frame.from} x2={frame.until} y1={-level} y2={-level}/>
   }
   <Wave class="ordered" values={months.map(it => (it.month, Int(it.ordered)))}/>
+}
+
+view Bars(months: List<KnownMonth>) {
   for it in months {
     <rect class="bar sent" x="{it.month}.3" width="0.4" y={-it.sent} height={it.sent}/>
     <rect class="bar returned" x="{it.month}.3" width="0.4" y="0" height={it.returned}/>
@@ -108,7 +114,7 @@ view Fog(frame: Frame, hidden: List<KnownMonth>) {
 }
 
 view Labels(frame: Frame, months: List<KnownMonth>, coming: List<Printing>) {
-  live spacing = if frame.width() <= 12 { 1 } else if frame.width() <= 24 { 3 } else { 12 }
+  live spacing = if frame.width() <= 12 { 1 } else if frame.width() <= 30 { 3 } else { 12 }
 
   for level in frame.grid_levels() {
     <span class="level" style.top="{frame.percent_down(level)}%">{level.abs().with_commas()}</span>

@@ -13,9 +13,11 @@
   box-shadow: 1px 1px 3px #0005;
 }
 
-b { align-self: center; padding-inline: 5cqw; font: 700 18cqw/1 var(--font-heading) }
+b { align-self: center; padding-inline: 5cqw; font: 700 17cqw/0.98 var(--font-heading) }
 i { padding-block: 4cqw; font: 10cqw/1 var(--font-sans); color: #2a231b; background: #fffaf0 }
 svg { display: block; width: 100%; height: auto; fill: var(--pattern) }
+.pale { color: var(--jacket); background-color: var(--pattern) }
+.pale svg { fill: var(--jacket) }
 
 .novel { --jacket: #c2491d; --pattern: #f9c98a }
 .crime { --jacket: #1b2a26; --pattern: #4fbf8b }

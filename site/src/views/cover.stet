@@ -1,4 +1,4 @@
-// A book's jacket. The genre sets its colours, and the title picks its pattern.
+// A book's jacket. Its genre sets the colours, and no two in a genre have the same pattern.
 import ../rules/slush_pile { Work }
 
 const patterns: List<Text> = [
@@ -12,11 +12,12 @@ const patterns: List<Text> = [
 ]
 
 pub view Cover(work: Work) {
-  <span class="cover {work.genre.name}" aria-hidden="true">
+  // Neighbours in the pile share a genre, so they're given different designs.
+  live design = slush_pile.works.find(work).map(at => at + 1) else 0
+
+  <span class="cover {work.genre.name}" class.pale={@design % 2 == 1} aria-hidden="true">
     <b>{work.title}</b>
-    <svg viewBox="0 0 60 44">
-      <path d={patterns[work.title.bytes.sum(byte => Int(byte)) % patterns.size]}/>
-    </svg>
+    <svg viewBox="0 0 60 44"><path d={patterns[@design % patterns.size]}/></svg>
     <i>{work.author}</i>
   </span>
 }

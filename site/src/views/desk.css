@@ -1,6 +1,13 @@
 .desk { display: flex; flex-direction: column; justify-content: space-between; gap: 0.8rem }
 p { margin: 0.3rem 0 0; font-size: 0.78rem; line-height: 1.35; color: var(--muted-foreground) }
 
+.title { font-size: 1.2rem }
+
+/* Beside the street, the desk doesn't need to repeat the book's title. */
+@media (min-width: 1001px) {
+  .title { display: none }
+}
+
 .run {
   display: grid;
   grid-template-columns: 1.75fr 0.85fr 1.1fr 1.15fr;
@@ -24,7 +31,7 @@ p { margin: 0.3rem 0 0; font-size: 0.78rem; line-height: 1.35; color: var(--mute
   opacity: 1;
   color: var(--foreground);
   background: var(--selected);
-  border-color: var(--primary-text);
+  box-shadow: inset 0 0 0 1.5px var(--primary-text);
 }
 
 .pulping { display: flex; align-items: center; gap: 0.3rem }

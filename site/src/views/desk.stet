@@ -9,6 +9,7 @@ import ./move_button { MoveButton }
 
 pub view Desk(id: Int, book: Book) {
   <section class="panel desk" id="desk" aria-label="Decisions for {book.title()}">
+    <h2 class="title">{book.title()}</h2>
     <Press id={id} book={book}/>
     <Promotion id={id} book={book}/>
     <Pricing id={id} book={book}/>

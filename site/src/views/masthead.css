@@ -5,7 +5,7 @@
   display: flex;
   flex-wrap: wrap;
   align-items: center;
-  gap: 0.4rem 2rem;
+  gap: 0.4rem min(2rem, 1.5vw);
   padding: 0.5rem var(--gutter);
   background: var(--card);
   border-bottom: 3px double var(--rule);
@@ -14,7 +14,7 @@
 h1 { margin: 0; font-size: 1.65rem; white-space: nowrap }
 h1 i { color: var(--primary-text); font-weight: 400 }
 
-dl { display: flex; gap: 1.75rem; margin: 0 auto 0 0 }
+dl { display: flex; gap: min(1.75rem, 2vw); margin: 0 auto 0 0 }
 dt { font-size: 0.75rem; color: var(--muted-foreground); white-space: nowrap }
 dd { margin: 0; font: 700 1.3rem/1.2 var(--font-heading) }
 #today { color: var(--foreground); font-weight: 600 }

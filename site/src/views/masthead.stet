@@ -10,7 +10,9 @@ pub view Masthead() {
     <h1>"Sale " <i>"or"</i> " Return"</h1>
     <dl>
       <div>
-        <dt id="today">{date(game.house.month)}</dt>
+        <dt id="today">
+          if game.house.is_over() { "The end" } else { {date(game.house.month)} }
+        </dt>
         <dd><Timeline/></dd>
       </div>
       <div>

@@ -11,7 +11,11 @@ const most_months = 24
 
 pub view OrderBook(book: Book) {
   live now = game.house.month
-  live from = max(book.published_in else @now, @now + months_ahead - most_months)
+  live launch = book.published_in else @now
+
+  // Once the game is over, the chart shows the book's whole life.
+  live until = if game.house.is_over() { @now } else { @now + months_ahead }
+  live from = if game.house.is_over() { @launch } else { max(@launch, @until - most_months) }
 
   <section class="panel" id="order-book" aria-label="Orders by month">
     if book.history.is_empty() {
@@ -22,8 +26,8 @@ pub view OrderBook(book: Book) {
       <Chart
         history={knowledge.known_months(game.house, book)}
         from={@from}
-        until={max(@from + 12, @now + months_ahead)}
-        coming={book.at_printer(@now)}
+        until={max(@from + 12, @until)}
+        coming={book.at_printer(@now).filter(it => it.due() < @until)}
       />
       <Copies book={book}/>
     }

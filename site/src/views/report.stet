@@ -27,7 +27,7 @@ pub view Report() {
       >
         view label(number) { "Year {number}" }
       </tabs.Tabs>
-      <tabs.Panel id="years" class="stack"><Year key={year} year={year}/></tabs.Panel>
+      <tabs.Panel id="years" class="stack year"><Year key={year} year={year}/></tabs.Panel>
     } else {
       <p class="empty">"The first chart comes out when December ends. Until then, nobody knows."</p>
     }
@@ -112,13 +112,13 @@ view Ranking(entries: List<Entry>, current: Int, on.choose: Int) {
     column("returned", "Returned"),
     column("in_shops", "Left in shops"),
   ]
-  live table = data_table.table(entries.map(rank_row), row => row.title, @columns, is_paged: false)
+  live table = data_table.table(entries.map(rank_row), row => row.title, @columns)
 
   <data_table.Table
     table={@table}
     label="Your books by readers"
     id="ranking"
-    class="ranking"
+    style.max-height="12rem"
     cards={false}
   >
     view cell(row, field) {

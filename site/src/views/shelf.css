@@ -21,6 +21,8 @@
 
 .books :global([aria-selected="true"]) { flex: 0 0 4.3rem; box-shadow: 0 0 0 2px var(--background), 0 0 0 4px var(--foreground) }
 
+.goal { flex: 2.5; align-self: center; margin: 0; font: italic 1.15rem var(--font-heading); color: var(--muted-foreground) }
+
 .flag { position: absolute; inset: auto 0 0; font-size: 0.66rem; font-weight: 700; line-height: 1.5; color: #2a231b; background: #f7bc5c }
 
 .tray { flex: none; width: 7rem; margin: 0 0.6rem 0.5rem; font-size: 0.8rem; line-height: 1.25; text-align: center; white-space: normal }

@@ -24,6 +24,9 @@ pub view Shelf() {
         if book.needs_printing(game.house.month) { <span class="flag">"No stock"</span> }
       }
     </tabs.Tabs>
+    if game.house.books.size == 1 and not game.house.is_over() {
+      <p class="goal wide-only">"You have five years to fill this shelf, and stay in business."</p>
+    }
     <Tray/>
   </div>
 }

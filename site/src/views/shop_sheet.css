@@ -2,4 +2,3 @@
 .front > :global(svg) { margin-top: -1.5rem }
 p { margin: 0.5rem 0 }
 h3 { font-size: 1.15rem }
-.ledger { max-height: 17rem }

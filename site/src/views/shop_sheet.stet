@@ -56,10 +56,10 @@ view Shelves(shop: Shop) {
     column("on_shelf", "On the shelf"),
     column("remark", "The bookseller says", sortable: false),
   ]
-  live table = data_table.table(@rows, row => row.title, @columns, is_paged: false)
+  live table = data_table.table(@rows, row => row.title, @columns)
 
   <h3>"On the shelves"</h3>
-  <data_table.Table table={@table} label="On the shelves" class="ledger" id="shelves"/>
+  <data_table.Table table={@table} label="On the shelves" id="shelves"/>
 }
 
 data Invoice { month: Int, copies: Int, price: Int, paid: Int, returned: Int, refunded: Int }
@@ -83,15 +83,13 @@ view Invoices(shop: Shop, book: Book) {
     column("returned", "Returned"),
     column("refunded", "Refunded"),
   ]
-  live table =
-    data_table.table(@rows, row => "{row.month}", @columns, default_sort: "-month", is_paged: false)
+  live table = data_table.table(@rows, row => "{row.month}", @columns, default_sort: "-month")
 
   <h3>"Its account for " <i>{book.title()}</i></h3>
   <data_table.Table
     table={@table}
     label="Invoices"
     empty="You haven't sent it any yet."
-    class="ledger"
     id="invoices"
     cards={false}
   >
@@ -105,4 +103,5 @@ view Invoices(shop: Shop, book: Book) {
       }
     }
   </data_table.Table>
+  if @table.page_count > 1 { <data_table.Footer table={@table}/> }
 }

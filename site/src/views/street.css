@@ -28,9 +28,14 @@ p { margin: 0; font: italic 1.05rem var(--font-heading) }
 .premises:hover :global(svg) { scale: 1.07 }
 
 .hint { position: absolute; right: 0.7rem; font-size: 0.78rem; line-height: 1.5rem }
+.hint i { display: inline-block; width: 0.9rem; height: 0.6rem; margin: 0 0.3rem 0 0.8rem }
+.short { background: #f7bc5c }
+.sent { background: #fff }
+.back { background: #bf2f38 }
+
 .road { position: relative; height: 1.5rem; background: light-dark(#b8b1a7, #35322f) }
 .outward, .homeward { position: absolute; bottom: 0; width: 7.2rem; pointer-events: none }
-.outward { left: 58%; animation: drive-out 1.2s ease-out }
+.outward { left: 30%; animation: drive-out 1.2s ease-out }
 .homeward { left: 2%; animation: drive-home 1.4s ease-out }
 
 @keyframes drive-out {

@@ -25,6 +25,14 @@ pub view Street(book: Book) {
       for shop in Shop.all[..10] { <Premises shop={shop} book={book}/> }
     </div>
     <div class="road">
+      <span class="hint wide-only">
+        <i class="short"></i>
+        "ordered, not sent"
+        <i class="sent"></i>
+        "sent"
+        <i class="back"></i>
+        "coming back"
+      </span>
       if @trade.sent > 0 {
         <div class="outward" key={@now}>
           <Van label="{@trade.sent.with_commas()} sent" is_returning={false}/>
