@@ -12,6 +12,7 @@ import ./views/post { Post }
 import ./views/report { Report }
 import ./views/shelf { Shelf }
 import ./views/shop_sheet { ShopSheet }
+import ./views/stock_list { StockList }
 import ./views/street { Street }
 
 view Page() {
@@ -29,6 +30,7 @@ view Page() {
         <Post/>
         <Desk id={screen.book_id} book={screen.book}/>
       </div>
+      if game.house.books.size > 1 { <StockList/> }
     </main>
     match screen.sheet {
       some(:offers) => <Offers/>

@@ -23,7 +23,9 @@ test "the bookkeeper's bills leave out what the player chose to spend" {
 test "a delivery is announced with the month's takings" {
   // The bills are £800, carriage on 4,007 copies, storage of 993, and interest on £1,687.
   expect open_overprinted_echo(4).texts(css(".post li")) == [
+    "The warehouse: We're down to 993 copies of “The Salt Orchard”.",
     "The printer: We've delivered 5,000 copies of “The Salt Orchard”.",
+    "The agents: Three new manuscripts are on your shelf.",
     "The bookkeeper: In August we took £26,724, refunded £0 and paid £2,069 in bills.",
   ]
 }
@@ -36,4 +38,12 @@ test "the bank warns of an overdraft that's been passed" {
     css(".urgent"),
     "You are £120 beyond your overdraft. If you still are when June ends",
   )
+}
+
+test "an author asks after a book until it goes to the printer" {
+  tab = open_game(echo_seed, moves: [:sign(:unknown)])
+  expect tab.has_text(css(".post"), "Suki Lowe: When will you print “Night Moths”?")
+  tab.click(css("[role=tab]:last-child"))
+  tab.click(css("#print-small"))
+  expect not tab.has_text(css(".post"), "Suki Lowe")
 }

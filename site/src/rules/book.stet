@@ -45,6 +45,13 @@ pub fn Book.needs_printing(self, now: Month) -> Bool {
   @stock.in_warehouse == 0 and @at_printer(now).is_empty()
 }
 
+// How long the warehouse would last if the last three months' orders kept up.
+pub fn Book.months_of_stock(self) -> Int? {
+  recent = @history[max(0, @history.size - 3)..]
+  ordered = recent.sum(record => record.figures.ordered)
+  if ordered == 0 { none } else { @stock.in_warehouse * recent.size / ordered }
+}
+
 // The age is 0 in the book's first month on the shelves, and none before then.
 pub fn Book.age_in(self, month: Month) -> Month? { Month.of(month - try @published_in - 1) }
 

@@ -1,9 +1,10 @@
 // The month's post, with the most urgent letters first.
 import ../rules/book { Book }
-import ../rules/calendar { closing_month, opening_month }
+import ../rules/calendar { closing_month, month_of_year, opening_month }
 import ../rules/costs
 import ../rules/figures
 import ../rules/house { House }
+import ../rules/manuscripts { round_in }
 import ../rules/units { Month }
 import ./format { copies, month_name, pounds }
 
@@ -26,10 +27,15 @@ pub fn letters(house: House) -> List<Letter> {
   var post: List<Letter?> = [from_bank(house), advice(now)]
   for book in house.books { post.push(returns_notice(book)) }
   for book in house.books.reversed() {
-    post.extend([delivery_note(book, now), review(book, now), backlist_note(book, now)])
+    post.extend([
+      stock_warning(book, now),
+      delivery_note(book, now),
+      review(book, now),
+      backlist_note(book, now),
+    ])
   }
 
-  post.push(from_bookkeeper(house))
+  post.extend([from_agents(house), from_bookkeeper(house)])
   post.filter_map(letter => letter)
 }
 
@@ -47,6 +53,13 @@ fn advice(now: Month) -> Letter? {
     return Letter {
       from: "Your partner",
       text: "We sell up in six months. The buyer will pay for steady readers, and take off every copy left in a shop.",
+    }
+  }
+
+  if month_of_year(now) is :october {
+    return Letter {
+      from: "Your partner",
+      text: "December brings half as many readers again, and the shops will expect January to do the same. It won't.",
     }
   }
 
@@ -69,6 +82,28 @@ fn returns_notice(book: Book) -> Letter? {
     text: "{copies(count)} of “{book.title()}” are on their way back. You'll refund {pounds(refund)} this month.",
     is_urgent: true,
   }
+}
+
+fn stock_warning(book: Book, now: Month) -> Letter? {
+  if not book.at_printer(now).is_empty() { return none }
+  if book.printings.is_empty() {
+    return Letter {
+      from: book.manuscript.work.author,
+      text: "When will you print “{book.title()}”?",
+    }
+  }
+
+  // A book that ran out earlier has had its letter, and keeps its flag on the shelf.
+  if book.last_month().sent == 0 or try book.months_of_stock() >= 2 { return none }
+  left = book.stock.in_warehouse
+  text = if left == 0 { "That was the last of" } else { "We're down to {copies(left)} of" }
+  Letter { from: "The warehouse", text: "{text} “{book.title()}”." }
+}
+
+fn from_agents(house: House) -> Letter? {
+  if house.offers.is_empty() or house.month == opening_month { return none }
+  if round_in(house.month) == round_in(house.month - 1) { return none }
+  Letter { from: "The agents", text: "Three new manuscripts are on your shelf." }
 }
 
 fn delivery_note(book: Book, now: Month) -> Letter? {

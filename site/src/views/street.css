@@ -7,7 +7,7 @@
 .season-3 { --sky: light-dark(#f4e5cf, #271f28); --hills: light-dark(#e0b684, #42301f) }
 
 header { display: flex; flex-wrap: wrap; align-items: baseline; justify-content: space-between; gap: 0 1rem; padding: 0.6rem 1rem 0.2rem }
-h2 { font-size: 1.4rem }
+h2 { font-size: 1.4rem; outline: none; scroll-margin-top: 14rem }
 h2 small { margin-left: 0.6rem; font: 400 0.8rem var(--font-sans); white-space: nowrap; display: inline-block }
 p { margin: 0; font: italic 1.05rem var(--font-heading) }
 

@@ -15,7 +15,9 @@ pub view Street(book: Book) {
 
   <section class="street season-{(@now + 1) % 12 / 3}" aria-label="The high street">
     <header>
-      <h2>{book.title()} <small>"{@work.author} · {@work.genre.label}"</small></h2>
+      <h2 id="book-title" tabindex="-1">
+        {book.title()} <small>"{@work.author} · {@work.genre.label}"</small>
+      </h2>
       <p id="summary">{summary(book, @now)}</p>
     </header>
     <div class="terrace">
