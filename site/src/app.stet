@@ -1,10 +1,13 @@
+import widgets/shortcuts
 import widgets/tabs
 import widgets/toasts
 import widgets/tooltips
+import ./commands { commands, run }
 import ./game
 import ./screen
 import ./views/desk { Desk }
 import ./views/ending { Ending, NewGame }
+import ./views/help { Help }
 import ./views/masthead { Masthead }
 import ./views/offers { Offers }
 import ./views/order_book { OrderBook }
@@ -16,7 +19,12 @@ import ./views/stock_list { StockList }
 import ./views/street { Street }
 
 view Page() {
-  <div class="page">
+  var listener = shortcuts.Listener()
+
+  // A key that's held down mustn't run through the months, since they can't be undone.
+  <div
+    on.keydown={if not event.repeat and @listener.press(event, commands) is some(id) { run(id) }}
+  >
     <Masthead/>
     <main>
       <div class="trade">
@@ -32,15 +40,20 @@ view Page() {
       </div>
       if game.house.books.size > 1 { <StockList/> }
     </main>
-    match screen.sheet {
-      some(:offers) => <Offers/>
-      some(:shop(shop)) => <ShopSheet shop={shop} book={screen.book}/>
-      some(:report) => <Report/>
-      some(:ending) => if game.house.is_over() { <Ending/> }
-      some(:new_game) => <NewGame/>
-      none => {}
-    }
+    <OpenSheet/>
     <toasts.ToastList/>
     <tooltips.Tooltips/>
   </div>
+}
+
+view OpenSheet() {
+  match screen.sheet {
+    some(:offers) => <Offers/>
+    some(:shop(shop)) => <ShopSheet shop={shop} book={screen.book}/>
+    some(:report) => <Report/>
+    some(:ending) => if game.house.is_over() { <Ending/> }
+    some(:new_game) => <NewGame/>
+    some(:help) => <Help/>
+    none => {}
+  }
 }

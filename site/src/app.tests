@@ -1,5 +1,6 @@
 import test_tabs { css, open_blank_tab, open_tab }
-import ./playing { echo_seed, end_months, open_game }
+import ./playing { echo_seed, end_months, hit_seed, open_game }
+import ./rules/players { Player }
 
 with test_tabs
 
@@ -32,4 +33,34 @@ test "the game goes on when the browser can't save it" {
   tab.set_storage_full(true)
   end_months(tab, 2)
   expect tab.texts(css("#today")) == ["July, year 1"]
+}
+
+test "the keys do what the help says, but not while held or under a dialog" {
+  tab = open_game(echo_seed, moves: [:print(0, :small)])
+  tab.press("ctrl+z")
+  expect tab.texts(css("#cash")) == ["£10,223"]
+  tab.key_down("e")
+  tab.key_repeat("e")
+  tab.key_up("e")
+  tab.press("?")
+  expect tab.is_visible("Orders aren't readers")
+  tab.press("e")
+  expect tab.texts(css("#today")) == ["June, year 1"]
+}
+
+test "a full list fits a phone" {
+  moves = Player.wary.moves(hit_seed)
+  tab = open_game(hit_seed, moves: moves[..moves.size - 1])
+  tab.resize(360, 740)
+  expect not tab.overflows_horizontally(css("html"))
+  for button in ["Annual chart", "Stacks", "How to play"] {
+    tab.click(button)
+    expect not tab.overflows_horizontally(css("dialog"))
+    tab.click("Close")
+  }
+}
+
+test "clicking at random breaks nothing" {
+  set_time_limit(120s)
+  open_game(each(echo_seed, hit_seed)).run_random_steps(60)
 }

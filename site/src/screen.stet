@@ -3,7 +3,7 @@ import ./game
 import ./rules/diary { Seed }
 import ./rules/shops { Shop }
 
-pub type Sheet = offers | shop(Shop) | report | ending | new_game
+pub type Sheet = offers | shop(Shop) | report | ending | new_game | help
 
 var chosen = 0
 

@@ -27,21 +27,33 @@ pub view Masthead() {
         <dd id="overdraft">{pounds(game.house.overdraft_limit())}</dd>
       </div>
     </dl>
-    <nav aria-label="Game">
-      <button class="ghost" aria-label="Annual chart" on.click={screen.open(:report)}>
-        <Icon name={icons.chart_area}/> <span class="wide-only">"Annual chart"</span>
-      </button>
-      <button
-        class="ghost icon"
-        aria-label="New game"
-        data-tip="New game"
-        on.click={screen.open(:new_game)}
-      >
-        <Icon name={icons.rotate_ccw}/>
-      </button>
-    </nav>
+    <Menu/>
     <TurnButtons/>
   </header>
+}
+
+view Menu() {
+  <nav aria-label="Game">
+    <button class="ghost" aria-label="Annual chart" on.click={screen.open(:report)}>
+      <Icon name={icons.chart_area}/> <span class="wide-only">"Annual chart"</span>
+    </button>
+    <button
+      class="ghost icon"
+      aria-label="New game"
+      data-tip="New game"
+      on.click={screen.open(:new_game)}
+    >
+      <Icon name={icons.rotate_ccw}/>
+    </button>
+    <button
+      class="ghost icon"
+      aria-label="How to play"
+      data-tip="How to play"
+      on.click={screen.open(:help)}
+    >
+      <Icon name={icons.circle_question_mark}/>
+    </button>
+  </nav>
 }
 
 view TurnButtons() {

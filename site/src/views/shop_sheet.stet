@@ -91,7 +91,6 @@ view Invoices(shop: Shop, book: Book) {
     label="Invoices"
     empty="You haven't sent it any yet."
     id="invoices"
-    cards={false}
   >
     view cell(row, field) {
       match field {

@@ -1,0 +1,45 @@
+import widgets/shortcuts
+import ../commands { commands }
+import ../rules/costs
+import ./format { pounds }
+import ./sheet { Sheet }
+
+pub view Help() {
+  <Sheet title="How to play" is_wide={true}>
+    <div class="topics">
+      <Topic title="The aim">
+        "Last five years, and leave the house worth as much as you can. It's valued at its cash, "
+        "less refunds for whatever the shops haven't sold, plus its books' steady readers."
+      </Topic>
+      <Topic title="A month">
+        "You decide what to sign, print and promote. Then last month's vans arrive, readers buy "
+        "what they can find, the printer delivers, and the shops' new orders go out."
+      </Topic>
+      <Topic title="Orders aren't readers">
+        "A shop wants two months of its own sales. When you run short, you share copies out in "
+        "proportion to the orders, so shops learn to ask for up to four times what they need."
+      </Topic>
+      <Topic title="Sale or return">
+        "A shop pays as you send. After three months it can send back what it won't sell, and you "
+        "refund exactly what it paid. Some of your cash is never really yours."
+      </Topic>
+      <Topic title="Clues">
+        "Visit one shop a month, and watch whether orders follow a delivery. The critic and your "
+        "reader are right more often than not. Each January, the chart shows the truth."
+      </Topic>
+      <Topic title="The bank">
+        "The office costs {pounds(costs.office_rent)} a month, carriage {costs.carriage_per_copy}p a "
+        "copy each way, and debt {costs.interest_percent}% a month. Books over a year old raise your "
+        "overdraft. End two months running beyond it, and you're closed."
+      </Topic>
+    </div>
+    <shortcuts.Sheet commands={commands} class="wide-only keys"/>
+  </Sheet>
+}
+
+view Topic(title: Str, children: view()) {
+  <div>
+    <h3>{title}</h3>
+    <p>children()</p>
+  </div>
+}
