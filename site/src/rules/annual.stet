@@ -46,8 +46,9 @@ fn judge(book: Book, records: [Record], total: Figures) -> Outcome {
 
   // A shop orders two months ahead, so a new book's orders are bound to outrun its readers.
   if ages.size < 3 { return :young }
-  if total.ordered > 2 * total.readers or total.returned * 2 > total.readers { return :echo }
-  if ages.any(age => age >= costs.backlist_age) { :steady } else { :young }
+  if total.returned * 2 > total.readers { return :echo }
+  if ages.any(age => age >= costs.backlist_age) { return :steady }
+  if total.ordered > 2 * total.readers { :echo } else { :young }
 }
 
 pub data Line { label: Text, amount: Int }

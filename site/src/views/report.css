@@ -1,4 +1,4 @@
-.year { --chart-height: 14rem }
+.year { --chart-height: 13rem }
 
 .story { display: grid; grid-template-columns: 3.2rem 1fr auto; gap: 0.5rem 1rem; align-items: center }
 h3 { margin: 0; font-size: 1.35rem }
@@ -24,6 +24,7 @@ h3 { margin: 0; font-size: 1.35rem }
   from { opacity: 0; scale: 1.25 }
 }
 
+.link { white-space: nowrap }
 .link[aria-current="true"] { font-weight: 700; color: var(--foreground); text-decoration: none }
 
 .accounts { display: grid; grid-template-columns: repeat(auto-fit, minmax(4.7rem, 1fr)); gap: 0.5rem 0.2rem; margin: 0; padding: 0.6rem 0.8rem; background: var(--background) }

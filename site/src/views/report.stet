@@ -118,7 +118,7 @@ view Ranking(entries: List<Entry>, current: Int, on.choose: Int) {
     table={@table}
     label="Your books by readers"
     id="ranking"
-    style.max-height="12rem"
+    style.max-height="13.4rem"
     cards={false}
   >
     view cell(row, field) {

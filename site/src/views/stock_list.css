@@ -1,2 +1,3 @@
-section { grid-column: 1 / -1; --background: var(--card) }
+section { grid-column: 1 / -1; min-width: 0; padding: 0.8rem 1rem 0 }
+.link { white-space: nowrap }
 .badge { margin-left: 0.5rem }

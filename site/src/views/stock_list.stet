@@ -55,7 +55,7 @@ pub view StockList() {
     Window.focus("book-title")
   }
 
-  <section class="panel" id="stock-list">
+  <section id="stock-list">
     <h2 class="eyebrow">"The whole list"</h2>
     <data_table.Table table={@table} label="The whole list" cards={false} class="pin-first">
       view cell(row, field) {

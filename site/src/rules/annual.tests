@@ -1,0 +1,21 @@
+import ./players { Player }
+
+fn outcomes_of_first_novel(house: House) -> List<Outcome> {
+  [1, 2, 3, 4].filter_map(year => ranking(house, year).first_where(it => it.id == 0)?.outcome)
+}
+
+test "an echo and a hit both settle into steady sellers if they're kept in print" {
+  expect outcomes_of_first_novel(Player.wary.play_game(1)) == [:echo, :steady, :steady, :steady]
+  expect outcomes_of_first_novel(Player.wary.play_game(2)) == [:hit, :hit, :steady, :steady]
+}
+
+test "a book that's never reprinted goes out of print" {
+  var house = House(1)
+  while not house.is_over() { house.play(:end_month) }
+  expect outcomes_of_first_novel(house) == [:echo, :out_of_print]
+}
+
+test "the most read book comes first" {
+  readers = ranking(Player.wary.play_game(2), each(1..6)).map(entry => entry.figures.readers)
+  expect readers == readers.sorted().reversed()
+}
