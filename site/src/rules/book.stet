@@ -25,6 +25,7 @@ pub type Book {
   pub readonly latest: List<Figures> = List.filled(shop_count, Figures {}),
   buyers: List<Buyer>,
 }
+  claim @buyers.size == shop_count and @latest.size == shop_count
 
 pub fn Book.new(manuscript: Manuscript) -> Book {
   claim result.stock.printed == 0 and result.net_takings() == 0
@@ -121,6 +122,12 @@ fn Book.open_shops(edit self, age: Month, now: Month) {
 // An order that can't be filled lapses, and the shop asks again next month.
 fn Book.fill_orders(edit self, now: Month) {
   claim @stock.printed == old @stock.printed
+
+  // Each order comes from that shop's own buyer and shelf, and no more than that is sent.
+  claim every id in 0..shop_count {
+    @latest[id].sent <= @latest[id].ordered
+      and @latest[id].ordered == (old @buyers)[id].order((old @stock).accounts[id].on_shelf)
+  }
 
   orders = List.filled_by(shop_count, id => @buyers[id].order(@stock.accounts[id].on_shelf))
   for id, sent in ration(@stock.in_warehouse, orders) {

@@ -31,6 +31,9 @@ pub table Shop | label: Str  | share: Copies | discount: Int | greed: Greed | fa
 
 claim Shop.all.size == 20 and Shop.all.sum(shop => shop.share) == 100
 
+// The desk tells the player that shops pay from 50% to 65% of the cover price.
+claim every shop: Shop { 35 <= shop.discount <= 50 }
+
 pub fn Shop.id(self) -> ShopId { Int(self) }
 
 pub fn Shop.trade_price(self, cover_price: Pence) -> Pence { cover_price * (100 - @discount) / 100 }

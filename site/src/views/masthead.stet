@@ -2,6 +2,7 @@
 import icons { Icon }
 import ../game
 import ../rules/calendar
+import ../rules/costs { basic_overdraft }
 import ../screen
 import ./format { date, month_name, pounds }
 
@@ -21,7 +22,7 @@ pub view Masthead() {
       </div>
       <div
         tabindex="0"
-        data-tip="The bank lends £5,000, plus half of what your books over a year old took in the last twelve months."
+        data-tip="The bank lends {pounds(basic_overdraft)}, plus half of what your books over a year old took in the last twelve months."
       >
         <dt>"Overdraft limit"</dt>
         <dd id="overdraft">{pounds(game.house.overdraft_limit())}</dd>
