@@ -45,3 +45,26 @@ test "the copies add up to those printed, and sales are only known to the last y
     "0 pulped",
   ]
 }
+
+test "the pointer reads the month under it, and the fog covers only the hidden months" {
+  // In February of year 2, the chart spans 17 months, of which the twelfth is hidden.
+  tab = open_overprinted_echo(9)
+  tab.resize(1400, 1000)
+  plot = tab.bounding_box(css(".plot"))
+  fog = tab.bounding_box(css(".fog"))
+  month = plot.width / 17.0
+  expect (fog.x - plot.x - 11.0 * month).abs() < 1.0 and (fog.width - month).abs() < 1.0
+
+  tab.point_at(css(".plot"), 6.9 * month, 20.0)
+  expect tab.texts(css("figcaption > span"))
+    == ["August, year 1", "Ordered 4,007", "Sent 4,007", "Returned 0", "Readers 299"]
+  tab.hover(css("h1"))
+  expect tab.texts(css(".when")) == ["January, year 2"]
+}
+
+test "the scale's labels stand where their copies are drawn" {
+  tab = open_overprinted_echo(9)
+  bar = tab.bounding_box(css(`.bar.sent[x="7.3"]`))
+  label = tab.bounding_box(css(".level", text: "4,000"))
+  expect (label.y + label.height / 2.0 - bar.y).abs() < 1.0
+}

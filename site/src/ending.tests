@@ -1,5 +1,5 @@
 import test_tabs { css }
-import ./playing { echo_seed, end_months, hit_seed, open_game }
+import ./playing { echo_seed, end_months, hit_seed, open_game, read_pounds }
 import ./rules/players { Player }
 
 with test_tabs
@@ -14,10 +14,6 @@ test "a second month beyond the overdraft ends the game, and nothing more can be
   tab.click("Close")
   tab.click(css("#price-bargain"))
   expect tab.is_visible("The game is over.")
-}
-
-fn read_pounds(text: Text) -> Int {
-  text.replace("−", "-").replace("£", "").replace(",", "").to_int() else panic("not a sum")
 }
 
 test "five years end with a valuation that adds up, and another game can begin" {

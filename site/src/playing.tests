@@ -24,3 +24,7 @@ pub fn end_months(tab: BrowserTab, count: Int) {
 pub fn open_overprinted_echo(months_played: Int) -> BrowserTab {
   open_game(echo_seed, [Move.print(0, :large)] + List.filled(months_played, Move.end_month))
 }
+
+pub fn read_pounds(text: Text) -> Int {
+  text.replace("−", "-").replace("£", "").replace(",", "").to_int() else panic("not a sum")
+}

@@ -1,5 +1,6 @@
 import test_tabs { css }
-import ./playing { open_overprinted_echo }
+import ./playing { hit_seed, open_game, open_overprinted_echo, read_pounds }
+import ./rules/house { Move }
 
 with test_tabs
 
@@ -14,4 +15,31 @@ test "the list has each book's figures, and opens the one that's picked" {
 
   tab.click(css("#stock-list .link", text: "The Salt Orchard"))
   expect tab.has_text(css("#book-title"), "The Salt Orchard")
+}
+
+test "a year-old book joins the backlist, and half of what it takes from then on can be borrowed" {
+  tab = open_game(hit_seed, moves: [Move.print(0, :large)] + List.filled(9, Move.end_month))
+  tab.click("Read manuscripts")
+  tab.click(css("#offer-unknown button"))
+  expect tab.count(css("#stock-list .badge")) == 0
+  tab.click("End February")
+  expect tab.texts(css("#stock-list .badge")) == ["Backlist"]
+  expect tab.has_text(css(".post"), "“The Salt Orchard” is a year old")
+  expect tab.texts(css("#overdraft")) == ["£5,000"]
+
+  tab.click(css("[role=tab]:first-child"))
+  tab.click(css("#print-tiny"))
+  before = read_pounds(tab.texts(css("#stock-list td"))[6])
+  tab.click("End March")
+  taken = read_pounds(tab.texts(css("#stock-list td"))[6]) - before
+  expect 400 * 6 <= taken <= 400 * 8
+  expect (read_pounds(tab.texts(css("#overdraft"))[0]) - 5000 - taken / 2).abs() <= 1
+}
+
+test "returns leave enough in the warehouse for years" {
+  // From October to December, the shops ordered just six copies.
+  tab = open_overprinted_echo(8)
+  tab.click("Read manuscripts")
+  tab.click(css("#offer-unknown button"))
+  expect tab.texts(css("#stock-list td"))[1..7] == ["6", "1", "3,382", "years", "0", "£20,377"]
 }

@@ -88,3 +88,12 @@ test "no run of moves panics, or spends beyond the overdraft" (
     house.play(:end_month) catch _ {}
   }
 }
+
+test "the warehouse is measured against the last three months' orders" {
+  var house = House(1)
+  house.play(:print(0, :large))
+  for _ in 0..8 { house.play(:end_month) }
+
+  // There are 3,382 copies, and the shops ordered six from October to December.
+  expect house.books[0].months_of_stock() == 1691
+}

@@ -36,6 +36,14 @@ fn Row.of(id: Int, book: Book, now: Month) -> Row {
   }
 }
 
+fn how_long(months: Int?) -> Text {
+  match months {
+    none => "–"
+    some(count) if count >= 24 => "years"
+    some(count) => count.with_noun("month", "months")
+  }
+}
+
 pub view StockList() {
   live rows =
     List.filled_by(game.house.books.size, id => Row.of(id, game.house.books[id], game.house.month))
@@ -64,7 +72,7 @@ pub view StockList() {
             <button class="link" on.click={show_book(row.id)}>{row.title}</button>
             if row.is_backlist { <span class="badge success wide-only">"Backlist"</span> }
           }
-          "lasts" => "{row.lasts?.with_noun("month", "months") else "–"}"
+          "lasts" => "{how_long(row.lasts)}"
           "takings" => "{pounds(row.takings)}"
           else => "{grouped(@table.cell_text(row, field))}"
         }
