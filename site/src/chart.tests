@@ -11,6 +11,7 @@ test "the first chart has the orders, and no trace of the readers" {
     == "1,-510 1.5,-510 2.5,-1531 3.5,-2507 4,-2507"
   expect tab.attribute(css("g.readers polyline"), "points") == ""
   expect tab.attribute(css(`.bar.sent[x="2.3"]`), "height") == "890"
+  expect tab.attribute(css(`.bar.sent[x="2.3"]`), "y") == "-890"
   expect tab.count(css(".fog")) == 1
 }
 

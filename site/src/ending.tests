@@ -9,6 +9,12 @@ test "a second month beyond the overdraft ends the game, and nothing more can be
   end_months(tab, 2)
   expect tab.texts(css("#debt")) == ["In July, year 1, you owed £5,971."]
   expect tab.has_text(css("#lifetime"), "You printed 1,400 copies, and readers bought 1,400.")
+
+  // Each month's point on the chart is written as in "2.5,-1210".
+  points = tab.attribute(css("g.readers polyline"), "points") else panic("no readers")
+  readers = points.words().list().sum(point => point.cut_text(".5,-").1?.to_int() else 0)
+  expect tab.has_text(css("#lifetime"), "Another {(readers - 1400).with_commas()} went home")
+
   tab.click("See the true readers")
   expect tab.texts(css("dialog .when")) == ["June, year 1"] and tab.count(css(".fog")) == 0
   tab.click("Close")
@@ -19,6 +25,7 @@ test "a second month beyond the overdraft ends the game, and nothing more can be
 test "five years end with a valuation that adds up, and another game can begin" {
   moves = Player.wary.moves(hit_seed)
   tab = open_game(hit_seed, moves: moves[..moves.size - 1])
+  expect tab.has_text(css("#print-tiny"), "too late")
   tab.click("End December")
   [cash, refunds, backlist, worth] =
     tab.texts(css("#worth dd")).map(read_pounds) else panic("no valuation")

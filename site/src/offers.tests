@@ -21,6 +21,10 @@ test "a manuscript is signed, printed, and ordered as the offer said" {
   expect tab.count(css(".flag")) == 1
   tab.click("End May")
   expect tab.texts(css("#summary")) == ["Shops ordered 510 copies in May. You sent 400."]
+  expect tab.texts(css("#stock-list td"))[7..9] == ["Night Moths", "510"]
+
+  // Albion was sent 19 of its 25, on a slip that's 52 wide.
+  expect tab.attribute(css("#shop-albion .filled"), "width") == "39"
   tab.click(css("[role=tab]:first-child"))
   expect tab.texts(css("#summary")) == ["Shops ordered 3,879 copies in May. You sent none."]
 }

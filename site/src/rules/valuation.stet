@@ -31,8 +31,9 @@ fn refundable(parcel: Consignment) -> Int {
 }
 
 fn steady_readers(book: Book, now: Month) -> Copies {
-  age = book.age_in(now) else return 0
-  book.manuscript.appeal.steady_at(age) * 12
+  // A book that never reached the shelves has no readers to sell.
+  last_age = book.age_in(now - 1) else return 0
+  book.manuscript.appeal.steady_at(last_age + 1) * 12
 }
 
 pub fn reputation(worth: Int) -> Str {
@@ -47,14 +48,15 @@ pub fn reputation(worth: Int) -> Str {
 
 expect reputation(-1) == "A labour of love" and reputation(10_000_000) == "A respected imprint"
 
-test "a book that was never printed adds nothing, and copies on the road count against the house" {
+test "a book that was never on sale adds nothing, and copies on the road count against the house" {
   var house = House(1)
   house.play(:sign(:unknown))
   house.play(:print(0, :tiny))
+  if each(false, true) { house.play(:print(1, :tiny)) }
   house.play(:end_month)
 
   // The novel's 98 steady readers a month are down to 95, and its shelves are bare.
   valuation = Valuation.of(house)
   expect valuation.goodwill() == 95 * 12 * 300
-  expect valuation.owed_to_shops == house.books[0].last_month().takings
+  expect valuation.owed_to_shops == house.books.sum(book => book.last_month().takings)
 }
