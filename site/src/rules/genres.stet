@@ -1,7 +1,7 @@
 // `splash` scales a book's first months, and `staying_power` its sales for years afterward.
 // All three numbers are percentages.
 pub table Genre | label: Str   | splash: Int | staying_power: Int | hit_chance: Int | habit: Str {
-  novel         | "Novel"      | 100         | 60                 | 30              | "Novels flare up and fade, unless word gets round."
+  novel         | "Fiction"    | 100         | 60                 | 30              | "Novels flare up and fade, unless word gets round."
   crime         | "Crime"      | 140         | 45                 | 25              | "Crime sells fast and is soon forgotten."
   romance       | "Romance"    | 125         | 35                 | 35              | "A romance often catches on, but seldom lasts."
   history       | "History"    | 75          | 140                | 15              | "History starts quietly and keeps its readers."

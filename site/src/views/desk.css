@@ -1,7 +1,7 @@
 .desk { display: flex; flex-direction: column; justify-content: space-between; gap: 0.8rem }
 p { margin: 0.3rem 0 0; font-size: 0.78rem; line-height: 1.35; color: var(--muted-foreground) }
 
-.title { font-size: 1.2rem }
+.title { margin: 0; font-size: 1.2rem }
 
 /* Beside the street, the desk doesn't need to repeat the book's title. */
 @media (min-width: 1001px) {

@@ -28,8 +28,8 @@ nav { display: flex }
 .turn { display: flex; gap: 0.5rem }
 .turn .primary { min-width: 10.5rem }
 
-/* On a phone, the button that's pressed most stays under the thumb. */
-@media (max-width: 720px) {
+/* On a phone or a tablet, the button that's pressed most stays under the thumb. */
+@media (max-width: 1000px) {
   .masthead { position: static; column-gap: 0.5rem }
   h1 { margin-right: auto; font-size: 1.4rem }
   dl { order: 1; gap: 1rem; width: 100%; justify-content: space-between }
