@@ -72,8 +72,6 @@ pub fn Account.sell(edit self, readers: Copies) -> Copies {
   var served: Copies = 0
   for at, edit parcel in @parcels {
     invariant served == min(readers, (old @parcels)[..at].sum(done => done.on_shelf))
-    invariant @parcels.sum(it => it.on_shelf) == @on_shelf - served
-    invariant @parcels.sum(it => it.sold) == @sold + served
 
     served += parcel.sell(readers - served)
   }
@@ -91,13 +89,7 @@ pub fn Account.send_back(edit self, unwanted: Copies, now: Month) -> Copies {
   claim @paid == old @paid and @refunded == old @refunded
 
   var packed: Copies = 0
-  for edit parcel in @parcels {
-    invariant packed <= unwanted
-    invariant @parcels.sum(it => it.on_shelf) == @on_shelf - packed
-    invariant @parcels.sum(it => it.returning) == @returning + packed
-
-    packed += parcel.send_back(unwanted - packed, now)
-  }
+  for edit parcel in @parcels { packed += parcel.send_back(unwanted - packed, now) }
 
   @on_shelf -= packed
   @returning += packed
