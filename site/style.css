@@ -9,7 +9,6 @@
   --background: light-dark(#f8f2e6, #191613);
   --card: light-dark(#fffdf7, #221e1a);
   --secondary: light-dark(#f3ebda, #332d26);
-  --accent: light-dark(#eee4ce, #3d362d);
   --popover: var(--card);
   --rule: light-dark(#d9cdb6, #463e34);
   --hatching: repeating-linear-gradient(135deg, #8c806c26 0 2px, transparent 0 8px);

@@ -35,7 +35,7 @@ pub spec fn Consignment.has_terms_of(self, other: Consignment) -> Bool {
 
 // The copies on the road reach the end of their journey, and those that came back are refunded.
 pub fn Consignment.unload(edit self) {
-  claim @has_terms_of(old self)
+  claim @has_terms_of(old self) and @sold == old @sold
   claim @on_shelf == old (@on_shelf + @arriving) and @returned == old (@returned + @returning)
 
   @on_shelf += @arriving
