@@ -1,5 +1,6 @@
 import test_tabs { css }
 import ./playing { echo_seed, end_months, open_game, open_overprinted_echo }
+import ./rules/house { Move }
 
 with test_tabs
 
@@ -58,4 +59,20 @@ test "pulping moves copies out of the warehouse, and cuts the storage bill" {
   expect tab.texts(css("#storage")) == ["Storing 497 copies costs £24.85 a month."]
   tab.click("Pulp all")
   expect tab.is_visible("993 pulped") and tab.is_disabled("Pulp all")
+}
+
+test "the desk's decisions are for the open book, and leave the other alone" {
+  opening = [Move.sign(:unknown), Move.print(1, :small)]
+  tab = open_game(echo_seed, moves: opening + List.filled(2, Move.end_month))
+  tab.click(css("[role=tab]:last-child"))
+  for choice in ["#print-tiny", "#promote-reviews", "#price-premium"] { tab.click(css(choice)) }
+
+  tab.click("Pulp half")
+  expect tab.is_visible("245 pulped")
+  tab.click("Pulp all")
+  expect tab.is_visible("490 pulped")
+  expect tab.texts(css("#desk [aria-pressed=true] b")) == ["400 copies", "Reviews", "£15"]
+
+  tab.click(css("[role=tab]:first-child"))
+  expect tab.texts(css("#desk [aria-pressed=true] b")) == ["£12"] and tab.is_visible("0 pulped")
 }

@@ -1,5 +1,6 @@
 import test_tabs { css }
 import ./playing { echo_seed, end_months, open_game, open_overprinted_echo }
+import ./rules/house { Move }
 
 with test_tabs
 
@@ -46,4 +47,18 @@ test "an author asks after a book until it goes to the printer" {
   tab.click(css("[role=tab]:last-child"))
   tab.click(css("#print-small"))
   expect not tab.has_text(css(".post"), "Suki Lowe")
+}
+
+test "the post has news of every book, and the bookkeeper adds them up" {
+  opening = [Move.print(0, :small), Move.sign(:unknown), Move.print(1, :small)]
+  tab = open_game(echo_seed, moves: opening + List.filled(2, Move.end_month))
+
+  // The books took £6,669 and £3,437. The bills are £800, carriage on 1,510 and storage of 490.
+  expect tab.texts(css(".post li"))[1..] == [
+    "The warehouse: We're down to 490 copies of “Night Moths”.",
+    "The printer: We've delivered 1,000 copies of “Night Moths”.",
+    "The warehouse: That was the last of “The Salt Orchard”.",
+    "The printer: We've delivered 1,000 copies of “The Salt Orchard”.",
+    "The bookkeeper: In June we took £10,106, refunded £0 and paid £1,278 in bills.",
+  ]
 }

@@ -1,0 +1,145 @@
+// A house with several books, beside a plain model that keeps each book by itself and works out the
+// money from the figures on the help sheet. One book's own trade has its model in book.tests.
+import ./book { Book }
+import ./choices { CoverPrice, PrintRun, Publicity }
+import ./house { House, Move }
+import ./manuscripts { Fame }
+import ./players { Player }
+import ./valuation { Valuation }
+
+data Model { books: List<Book>, cash: Int, month: Int }
+
+fn Model.overdraft(self) -> Int {
+  var backlist = 0
+  for book in @books {
+    // A book's first record is of the month before it went on sale.
+    for at, record in book.history {
+      if at > 12 and record.month >= @month - 12 {
+        backlist += record.figures.takings - record.figures.refunds
+      }
+    }
+  }
+
+  500_000 + max(0, backlist) / 2
+}
+
+// Returns false if there isn't the money.
+fn Model.pay(edit self, amount: Int) -> Bool {
+  if amount > @cash + @overdraft() { return false }
+  @cash -= amount
+  true
+}
+
+fn Model.end_month(edit self) {
+  if @cash < 0 { @cash -= -@cash / 100 }
+  @cash -= 80_000
+  for edit book in @books {
+    book.trade(@month)
+    @cash -= 5 * book.stock.in_warehouse
+    for shop in book.latest {
+      @cash += shop.takings - shop.refunds - 30 * (shop.sent + shop.returned)
+    }
+  }
+
+  @month += 1
+}
+
+fn Model.follow(edit self, move: Move, house: House) {
+  match move {
+    :print(id, run) => {
+      is_booked = @books[id].printings.any(printing => printing.ordered_in == @month)
+      if not is_booked and @pay(run.copies * run.unit_cost) {
+        @books[id].order_printing(run, @month)
+      }
+    }
+    :promote(id, publicity) => if @books[id].campaign is none and @pay(publicity.cost) {
+      @books[id].promote(publicity)
+    }
+    :reprice(id, price) => @books[id].reprice(price)
+    :pulp(id, copies) => if copies <= @books[id].stock.in_warehouse { @books[id].pulp(copies) }
+    :sign(fame) => if house.offers.first_where(it => it.fame == fame) is some(offer) {
+      if @pay(offer.advance) { @books.push(Book(offer)) }
+    }
+    :visit(_) => {}
+    :end_month => @end_month()
+  }
+}
+
+// Books are picked from the end of the list, so that every pick names one.
+type Pick = Int where 0 <= it <= 5
+
+type Step =
+  | print(Pick, PrintRun)
+  | promote(Pick, Publicity)
+  | reprice(Pick, CoverPrice)
+  | pulp(Pick, u8)
+  | sign(Fame)
+
+fn Step.move(self, book_count: Int) -> Move {
+  last = book_count - 1
+  match self {
+    :print(pick, run) => :print(last - pick % book_count, run)
+    :promote(pick, publicity) => :promote(last - pick % book_count, publicity)
+    :reprice(pick, price) => :reprice(last - pick % book_count, price)
+    :pulp(pick, copies) => :pulp(last - pick % book_count, copies)
+    :sign(fame) => :sign(fame)
+  }
+}
+
+// In May of year 3 there are old books, new ones, and manuscripts on offer.
+fn established_house() -> House {
+  var house = House(2)
+  while house.month < 28 { _ = Player.wary.take_turn(edit house) }
+  house
+}
+
+const established = established_house()
+
+test "the house that these tests start from has several books in stock and on the backlist" {
+  expect established.books.count(book => book.stock.in_warehouse > 255) >= 3
+  expect established.books.count(book => book.history.size > 14) >= 2
+  expect established.offers.size == 3
+}
+
+test "a house with several books matches the model, move by move" (months: [[Step; 4]; 8]) {
+  var house = copy established
+  var model = Model { books: house.books, cash: house.cash, month: house.month }
+  for steps in months {
+    for move in steps.map(step => step.move(house.books.size)) + [Move.end_month] {
+      if house.is_over() { return }
+      model.follow(move, house)
+      house.play(move) catch _ {}
+      expect house.cash == model.cash and house.overdraft_limit() == model.overdraft()
+      expect house.books == model.books
+    }
+  }
+}
+
+test "a new price or a pulping is for the book that the move names, and no other" {
+  id = each(0..established.books.size)
+  stored = established.books[id].stock.in_warehouse
+  var house = copy established
+  house.play(:reprice(id, :premium))
+  house.play(:pulp(id, stored))
+  for other, book in house.books {
+    expect book.price == if other == id { :premium } else { :standard }
+    expect book.stock.pulped == if other == id { stored } else { 0 }
+  }
+}
+
+test "the final score counts every book's steady readers and unsold copies" {
+  house = Player.wary.play_game(2)
+  var readers = 0, unsold = 0
+  for book in house.books {
+    if book.history.size < 2 { continue }
+    readers += 12 * book.manuscript.appeal.steady_at(book.history.size - 1)
+    for account in book.stock.accounts {
+      unsold += account.parcels.sum(it => (it.copies - it.sold - it.returned) * it.price)
+    }
+  }
+
+  valuation = Valuation.of(house)
+  expect house.books.size > 5
+  expect valuation == Valuation { cash: house.cash, owed_to_shops: unsold, steady_readers: readers }
+  expect valuation.worth() == house.cash - unsold + 300 * readers
+}
