@@ -33,9 +33,17 @@ pub spec fn Account.has_invoices_of(self, before: Account) -> Bool {
     and every i in 0..@parcels.size { @parcels[i].has_terms_of(before.parcels[i]) }
 }
 
+// Whether this is `before` with some more copies on their way to it.
+pub spec fn Account.has_bought(self, before: Account, copies: Copies) -> Bool {
+  @arriving == before.arriving + copies
+    and @returning == before.returning
+    and @on_shelf == before.on_shelf
+    and @sold == before.sold
+}
+
 pub fn Account.buy(edit self, copies: Copies, price: Pence, now: Month) {
   claim @parcels == old @parcels + if copies > 0 { [Consignment(copies, price, now)] } else { [] }
-  claim @copies_out() == old @copies_out() + copies
+  claim @has_bought(old self, copies)
   claim @paid == old @paid + copies * price and @refunded == old @refunded
 
   if copies == 0 { return }
@@ -52,7 +60,8 @@ pub fn Account.unload(edit self) -> Trade {
   claim @has_invoices_of(old self)
   claim result.copies == old @returning
   claim result.money == (old @parcels).sum(parcel => parcel.returning * parcel.price)
-  claim @copies_out() == old @copies_out() - result.copies
+  claim @arriving == 0 and @returning == 0
+  claim @on_shelf == old (@on_shelf + @arriving) and @sold == old @sold
   claim @paid == old @paid and @refunded == old @refunded + result.money
 
   refund = @refund_due()
@@ -66,7 +75,8 @@ pub fn Account.unload(edit self) -> Trade {
 pub fn Account.sell(edit self, readers: Copies) -> Copies {
   claim @has_invoices_of(old self)
   claim result == min(readers, old @on_shelf) and @sold == old @sold + result
-  claim @copies_out() == old @copies_out()
+  claim @on_shelf == old @on_shelf - result
+  claim @arriving == old @arriving and @returning == old @returning
   claim @paid == old @paid and @refunded == old @refunded
 
   var served: Copies = 0
@@ -85,7 +95,8 @@ pub fn Account.sell(edit self, readers: Copies) -> Copies {
 pub fn Account.send_back(edit self, unwanted: Copies, now: Month) -> Copies {
   claim @has_invoices_of(old self)
   claim result <= unwanted and @returning == old @returning + result
-  claim @copies_out() == old @copies_out()
+  claim @on_shelf == old @on_shelf - result
+  claim @arriving == old @arriving and @sold == old @sold
   claim @paid == old @paid and @refunded == old @refunded
 
   var packed: Copies = 0

@@ -4,8 +4,9 @@ import ./choices { Campaign, CoverPrice, PrintRun, Printing, Publicity }
 import ./figures { Figures }
 import ./manuscripts { Manuscript }
 import ./rationing { ration }
+import ./shop_month { ShopMonth }
 import ./shops { Shop }
-import ./stock { Stock, Whereabouts, shop_count }
+import ./stock { ShopId, Stock, Whereabouts, shop_count }
 import ./units { Copies, Month }
 
 pub data Record { month: Month, figures: Figures, copies: Whereabouts, was_promoted: Bool }
@@ -26,6 +27,15 @@ pub type Book {
   buyers: List<Buyer>,
 }
   claim @buyers.size == shop_count and @latest.size == shop_count
+
+  // A book is out as soon as it has copies, and until then the shops have had nothing to do with
+  // it.
+  claim (@published_in is none) == (@stock.printed == 0)
+  claim if @published_in is none {
+    every id in 0..shop_count {
+      @stock.accounts[id].parcels.is_empty() and @latest[id] == Figures {}
+    }
+  }
 
 pub fn Book.new(manuscript: Manuscript) -> Book {
   claim result.stock.printed == 0 and result.net_takings() == 0
@@ -73,9 +83,37 @@ pub fn Book.pulp(edit self, copies: Copies) {
   @stock.pulp(copies)
 }
 
+// Whether the book has one record for each month from its publication up to `now`, and no others.
+pub spec fn Book.is_recorded_until(self, now: Int) -> Bool {
+  first = @published_in else return @history.is_empty()
+  first < now
+    and @history.size == now - first
+    and every i, record in @history { record.month == first + i }
+}
+
+pub spec fn Book.at_shop(self, id: ShopId) -> ShopMonth {
+  ShopMonth { account: @stock.accounts[id], figures: @latest[id] }
+}
+
+// Whether this is `before` after the trade of the month `now`.
+pub spec fn Book.has_traded(self, before: Book, now: Month) -> Bool {
+  // New copies come only from the printings that are due, and none is pulped.
+  due = before.printings.filter(printing => printing.ordered_in + printing.run.months == now + 1)
+  @stock.printed == before.stock.printed + due.sum(printing => printing.run.copies)
+    and @stock.pulped == before.stock.pulped
+    and every id in 0..shop_count { @at_shop(id).has_moved_copies(before.at_shop(id)) }
+}
+
+spec fn Book.differs_only_in_shops(self, before: Book) -> Bool {
+  identical(self, Book { ..before, stock: @stock, buyers: @buyers, latest: @latest })
+    and @stock.printed == before.stock.printed
+    and @stock.pulped == before.stock.pulped
+}
+
 pub fn Book.trade(edit self, now: Month) {
-  // New copies come only from the printings that are due.
-  claim @stock.printed == old @stock.printed + old @copies_due(now)
+  proved require @is_recorded_until(now)
+  claim @is_recorded_until(now + 1)
+  claim @has_traded(old self, now)
 
   @stock.receive_printing(@copies_due(now))
   if @stock.printed == 0 { return }
@@ -99,11 +137,16 @@ pub fn Book.copies_due(self, month: Month) -> Copies {
 
 // The vans arrive, readers buy what they can find, and each shop packs up what it can't sell.
 fn Book.open_shops(edit self, age: Month, now: Month) {
-  claim @stock.printed == old @stock.printed
+  proved require @published_in is not none
+  claim @differs_only_in_shops(old self)
+  claim every id in 0..shop_count { @at_shop(id).has_opened(old @at_shop(id)) }
 
   boost = @campaign?.publicity.boost else 0
   readers = @manuscript.appeal.readers_by_shop(age, now, @price.pull * (100 + boost) / 100)
   for shop in 0..shop_count {
+    invariant every id in 0..shop { @at_shop(id).has_opened(old @at_shop(id)) }
+    invariant every id in shop..shop_count { @at_shop(id) == old @at_shop(id) }
+
     back = @stock.unload(shop)
     sold = @stock.sell(shop, readers[shop])
     unsold = @stock.accounts[shop].on_shelf
@@ -121,7 +164,9 @@ fn Book.open_shops(edit self, age: Month, now: Month) {
 
 // An order that can't be filled lapses, and the shop asks again next month.
 fn Book.fill_orders(edit self, now: Month) {
-  claim @stock.printed == old @stock.printed
+  proved require @published_in is not none
+  claim @differs_only_in_shops(old self)
+  claim every id in 0..shop_count { @at_shop(id).has_ordered(old @at_shop(id)) }
 
   // Each order comes from that shop's own buyer and shelf, and no more than that is sent.
   claim every id in 0..shop_count {
@@ -131,6 +176,9 @@ fn Book.fill_orders(edit self, now: Month) {
 
   orders = List.filled_by(shop_count, id => @buyers[id].order(@stock.accounts[id].on_shelf))
   for id, sent in ration(@stock.in_warehouse, orders) {
+    invariant every done in 0..id { @at_shop(done).has_ordered(old @at_shop(done)) }
+    invariant every next in id..shop_count { @at_shop(next) == old @at_shop(next) }
+
     price = Shop.all[id].trade_price(@price.pence)
     @stock.send(id, sent, price, now)
     @buyers[id].note_delivery(orders[id], sent)

@@ -50,6 +50,9 @@ pub type House {
       + @books.sum(book => book.stock.paid - book.stock.refunded)
       - @expenses.sum(expense => expense.amount)
 
+  // No book misses a month's trade, or has it twice.
+  claim every book in @books { book.is_recorded_until(@month) }
+
 // The first months are played for you. Two cautious printings have sold into the shops and run out.
 pub fn House.new(seed: Int) -> House {
   var house = House { seed, books: [Book(manuscripts.first_novel(seed))] }
@@ -129,12 +132,19 @@ fn House.sign(edit self, take manuscript: Manuscript) {
 }
 
 fn House.end_month(edit self) {
+  claim @month == old @month + 1 and @books.size == old @books.size
+  claim every id, book in old @books { @books[id].has_traded(book, old @month) }
+
   cash_during_month = @cash
-  for id in 0..@books.size { @trade(id) }
-  for bill in costs.monthly_bills(@books, cash_during_month, @month) {
-    @spend(bill.cost, bill.amount)
+  for edit book in @books {
+    before = book.net_takings()
+    book.trade(@month)
+    @cash += book.net_takings() - before
   }
 
+  bills = costs.monthly_bills(@books, cash_during_month, @month)
+  @cash -= bills.sum(bill => bill.amount)
+  @expenses.extend(bills)
   @month += 1
   @visited = none
   @standing = next_standing(@standing, @spendable() >= 0, @month >= closing_month)
@@ -142,12 +152,6 @@ fn House.end_month(edit self) {
   if round != manuscripts.round_in(@month - 1) {
     @offers = if round is some(number) { manuscripts.offers(@seed, number) } else { [] }
   }
-}
-
-fn House.trade(edit self, id: Int) {
-  before = @books[id].net_takings()
-  @books[id].trade(@month)
-  @cash += @books[id].net_takings() - before
 }
 
 table next_standing(standing: Standing, is_within_limit: Bool, is_time_up: Bool) -> Standing {

@@ -53,6 +53,10 @@ pub fn known_copies(house: House, book: Book) -> KnownCopies {
       + result.sold
       + result.pulped
 
+  // Each is counted where it is, except that the shelves aren't told apart from this year's sales.
+  claim result.in_warehouse == book.stock.in_warehouse and result.pulped == book.stock.pulped
+  claim result.in_transit == book.stock.accounts.sum(it => it.arriving + it.returning)
+
   truth = book.stock.whereabouts()
   sold = book.history.last_where(record => record.month < revealed_until(house))?.copies.sold else 0
   KnownCopies {

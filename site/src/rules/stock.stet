@@ -27,6 +27,12 @@ pub fn Stock.whereabouts(self) -> Whereabouts {
   claim @printed
     == result.in_warehouse + result.in_transit + result.in_shops + result.sold + result.pulped
 
+  // Each is counted where it is. A van is in transit whichever way it's going.
+  claim result.in_warehouse == @in_warehouse and result.pulped == @pulped
+  claim result.in_transit == @accounts.sum(account => account.arriving + account.returning)
+  claim result.in_shops == @accounts.sum(account => account.on_shelf)
+  claim result.sold == @accounts.sum(account => account.sold)
+
   var in_transit = 0, in_shops = 0, sold = 0
   for at, account in @accounts {
     invariant in_transit + in_shops + sold == @accounts[..at].sum(done => done.copies_out())
@@ -41,6 +47,7 @@ pub fn Stock.whereabouts(self) -> Whereabouts {
 
 pub fn Stock.receive_printing(edit self, copies: Copies) {
   claim @printed == old @printed + copies and @in_warehouse == old @in_warehouse + copies
+  claim @accounts == old @accounts
 
   @printed += copies
   @in_warehouse += copies
@@ -48,15 +55,24 @@ pub fn Stock.receive_printing(edit self, copies: Copies) {
 
 pub fn Stock.pulp(edit self, copies: Copies) {
   require copies <= @in_warehouse
-  claim @printed == old @printed and @pulped == old @pulped + copies
+  claim @pulped == old @pulped + copies and @in_warehouse == old @in_warehouse - copies
+  claim @accounts == old @accounts
 
   @in_warehouse -= copies
   @pulped += copies
 }
 
+// Whether nothing has been printed or pulped since `before`, and no other shop has been touched.
+pub spec fn Stock.differs_only_at(self, before: Stock, shop: ShopId) -> Bool {
+  @printed == before.printed
+    and @pulped == before.pulped
+    and every id in 0..shop_count { id == shop or @accounts[id] == before.accounts[id] }
+}
+
 pub fn Stock.send(edit self, shop: ShopId, copies: Copies, price: Pence, now: Month) {
   require copies <= @in_warehouse
-  claim @printed == old @printed and @in_warehouse == old @in_warehouse - copies
+  claim @differs_only_at(old self, shop) and @in_warehouse == old @in_warehouse - copies
+  claim @accounts[shop].has_bought(old @accounts[shop], copies)
   claim @paid == old @paid + copies * price and @refunded == old @refunded
 
   @in_warehouse -= copies
@@ -66,7 +82,7 @@ pub fn Stock.send(edit self, shop: ShopId, copies: Copies, price: Pence, now: Mo
 
 // Ends the journeys to and from one shop, and returns what came back.
 pub fn Stock.unload(edit self, shop: ShopId) -> Trade {
-  claim @printed == old @printed and @in_warehouse == old @in_warehouse + result.copies
+  claim @differs_only_at(old self, shop) and @in_warehouse == old @in_warehouse + result.copies
   claim @paid == old @paid and @refunded == old @refunded + result.money
 
   back = @accounts[shop].unload()
@@ -76,14 +92,14 @@ pub fn Stock.unload(edit self, shop: ShopId) -> Trade {
 }
 
 pub fn Stock.sell(edit self, shop: ShopId, readers: Copies) -> Copies {
-  claim @printed == old @printed
+  claim @differs_only_at(old self, shop)
   claim result == min(readers, old @accounts[shop].on_shelf)
 
   @accounts[shop].sell(readers)
 }
 
 pub fn Stock.send_back(edit self, shop: ShopId, unwanted: Copies, now: Month) -> Copies {
-  claim @printed == old @printed
+  claim @differs_only_at(old self, shop)
 
   @accounts[shop].send_back(unwanted, now)
 }
