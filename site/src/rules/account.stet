@@ -33,18 +33,35 @@ pub spec fn Account.has_invoices_of(self, before: Account) -> Bool {
     and every i in 0..@parcels.size { @parcels[i].has_terms_of(before.parcels[i]) }
 }
 
+// The invoices are those of `before`, and then one for `copies`, unless that's none.
+pub spec fn Account.has_added_invoice(
+  self,
+  before: Account,
+  copies: Copies,
+  price: Int,
+  now: Month,
+) -> Bool {
+  count = before.parcels.size
+  @parcels.size == count + min(copies, 1)
+    and (every i in 0..count { @parcels[i].has_terms_of(before.parcels[i]) })
+    and every added in @parcels[count..] {
+      added.copies == copies and added.price == price and added.sent_in == now
+    }
+}
+
 // Whether this is `before` with some more copies on their way to it.
 pub spec fn Account.has_bought(self, before: Account, copies: Copies) -> Bool {
   @arriving == before.arriving + copies
     and @returning == before.returning
     and @on_shelf == before.on_shelf
     and @sold == before.sold
+    and @refunded == before.refunded
 }
 
 pub fn Account.buy(edit self, copies: Copies, price: Pence, now: Month) {
   claim @parcels == old @parcels + if copies > 0 { [Consignment(copies, price, now)] } else { [] }
-  claim @has_bought(old self, copies)
-  claim @paid == old @paid + copies * price and @refunded == old @refunded
+  claim @has_bought(old self, copies) and @has_added_invoice(old self, copies, price, now)
+  claim @paid == old @paid + copies * price
 
   if copies == 0 { return }
   @parcels.push(Consignment(copies, price, now))

@@ -4,7 +4,7 @@ import ./choices { Campaign, CoverPrice, PrintRun, Printing, Publicity }
 import ./figures { Figures }
 import ./manuscripts { Manuscript }
 import ./rationing { ration }
-import ./shop_month { ShopMonth }
+import ./shop_month { ShopMonth, halves_make_a_month }
 import ./shops { Shop }
 import ./stock { ShopId, Stock, Whereabouts, shop_count }
 import ./units { Copies, Month }
@@ -46,7 +46,11 @@ pub fn Book.new(manuscript: Manuscript) -> Book {
 
 pub fn Book.title(self) -> Str { @manuscript.work.title }
 
-pub fn Book.last_month(self) -> Figures { figures.total(@latest) }
+pub fn Book.last_month(self) -> Figures {
+  claim result.is_total_of(@latest)
+
+  figures.total(@latest)
+}
 
 pub fn Book.at_printer(self, now: Month) -> List<Printing> {
   @printings.filter(printing => printing.due() >= now).sorted_by(printing => printing.due())
@@ -95,13 +99,29 @@ pub spec fn Book.at_shop(self, id: ShopId) -> ShopMonth {
   ShopMonth { account: @stock.accounts[id], figures: @latest[id] }
 }
 
+// Whether the records add up to the money that changed hands, and end with the shops' own figures.
+pub spec fn Book.records_agree(self) -> Bool {
+  @history.sum(record => record.figures.takings) == @stock.paid
+    and @history.sum(record => record.figures.refunds) == @stock.refunded
+    and if @history.last() is some(record) { record.figures.is_total_of(@latest) }
+}
+
+// A shop pays the cover price of the day, less its own discount.
+spec fn Book.price_for(self, id: ShopId) -> Int {
+  @price.pence - @price.pence * Shop.all[id].discount / 100
+}
+
 // Whether this is `before` after the trade of the month `now`.
 pub spec fn Book.has_traded(self, before: Book, now: Month) -> Bool {
   // New copies come only from the printings that are due, and none is pulped.
   due = before.printings.filter(printing => printing.ordered_in + printing.run.months == now + 1)
   @stock.printed == before.stock.printed + due.sum(printing => printing.run.copies)
     and @stock.pulped == before.stock.pulped
-    and every id in 0..shop_count { @at_shop(id).has_moved_copies(before.at_shop(id)) }
+    and @stock.paid == before.stock.paid + @latest.sum(shop => shop.takings)
+    and @stock.refunded == before.stock.refunded + @latest.sum(shop => shop.refunds)
+    and every id in 0..shop_count {
+      @at_shop(id).has_traded(before.at_shop(id), before.price_for(id), now)
+    }
 }
 
 spec fn Book.differs_only_in_shops(self, before: Book) -> Bool {
@@ -111,8 +131,8 @@ spec fn Book.differs_only_in_shops(self, before: Book) -> Bool {
 }
 
 pub fn Book.trade(edit self, now: Month) {
-  proved require @is_recorded_until(now)
-  claim @is_recorded_until(now + 1)
+  proved require @is_recorded_until(now) and @records_agree()
+  claim @is_recorded_until(now + 1) and @records_agree()
   claim @has_traded(old self, now)
 
   @stock.receive_printing(@copies_due(now))
@@ -121,7 +141,16 @@ pub fn Book.trade(edit self, now: Month) {
 
   was_promoted = @campaign is not none and @age_in(now) is not none
   if @age_in(now) is some(age) { @open_shops(age, now) }
+  spec midway = self
+  prove every id in 0..shop_count { @at_shop(id).has_opened(old @at_shop(id)) }
+
   @fill_orders(now)
+  prove every id in 0..shop_count {
+    @at_shop(id).has_traded(old @at_shop(id), @price_for(id), now)
+  } by {
+    halves_make_a_month(old @at_shop(id), midway.at_shop(id), @at_shop(id), @price_for(id), now)
+  }
+
   if was_promoted { @count_down_campaign() }
   @history.push(Record {
     month: now,
@@ -140,11 +169,14 @@ fn Book.open_shops(edit self, age: Month, now: Month) {
   proved require @published_in is not none
   claim @differs_only_in_shops(old self)
   claim every id in 0..shop_count { @at_shop(id).has_opened(old @at_shop(id)) }
+  claim @stock.paid == old @stock.paid
+  claim @stock.refunded == old @stock.refunded + @latest.sum(shop => shop.refunds)
 
   boost = @campaign?.publicity.boost else 0
   readers = @manuscript.appeal.readers_by_shop(age, now, @price.pull * (100 + boost) / 100)
   for shop in 0..shop_count {
     invariant every id in 0..shop { @at_shop(id).has_opened(old @at_shop(id)) }
+    invariant @stock.refunded == old @stock.refunded + @latest[..shop].sum(done => done.refunds)
     invariant every id in shop..shop_count { @at_shop(id) == old @at_shop(id) }
 
     back = @stock.unload(shop)
@@ -166,7 +198,13 @@ fn Book.open_shops(edit self, age: Month, now: Month) {
 fn Book.fill_orders(edit self, now: Month) {
   proved require @published_in is not none
   claim @differs_only_in_shops(old self)
-  claim every id in 0..shop_count { @at_shop(id).has_ordered(old @at_shop(id)) }
+  claim every id in 0..shop_count {
+    @at_shop(id).has_ordered(old @at_shop(id), @price_for(id), now)
+  }
+
+  claim @stock.paid == old @stock.paid + @latest.sum(shop => shop.takings)
+  claim @stock.refunded == old @stock.refunded
+  claim @latest.sum(shop => shop.refunds) == old @latest.sum(shop => shop.refunds)
 
   // Each order comes from that shop's own buyer and shelf, and no more than that is sent.
   claim every id in 0..shop_count {
@@ -176,7 +214,11 @@ fn Book.fill_orders(edit self, now: Month) {
 
   orders = List.filled_by(shop_count, id => @buyers[id].order(@stock.accounts[id].on_shelf))
   for id, sent in ration(@stock.in_warehouse, orders) {
-    invariant every done in 0..id { @at_shop(done).has_ordered(old @at_shop(done)) }
+    invariant every done in 0..id {
+      @at_shop(done).has_ordered(old @at_shop(done), @price_for(done), now)
+    }
+
+    invariant @stock.paid == old @stock.paid + @latest[..id].sum(done => done.takings)
     invariant every next in id..shop_count { @at_shop(next) == old @at_shop(next) }
 
     price = Shop.all[id].trade_price(@price.pence)

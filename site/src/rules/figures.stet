@@ -15,7 +15,20 @@ pub data Figures {
   refunds: Pence = 0,
 }
 
+pub spec fn Figures.is_total_of(self, parts: [Figures]) -> Bool {
+  @readers == parts.sum(part => part.readers)
+    and @sold == parts.sum(part => part.sold)
+    and @ordered == parts.sum(part => part.ordered)
+    and @sent == parts.sum(part => part.sent)
+    and @sent_back == parts.sum(part => part.sent_back)
+    and @returned == parts.sum(part => part.returned)
+    and @takings == parts.sum(part => part.takings)
+    and @refunds == parts.sum(part => part.refunds)
+}
+
 pub fn total(parts: [Figures]) -> Figures {
+  claim result.is_total_of(parts)
+
   Figures {
     readers: parts.sum(part => part.readers),
     sold: parts.sum(part => part.sold),

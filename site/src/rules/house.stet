@@ -53,6 +53,9 @@ pub type House {
   // No book misses a month's trade, or has it twice.
   claim every book in @books { book.is_recorded_until(@month) }
 
+  // So the takings and refunds in the books' records are the ones that reached and left the cash.
+  claim every book in @books { book.records_agree() }
+
 // The first months are played for you. Two cautious printings have sold into the shops and run out.
 pub fn House.new(seed: Int) -> House {
   var house = House { seed, books: [Book(manuscripts.first_novel(seed))] }
@@ -134,6 +137,12 @@ fn House.sign(edit self, take manuscript: Manuscript) {
 fn House.end_month(edit self) {
   claim @month == old @month + 1 and @books.size == old @books.size
   claim every id, book in old @books { @books[id].has_traded(book, old @month) }
+  claim @cash
+    == old @cash
+      + @books.sum(
+        book => book.latest.sum(shop => shop.takings) - book.latest.sum(shop => shop.refunds)
+      )
+      - @expenses[old @expenses.size..].sum(bill => bill.amount)
 
   cash_during_month = @cash
   for edit book in @books {

@@ -2,6 +2,7 @@
 // it for every book.
 import ./account { Account }
 import ./figures { Figures }
+import ./units { Month }
 
 // One shop's part in one book, and what the latest month's figures say of it.
 pub spec data ShopMonth { account: Account, figures: Figures }
@@ -17,14 +18,54 @@ pub spec fn ShopMonth.has_moved_copies(self, before: ShopMonth) -> Bool {
     and @account.arriving == @figures.sent
 }
 
+// The refund in the figures is the one that the account paid out, with each copy at the price on
+// its own invoice.
+pub spec fn ShopMonth.is_refunded(self, before: ShopMonth) -> Bool {
+  @figures.refunds == before.account.parcels.sum(parcel => parcel.returning * parcel.price)
+    and @account.refunded == before.account.refunded + @figures.refunds
+}
+
+// What was sent is on one new invoice at `price`, which is paid, and the older invoices stand.
+pub spec fn ShopMonth.is_charged(self, before: ShopMonth, price: Int, now: Month) -> Bool {
+  @figures.takings == @figures.sent * price
+    and @account.paid == before.account.paid + @figures.takings
+    and @account.has_added_invoice(before.account, @figures.sent, price, now)
+}
+
+pub spec fn ShopMonth.has_traded(self, before: ShopMonth, price: Int, now: Month) -> Bool {
+  opaque
+
+  @has_moved_copies(before) and @is_refunded(before) and @is_charged(before, price, now)
+}
+
 // The month's first half, in which the shop sells and sends back, but hasn't yet ordered.
 pub spec fn ShopMonth.has_opened(self, before: ShopMonth) -> Bool {
-  @figures.sent == 0 and @has_moved_copies(before)
+  opaque
+
+  @figures.sent == 0
+    and @has_moved_copies(before)
+    and @is_refunded(before)
+    and @account.paid == before.account.paid
+    and @account.has_invoices_of(before.account)
 }
 
 // The second half, in which it orders and is sent what can be spared.
-pub spec fn ShopMonth.has_ordered(self, before: ShopMonth) -> Bool {
+pub spec fn ShopMonth.has_ordered(self, before: ShopMonth, price: Int, now: Month) -> Bool {
+  opaque
+
   (ordered, sent, takings) = (@figures.ordered, @figures.sent, @figures.takings)
   @figures == Figures { ..before.figures, ordered, sent, takings }
     and @account.has_bought(before.account, sent)
+    and @is_charged(before, price, now)
+}
+
+pub proof fn halves_make_a_month(
+  before: ShopMonth,
+  midway: ShopMonth,
+  after: ShopMonth,
+  price: Int,
+  now: Month,
+) {
+  require midway.has_opened(before) and after.has_ordered(midway, price, now)
+  claim after.has_traded(before, price, now)
 }

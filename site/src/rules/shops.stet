@@ -36,6 +36,11 @@ claim every shop: Shop { 35 <= shop.discount <= 50 }
 
 pub fn Shop.id(self) -> ShopId { Int(self) }
 
-pub fn Shop.trade_price(self, cover_price: Pence) -> Pence { cover_price * (100 - @discount) / 100 }
+pub fn Shop.trade_price(self, cover_price: Pence) -> Pence {
+  // A cover price is in whole pounds, so no fraction of a penny is lost.
+  claim if cover_price % 100 == 0 { result == cover_price - cover_price * @discount / 100 }
+
+  cover_price * (100 - @discount) / 100
+}
 
 expect Shop.albion.trade_price(1200) == 696
