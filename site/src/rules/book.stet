@@ -3,6 +3,7 @@ import ./buyer { Buyer }
 import ./choices { Campaign, CoverPrice, PrintRun, Printing, Publicity }
 import ./figures { Figures }
 import ./manuscripts { Manuscript }
+import ./memory { Memory }
 import ./rationing { ration }
 import ./shop_month { ShopMonth, halves_make_a_month }
 import ./shops { Shop }
@@ -39,6 +40,12 @@ pub type Book {
 
 pub fn Book.new(manuscript: Manuscript) -> Book {
   claim result.stock.printed == 0 and result.net_takings() == 0
+
+  // A shop's first guess goes by the author's fame, and not by the book's hidden appeal.
+  claim every id, shop in Shop.all {
+    pace = manuscript.fame.reach * shop.share / 100 * 10
+    result.at_shop(id).memory == Memory { greed: shop.greed, pace, alarm: 0 }
+  }
 
   reach = manuscript.fame.reach
   Book { manuscript, buyers: Shop.all.map(shop => Buyer(shop.greed, reach * shop.share / 100)) }
@@ -96,7 +103,7 @@ pub spec fn Book.is_recorded_until(self, now: Int) -> Bool {
 }
 
 pub spec fn Book.at_shop(self, id: ShopId) -> ShopMonth {
-  ShopMonth { account: @stock.accounts[id], figures: @latest[id] }
+  ShopMonth { account: @stock.accounts[id], memory: @buyers[id].memory(), figures: @latest[id] }
 }
 
 // Whether the records add up to the money that changed hands, and end with the shops' own figures.
@@ -106,6 +113,11 @@ pub spec fn Book.records_agree(self) -> Bool {
     and if @history.last() is some(record) { record.figures.is_total_of(@latest) }
 }
 
+// What the latest month's figures say that the shops paid, less their refunds.
+pub spec fn Book.latest_takings(self) -> Int {
+  @latest.sum(shop => shop.takings) - @latest.sum(shop => shop.refunds)
+}
+
 // A shop pays the cover price of the day, less its own discount.
 spec fn Book.price_for(self, id: ShopId) -> Int {
   @price.pence - @price.pence * Shop.all[id].discount / 100
@@ -113,15 +125,22 @@ spec fn Book.price_for(self, id: ShopId) -> Int {
 
 // Whether this is `before` after the trade of the month `now`.
 pub spec fn Book.has_traded(self, before: Book, now: Month) -> Bool {
+  opaque
+
   // New copies come only from the printings that are due, and none is pulped.
   due = before.printings.filter(printing => printing.ordered_in + printing.run.months == now + 1)
   @stock.printed == before.stock.printed + due.sum(printing => printing.run.copies)
     and @stock.pulped == before.stock.pulped
     and @stock.paid == before.stock.paid + @latest.sum(shop => shop.takings)
     and @stock.refunded == before.stock.refunded + @latest.sum(shop => shop.refunds)
-    and every id in 0..shop_count {
-      @at_shop(id).has_traded(before.at_shop(id), before.price_for(id), now)
-    }
+    and if @stock.printed == 0 { self == before } else { @shops_have_traded(before, now) }
+}
+
+spec fn Book.shops_have_traded(self, before: Book, now: Month) -> Bool {
+  was_on_sale = before.published_in is not none
+  every id in 0..shop_count {
+    @at_shop(id).has_traded(before.at_shop(id), was_on_sale, before.price_for(id), now)
+  }
 }
 
 spec fn Book.differs_only_in_shops(self, before: Book) -> Bool {
@@ -142,13 +161,21 @@ pub fn Book.trade(edit self, now: Month) {
   was_promoted = @campaign is not none and @age_in(now) is not none
   if @age_in(now) is some(age) { @open_shops(age, now) }
   spec midway = self
-  prove every id in 0..shop_count { @at_shop(id).has_opened(old @at_shop(id)) }
+  spec was_on_sale = (old @published_in) is not none
+  prove every id in 0..shop_count { @at_shop(id).has_opened(old @at_shop(id), was_on_sale) }
 
   @fill_orders(now)
   prove every id in 0..shop_count {
-    @at_shop(id).has_traded(old @at_shop(id), @price_for(id), now)
+    @at_shop(id).has_traded(old @at_shop(id), was_on_sale, @price_for(id), now)
   } by {
-    halves_make_a_month(old @at_shop(id), midway.at_shop(id), @at_shop(id), @price_for(id), now)
+    halves_make_a_month(
+      old @at_shop(id),
+      midway.at_shop(id),
+      @at_shop(id),
+      was_on_sale,
+      @price_for(id),
+      now,
+    )
   }
 
   if was_promoted { @count_down_campaign() }
@@ -168,14 +195,14 @@ pub fn Book.copies_due(self, month: Month) -> Copies {
 fn Book.open_shops(edit self, age: Month, now: Month) {
   proved require @published_in is not none
   claim @differs_only_in_shops(old self)
-  claim every id in 0..shop_count { @at_shop(id).has_opened(old @at_shop(id)) }
+  claim every id in 0..shop_count { @at_shop(id).has_opened(old @at_shop(id), true) }
   claim @stock.paid == old @stock.paid
   claim @stock.refunded == old @stock.refunded + @latest.sum(shop => shop.refunds)
 
   boost = @campaign?.publicity.boost else 0
   readers = @manuscript.appeal.readers_by_shop(age, now, @price.pull * (100 + boost) / 100)
   for shop in 0..shop_count {
-    invariant every id in 0..shop { @at_shop(id).has_opened(old @at_shop(id)) }
+    invariant every id in 0..shop { @at_shop(id).has_opened(old @at_shop(id), true) }
     invariant @stock.refunded == old @stock.refunded + @latest[..shop].sum(done => done.refunds)
     invariant every id in shop..shop_count { @at_shop(id) == old @at_shop(id) }
 
@@ -205,12 +232,6 @@ fn Book.fill_orders(edit self, now: Month) {
   claim @stock.paid == old @stock.paid + @latest.sum(shop => shop.takings)
   claim @stock.refunded == old @stock.refunded
   claim @latest.sum(shop => shop.refunds) == old @latest.sum(shop => shop.refunds)
-
-  // Each order comes from that shop's own buyer and shelf, and no more than that is sent.
-  claim every id in 0..shop_count {
-    @latest[id].sent <= @latest[id].ordered
-      and @latest[id].ordered == (old @buyers)[id].order((old @stock).accounts[id].on_shelf)
-  }
 
   orders = List.filled_by(shop_count, id => @buyers[id].order(@stock.accounts[id].on_shelf))
   for id, sent in ration(@stock.in_warehouse, orders) {

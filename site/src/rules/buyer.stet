@@ -1,5 +1,6 @@
 // How a shop decides what to order. A Buyer is only ever told of its own shop's sales, stock and
 // deliveries. It can't see the readers, the publicity, the warehouse or another shop.
+import ./memory { Memory }
 import ./units { Copies }
 
 // A shop orders enough for two months, and sends back what it can't sell in three.
@@ -18,15 +19,25 @@ pub type Buyer {
   pub readonly alarm: Alarm = 0,
 }
 
+pub spec fn Buyer.memory(self) -> Memory { Memory { greed: @greed, pace: @pace, alarm: @alarm } }
+
 // A new book has no sales yet, so the shop goes by what such a book usually sells there.
 pub fn Buyer.new(greed: Greed, usual_sales: Copies) -> Buyer {
-  claim result.alarm == 0
+  claim result.memory() == Memory { greed, pace: usual_sales * 10, alarm: 0 }
 
   Buyer { greed, pace: usual_sales * 10 }
 }
 
 pub fn Buyer.note_sales(edit self, sold: Copies, left_on_shelf: Copies) {
+  claim @memory() == (old @memory()).after_sales(sold, left_on_shelf)
   claim @alarm == old @alarm
+
+  // With copies to spare, its estimate moves toward what it sold. Sold out, it expects more.
+  claim if left_on_shelf > 0 {
+    min(old @pace, sold * 10) <= @pace <= max(old @pace, sold * 10)
+  } else {
+    @pace > sold * 10 or sold == 0
+  }
 
   // An empty shelf hides how many more would have sold, so the shop guesses half as many again.
   @pace = if left_on_shelf == 0 { max(sold * 15, @pace * 9 / 10) } else { (@pace + sold * 10) / 2 }
@@ -36,6 +47,7 @@ pub fn Buyer.note_delivery(edit self, ordered: Copies, sent: Copies) {
   // Only a short delivery alarms a shop, and every one does, up to the limit.
   claim if sent < ordered { @alarm > old @alarm or @alarm == 100 } else { @alarm <= old @alarm / 2 }
   claim @pace == old @pace
+  claim @memory() == (old @memory()).after_delivery(ordered, sent)
 
   if sent < ordered {
     @alarm = min(100, @alarm + (40 * (ordered - sent)).ceil_div(ordered))
@@ -50,6 +62,7 @@ pub fn Buyer.need(self, in_stock: Copies) -> Copies {
 }
 
 pub fn Buyer.order(self, in_stock: Copies) -> Copies {
+  claim result == @memory().order(in_stock)
   claim @need(in_stock) <= result <= @need(in_stock) * @greed
 
   // It exaggerates exactly when it needs copies and remembers a shortage.
@@ -60,6 +73,8 @@ pub fn Buyer.order(self, in_stock: Copies) -> Copies {
 }
 
 pub fn Buyer.surplus(self, in_stock: Copies) -> Copies {
+  claim result == @memory().surplus(in_stock)
+
   // A shop never sends back copies only to order them again in the same breath.
   claim if result > 0 { @need(in_stock - result) == 0 }
 

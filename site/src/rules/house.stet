@@ -139,18 +139,11 @@ fn House.end_month(edit self) {
   claim every id, book in old @books { @books[id].has_traded(book, old @month) }
   claim @cash
     == old @cash
-      + @books.sum(
-        book => book.latest.sum(shop => shop.takings) - book.latest.sum(shop => shop.refunds)
-      )
+      + @books.sum(book => book.latest_takings())
       - @expenses[old @expenses.size..].sum(bill => bill.amount)
 
   cash_during_month = @cash
-  for edit book in @books {
-    before = book.net_takings()
-    book.trade(@month)
-    @cash += book.net_takings() - before
-  }
-
+  @cash += trade(edit @books, @month)
   bills = costs.monthly_bills(@books, cash_during_month, @month)
   @cash -= bills.sum(bill => bill.amount)
   @expenses.extend(bills)
@@ -161,6 +154,29 @@ fn House.end_month(edit self) {
   if round != manuscripts.round_in(@month - 1) {
     @offers = if round is some(number) { manuscripts.offers(@seed, number) } else { [] }
   }
+}
+
+// Returns what the shops paid, less what they were refunded.
+fn trade(edit books: List<Book>, now: Month) -> Int {
+  proved require every book in books { book.is_recorded_until(now) and book.records_agree() }
+  claim every book in books { book.is_recorded_until(now + 1) and book.records_agree() }
+  claim books.size == old books.size
+  claim every id, book in old books { books[id].has_traded(book, now) }
+  claim result
+    == books.sum(book => book.stock.paid - book.stock.refunded)
+      - (old books).sum(book => book.stock.paid - book.stock.refunded)
+  claim result == books.sum(book => book.latest_takings())
+
+  var takings = 0
+  for at, edit book in books {
+    invariant every id in 0..at { books[id].has_traded((old books)[id], now) }
+
+    before = book.net_takings()
+    book.trade(now)
+    takings += book.net_takings() - before
+  }
+
+  takings
 }
 
 table next_standing(standing: Standing, is_within_limit: Bool, is_time_up: Bool) -> Standing {

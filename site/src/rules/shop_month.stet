@@ -2,13 +2,14 @@
 // it for every book.
 import ./account { Account }
 import ./figures { Figures }
+import ./memory { Memory }
 import ./units { Month }
 
 // One shop's part in one book, and what the latest month's figures say of it.
-pub spec data ShopMonth { account: Account, figures: Figures }
+pub spec data ShopMonth { account: Account, memory: Memory, figures: Figures }
 
 // Each copy moves on to the next place, and the figures count just the copies that moved.
-pub spec fn ShopMonth.has_moved_copies(self, before: ShopMonth) -> Bool {
+spec fn ShopMonth.has_moved_copies(self, before: ShopMonth) -> Bool {
   on_sale = before.account.on_shelf + before.account.arriving
   @figures.returned == before.account.returning
     and @figures.sold == min(@figures.readers, on_sale)
@@ -20,26 +21,57 @@ pub spec fn ShopMonth.has_moved_copies(self, before: ShopMonth) -> Bool {
 
 // The refund in the figures is the one that the account paid out, with each copy at the price on
 // its own invoice.
-pub spec fn ShopMonth.is_refunded(self, before: ShopMonth) -> Bool {
+spec fn ShopMonth.is_refunded(self, before: ShopMonth) -> Bool {
   @figures.refunds == before.account.parcels.sum(parcel => parcel.returning * parcel.price)
     and @account.refunded == before.account.refunded + @figures.refunds
 }
 
 // What was sent is on one new invoice at `price`, which is paid, and the older invoices stand.
-pub spec fn ShopMonth.is_charged(self, before: ShopMonth, price: Int, now: Month) -> Bool {
+spec fn ShopMonth.is_charged(self, before: ShopMonth, price: Int, now: Month) -> Bool {
   @figures.takings == @figures.sent * price
     and @account.paid == before.account.paid + @figures.takings
     and @account.has_added_invoice(before.account, @figures.sent, price, now)
 }
 
-pub spec fn ShopMonth.has_traded(self, before: ShopMonth, price: Int, now: Month) -> Bool {
+// The shop's memory once it has counted its own sales and shelf. There are none to count in the
+// month that a book first goes out.
+spec fn ShopMonth.recall(self, before: ShopMonth, was_on_sale: Bool) -> Memory {
+  if not was_on_sale { return before.memory }
+  before.memory.after_sales(@figures.sold, @account.on_shelf + @figures.sent_back)
+}
+
+// It sends back no more than that memory says is spare.
+spec fn ShopMonth.is_cleared_by(self, memory: Memory) -> Bool {
+  @figures.sent_back == 0
+    or @figures.sent_back <= memory.surplus(@account.on_shelf + @figures.sent_back)
+}
+
+// It orders by that memory and its own shelf, is sent no more, and remembers what it was sent.
+spec fn ShopMonth.is_ordered_by(self, memory: Memory) -> Bool {
+  @figures.ordered == memory.order(@account.on_shelf)
+    and @figures.sent <= @figures.ordered
+    and @memory == memory.after_delivery(@figures.ordered, @figures.sent)
+}
+
+// The whole month. Shops order from their own sales and past shortages, and learn nothing else.
+pub spec fn ShopMonth.has_traded(
+  self,
+  before: ShopMonth,
+  was_on_sale: Bool,
+  price: Int,
+  now: Month,
+) -> Bool {
   opaque
 
-  @has_moved_copies(before) and @is_refunded(before) and @is_charged(before, price, now)
+  @has_moved_copies(before)
+    and @is_refunded(before)
+    and @is_charged(before, price, now)
+    and @is_cleared_by(@recall(before, was_on_sale))
+    and @is_ordered_by(@recall(before, was_on_sale))
 }
 
 // The month's first half, in which the shop sells and sends back, but hasn't yet ordered.
-pub spec fn ShopMonth.has_opened(self, before: ShopMonth) -> Bool {
+pub spec fn ShopMonth.has_opened(self, before: ShopMonth, was_on_sale: Bool) -> Bool {
   opaque
 
   @figures.sent == 0
@@ -47,6 +79,8 @@ pub spec fn ShopMonth.has_opened(self, before: ShopMonth) -> Bool {
     and @is_refunded(before)
     and @account.paid == before.account.paid
     and @account.has_invoices_of(before.account)
+    and @memory == @recall(before, was_on_sale)
+    and @is_cleared_by(@memory)
 }
 
 // The second half, in which it orders and is sent what can be spared.
@@ -57,15 +91,17 @@ pub spec fn ShopMonth.has_ordered(self, before: ShopMonth, price: Int, now: Mont
   @figures == Figures { ..before.figures, ordered, sent, takings }
     and @account.has_bought(before.account, sent)
     and @is_charged(before, price, now)
+    and @is_ordered_by(before.memory)
 }
 
 pub proof fn halves_make_a_month(
   before: ShopMonth,
   midway: ShopMonth,
   after: ShopMonth,
+  was_on_sale: Bool,
   price: Int,
   now: Month,
 ) {
-  require midway.has_opened(before) and after.has_ordered(midway, price, now)
-  claim after.has_traded(before, price, now)
+  require midway.has_opened(before, was_on_sale) and after.has_ordered(midway, price, now)
+  claim after.has_traded(before, was_on_sale, price, now)
 }
