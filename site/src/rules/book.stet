@@ -40,6 +40,7 @@ pub type Book {
 
 pub fn Book.new(manuscript: Manuscript) -> Book {
   claim result.stock.printed == 0 and result.net_takings() == 0
+  claim result.manuscript == manuscript
 
   // A shop's first guess goes by the author's fame, and not by the book's hidden appeal.
   claim every id, shop in Shop.all {
@@ -79,6 +80,14 @@ pub fn Book.age_in(self, month: Month) -> Month? { Month.of(month - try @publish
 
 // What the shops have paid for this book, less what they've been refunded.
 pub fn Book.net_takings(self) -> Int { @stock.paid - @stock.refunded }
+
+// Whether the two differ at most in what the player decides: the printings, the campaign, the price
+// and the copies that are pulped.
+pub spec fn Book.has_trade_of(self, other: Book) -> Bool {
+  self == Book { ..other, printings: @printings, campaign: @campaign, price: @price, stock: @stock }
+    and @stock.printed == other.stock.printed
+    and @stock.accounts == other.stock.accounts
+}
 
 pub fn Book.order_printing(edit self, run: PrintRun, now: Month) {
   @printings.push(Printing { run, ordered_in: now })
@@ -131,6 +140,7 @@ pub spec fn Book.has_traded(self, before: Book, now: Month) -> Bool {
   due = before.printings.filter(printing => printing.ordered_in + printing.run.months == now + 1)
   @stock.printed == before.stock.printed + due.sum(printing => printing.run.copies)
     and @stock.pulped == before.stock.pulped
+    and (@manuscript, @printings, @price) == (before.manuscript, before.printings, before.price)
     and @stock.paid == before.stock.paid + @latest.sum(shop => shop.takings)
     and @stock.refunded == before.stock.refunded + @latest.sum(shop => shop.refunds)
     and if @stock.printed == 0 { self == before } else { @shops_have_traded(before, now) }

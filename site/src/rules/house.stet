@@ -4,6 +4,7 @@ import ./calendar { closing_month, opening_month }
 import ./choices { CoverPrice, PrintRun, Publicity }
 import ./costs { Cost, Expense }
 import ./manuscripts { Fame, Manuscript }
+import ./outcomes { has_followed, is_allowed, price_of }
 import ./shops { Shop }
 import ./units { Copies, Month, Pence }
 
@@ -56,6 +57,9 @@ pub type House {
   // So the takings and refunds in the books' records are the ones that reached and left the cash.
   claim every book in @books { book.records_agree() }
 
+  // A move names a manuscript by its author's fame.
+  claim every at, offer in @offers { Int(offer.fame) == at }
+
 // The first months are played for you. Two cautious printings have sold into the shops and run out.
 pub fn House.new(seed: Int) -> House {
   var house = House { seed, books: [Book(manuscripts.first_novel(seed))] }
@@ -76,6 +80,8 @@ pub fn House.spendable(self) -> Int { @cash + @overdraft_limit() }
 
 // Returns why a move can't be made, or none if it can.
 pub fn House.refusal(self, move: Move) -> Refusal? {
+  claim (result is none) == is_allowed(move, self)
+
   if @is_over() { return :game_over }
   match move {
     :print(id, _) | :promote(id, _) | :reprice(id, _) | :pulp(id, _)
@@ -99,6 +105,36 @@ fn House.refusal_to_pay(self, amount: Pence) -> Refusal? {
 pub fn House.play(edit self, move: Move) fails Refusal {
   claim if fails { identical(self, old self) }
   claim if old @is_over() { fails } else if move is :end_month { succeeds }
+  claim succeeds == is_allowed(move, old self)
+
+  // A move changes only the book that it names, and the month's end trades every book.
+  claim if succeeds {
+    @books.size == old @books.size + (if move is :sign(_) { 1 } else { 0 })
+      and every id, book in old @books { has_followed(@books[id], book, id, move, old @month) }
+  }
+
+  claim if succeeds and move is :sign(fame) {
+    @books.last() is some(book)
+      and book.manuscript.fame == fame
+      and (old @offers).has(book.manuscript)
+  }
+
+  claim if succeeds and move is :end_month {
+    @has_ended_month(old self)
+  } else if succeeds {
+    @cash == old @cash - price_of(move, old self)
+      and @month == old @month
+      and @standing == old @standing
+  }
+
+  // A visit lasts for the month, and signing one manuscript loses the others.
+  claim if succeeds and move is :visit(shop) {
+    @visited == shop
+  } else if succeeds {
+    @visited == if move is :end_month { none } else { old @visited }
+  }
+
+  claim if succeeds and move is :sign(_) { @offers.is_empty() }
 
   if @refusal(move) is some(refusal) { fail refusal }
   match move {
@@ -134,13 +170,22 @@ fn House.sign(edit self, take manuscript: Manuscript) {
   @offers.clear()
 }
 
+spec fn House.has_ended_month(self, before: House) -> Bool {
+  is_overdrawn = @cash + costs.credit(@books, @month) < 0
+  @month == before.month + 1
+    and @cash
+      == before.cash
+        + @books.sum(book => book.latest_takings())
+        - costs.running_costs(@books, before.cash)
+    // Only a second month-end running beyond the overdraft closes the house before its time.
+    and (@standing is :bankrupt) == (is_overdrawn and before.standing is :warned)
+    and (@standing is :warned) == (is_overdrawn and not @is_over())
+    and @is_over() == (@standing is :bankrupt or @month >= 60)
+}
+
 fn House.end_month(edit self) {
-  claim @month == old @month + 1 and @books.size == old @books.size
+  claim @has_ended_month(old self) and @books.size == old @books.size
   claim every id, book in old @books { @books[id].has_traded(book, old @month) }
-  claim @cash
-    == old @cash
-      + @books.sum(book => book.latest_takings())
-      - @expenses[old @expenses.size..].sum(bill => bill.amount)
 
   cash_during_month = @cash
   @cash += trade(edit @books, @month)

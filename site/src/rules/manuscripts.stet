@@ -39,6 +39,8 @@ pub fn next_round_after(month: Month) -> Month? {
 
 // Returns one manuscript for each level of fame.
 pub fn offers(seed: Int, round: Int) -> List<Manuscript> {
+  claim result.size == 3 and every at, offer in result { Int(offer.fame) == at }
+
   var dealer = random.new(seed), luck = random.stream(seed, round + 1)
   pile = dealer.sample(slush_pile.works, round_count * Fame.all.size)
   Fame.all.map(fame => appraise(pile[round * Fame.all.size + Int(fame)], fame, edit luck))

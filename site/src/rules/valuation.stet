@@ -10,6 +10,14 @@ const pence_per_steady_reader = 300
 pub data Valuation { cash: Int, owed_to_shops: Int, steady_readers: Int }
 
 pub fn Valuation.of(house: House) -> Valuation {
+  // Once the shops are paid off, the house keeps the price of each copy that was sold, and no more.
+  claim result.cash == house.cash
+  claim result.owed_to_shops
+    == house.books.sum(book => book.stock.accounts.sum(it => it.parcels.sum(unearned)))
+
+  // Every book's readers count.
+  claim result.steady_readers == house.books.sum(book => readers_if_known(book, house.month) else 0)
+
   Valuation {
     cash: house.cash,
     owed_to_shops: house.books.sum(
@@ -18,6 +26,13 @@ pub fn Valuation.of(house: House) -> Valuation {
     steady_readers: house.books.sum(book => steady_readers(book, house.month)),
   }
 }
+
+spec fn unearned(parcel: Consignment) -> Int {
+  parcel.paid - parcel.refunded - parcel.sold * parcel.price
+}
+
+// A claim can only add up a call that might overflow if its result is optional.
+fn readers_if_known(book: Book, now: Month) -> Copies? { steady_readers(book, now) }
 
 pub fn Valuation.goodwill(self) -> Int { @steady_readers * pence_per_steady_reader }
 
