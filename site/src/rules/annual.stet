@@ -3,11 +3,17 @@ import ./book { Book, Record }
 import ./costs { Cost }
 import ./figures { Figures }
 import ./house { House, founding_cash }
-import ./knowledge { revealed_until }
+import ./knowledge { is_out, revealed_until }
 import ./units { Month }
 
 // A year that bankruptcy cut short has a report too.
-pub fn years_reported(house: House) -> Int { revealed_until(house).ceil_div(12) }
+pub fn years_reported(house: House) -> Int {
+  claim every month: Month {
+    if month % 12 == 0 { is_out(month, house) == (month / 12 < result) }
+  }
+
+  revealed_until(house).ceil_div(12)
+}
 
 pub table Outcome | label: Str {
   hit             | "A real hit"
@@ -19,24 +25,58 @@ pub table Outcome | label: Str {
 
 pub data Entry { id: Int, title: Text, figures: Figures, in_shops: Int, outcome: Outcome }
 
+// The part of a book's year that the player may see.
+spec fn shown(book: Book, year: Int, house: House) -> [Record] {
+  book.history.filter(record => record.month / 12 + 1 == year and is_out(record.month, house))
+}
+
+spec fn Entry.is_true_of(self, house: House, year: Int) -> Bool {
+  opaque
+
+  book = house.books.get(@id) else return false
+  records = shown(book, year, house)
+  last = records.last() else return false
+  @figures.is_total_of(records.map(record => record.figures)) and @in_shops == last.copies.in_shops
+}
+
 // Returns the books that traded in a year, with the most read first.
 pub fn ranking(house: House, year: Int) -> List<Entry> {
+  // There's nothing for a year until it or the game has ended, and then no book is left out.
+  claim if not house.is_over() and year > house.month / 12 { result.is_empty() }
+  claim every entry in result { entry.is_true_of(house, year) }
+  claim every id, book in house.books {
+    shown(book, year, house).is_empty() or any entry in result { entry.id == id }
+  }
+
+  claim every i in 1..result.size { result[i - 1].figures.readers >= result[i].figures.readers }
+
   var entries = List<Entry>()
-  for id, book in house.books {
-    records = book.history.filter(record => record.month / 12 + 1 == year)
-    last = records.last() else continue
-    total = figures.total(records.map(record => record.figures))
-    outcome = judge(book, records, total)
-    entries.push(Entry {
-      id,
-      title: book.title(),
-      figures: total,
-      in_shops: last.copies.in_shops,
-      outcome,
-    })
+  for id in 0..house.books.size {
+    invariant every entry in entries { entry.is_true_of(house, year) }
+    invariant every done in 0..id {
+      shown(house.books[done], year, house).is_empty() or any entry in entries { entry.id == done }
+    }
+
+    if entry_for(house, id, year) is some(entry) { entries.push(entry) }
   }
 
   entries.sorted_by(entry => -entry.figures.readers)
+}
+
+fn entry_for(house: House, id: Int, year: Int) -> Entry? {
+  require 0 <= id < house.books.size
+  claim (result is none) == shown(house.books[id], year, house).is_empty()
+  claim if result is some(entry) { entry.id == id and entry.is_true_of(house, year) }
+
+  book = house.books[id]
+  until = revealed_until(house)
+  records = book.history.filter(record => record.month / 12 + 1 == year and record.month < until)
+  prove records == shown(book, year, house)
+
+  last = try records.last()
+  total = figures.total(records.map(record => record.figures))
+  outcome = judge(book, records, total)
+  Entry { id, title: book.title(), figures: total, in_shops: last.copies.in_shops, outcome }
 }
 
 fn judge(book: Book, records: [Record], total: Figures) -> Outcome {

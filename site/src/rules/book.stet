@@ -143,7 +143,19 @@ pub spec fn Book.has_traded(self, before: Book, now: Month) -> Bool {
     and (@manuscript, @printings, @price) == (before.manuscript, before.printings, before.price)
     and @stock.paid == before.stock.paid + @latest.sum(shop => shop.takings)
     and @stock.refunded == before.stock.refunded + @latest.sum(shop => shop.refunds)
-    and if @stock.printed == 0 { self == before } else { @shops_have_traded(before, now) }
+    and if @stock.printed == 0 {
+      self == before
+    } else {
+      @shops_have_traded(before, now) and @has_added_record(before)
+    }
+}
+
+// Earlier records stand, and the new one has the shops' figures and shelves.
+spec fn Book.has_added_record(self, before: Book) -> Bool {
+  record = @history.last() else return false
+  @history == before.history + [record]
+    and record.figures.is_total_of(@latest)
+    and record.copies.in_shops == @stock.accounts.sum(account => account.on_shelf)
 }
 
 spec fn Book.shops_have_traded(self, before: Book, now: Month) -> Bool {

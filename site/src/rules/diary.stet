@@ -27,6 +27,14 @@ pub fn Diary.last_decision(self) -> Int? {
 }
 
 pub fn Diary.undo(edit self) {
+  // Undo is no way to peek. It takes back no visit, and nothing from a month that has ended.
+  claim @seed == old @seed
+  claim @moves == old @moves or any at in 0..old @moves.size {
+    @moves == (old @moves).without(at)
+      and (old @moves)[at] is not :visit(_)
+      and not (old @moves)[at..].has(:end_month)
+  }
+
   if @last_decision() is some(at) { _ = @moves.remove(at) }
 }
 

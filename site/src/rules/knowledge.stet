@@ -1,8 +1,14 @@
 // What the player is allowed to know. Orders and returns are known at once, but readers and sales
 // only when the year's chart comes out.
-import ./book { Book }
+import ./book { Book, Record }
 import ./house { House }
 import ./units { Copies, Month }
+
+// The rule, for the claims: a month's readers and sales are out once its year or the game has
+// ended.
+pub spec fn is_out(month: Month, house: House) -> Bool {
+  house.is_over() and month < house.month or month / 12 < house.month / 12
+}
 
 // Readers and sales are known for the months before this one.
 pub fn revealed_until(house: House) -> Month {
@@ -22,8 +28,16 @@ pub fn known_months(house: House, book: Book) -> List<KnownMonth> {
   // The true readers are given once their year or the game has ended, and never before.
   claim result.size == book.history.size
   claim every i, record in book.history {
-    is_out = house.is_over() and record.month < house.month or record.month / 12 < house.month / 12
-    result[i].readers == if is_out { some(record.figures.readers) } else { none }
+    Record { month, figures, was_promoted, .. } = record
+    readers = if is_out(month, house) { some(figures.readers) } else { none }
+    result[i] == KnownMonth {
+      month,
+      ordered: figures.ordered,
+      sent: figures.sent,
+      returned: figures.returned,
+      readers,
+      was_promoted,
+    }
   }
 
   book.history.map(record => KnownMonth {
@@ -57,8 +71,12 @@ pub fn known_copies(house: House, book: Book) -> KnownCopies {
   claim result.in_warehouse == book.stock.in_warehouse and result.pulped == book.stock.pulped
   claim result.in_transit == book.stock.accounts.sum(it => it.arriving + it.returning)
 
+  // The copies known to be sold are all those sold in the years that are out, and no others.
+  claim result.sold
+    == book.history.sum(it => if is_out(it.month, house) { it.figures.sold } else { 0 })
+
   truth = book.stock.whereabouts()
-  sold = book.history.last_where(record => record.month < revealed_until(house))?.copies.sold else 0
+  sold = book.history.sum(it => if it.month < revealed_until(house) { it.figures.sold } else { 0 })
   KnownCopies {
     in_warehouse: truth.in_warehouse,
     in_transit: truth.in_transit,

@@ -20,6 +20,14 @@ pub data Sighting { title: Text, sold: Copies, on_shelf: Copies, supply: Supply 
 pub fn sightings(house: House, shop: Shop) -> List<Sighting> {
   claim if house.visited != shop { result.is_empty() }
 
+  // The sales and shelves that it shows are that shop's.
+  claim every seen in result {
+    any book in house.books {
+      seen.sold == book.latest[shop.id()].sold
+        and seen.on_shelf == book.stock.accounts[shop.id()].on_shelf
+    }
+  }
+
   if house.visited != shop { return [] }
   on_sale = house.books.filter(book => book.age_in(house.month - 1) is not none)
   on_sale.reversed().map(book => sighting(book, shop))
