@@ -115,10 +115,11 @@ pub spec fn Book.at_shop(self, id: ShopId) -> ShopMonth {
   ShopMonth { account: @stock.accounts[id], memory: @buyers[id].memory(), figures: @latest[id] }
 }
 
-// Whether the records add up to the money that changed hands, and end with the shops' own figures.
+// Whether the records add up to the money and the sales, and end with the shops' own figures.
 pub spec fn Book.records_agree(self) -> Bool {
   @history.sum(record => record.figures.takings) == @stock.paid
     and @history.sum(record => record.figures.refunds) == @stock.refunded
+    and @history.sum(record => record.figures.sold) == @stock.copies_sold()
     and if @history.last() is some(record) { record.figures.is_total_of(@latest) }
 }
 
@@ -146,8 +147,13 @@ pub spec fn Book.has_traded(self, before: Book, now: Month) -> Bool {
     and if @stock.printed == 0 {
       self == before
     } else {
-      @shops_have_traded(before, now) and @has_added_record(before)
+      @shops_have_traded(before, now) and @has_sent_all_it_can() and @has_added_record(before)
     }
+}
+
+// No shop goes short while there are copies in the warehouse.
+spec fn Book.has_sent_all_it_can(self) -> Bool {
+  @stock.in_warehouse == 0 or every shop in @latest { shop.sent == shop.ordered }
 }
 
 // Earlier records stand, and the new one has the shops' figures and shelves.
@@ -218,6 +224,7 @@ fn Book.open_shops(edit self, age: Month, now: Month) {
   proved require @published_in is not none
   claim @differs_only_in_shops(old self)
   claim every id in 0..shop_count { @at_shop(id).has_opened(old @at_shop(id), true) }
+  claim @stock.copies_sold() == old @stock.copies_sold() + @latest.sum(shop => shop.sold)
   claim @stock.paid == old @stock.paid
   claim @stock.refunded == old @stock.refunded + @latest.sum(shop => shop.refunds)
 
@@ -226,21 +233,29 @@ fn Book.open_shops(edit self, age: Month, now: Month) {
   for shop in 0..shop_count {
     invariant every id in 0..shop { @at_shop(id).has_opened(old @at_shop(id), true) }
     invariant @stock.refunded == old @stock.refunded + @latest[..shop].sum(done => done.refunds)
+    invariant @stock.copies_sold()
+      == old @stock.copies_sold() + @latest[..shop].sum(done => done.sold)
     invariant every id in shop..shop_count { @at_shop(id) == old @at_shop(id) }
 
-    back = @stock.unload(shop)
-    sold = @stock.sell(shop, readers[shop])
-    unsold = @stock.accounts[shop].on_shelf
-    @buyers[shop].note_sales(sold, unsold)
-    sent_back = @stock.send_back(shop, @buyers[shop].surplus(unsold), now)
-    @latest[shop] = Figures {
-      readers: readers[shop],
-      sold,
-      sent_back,
-      returned: back.copies,
-      refunds: back.money,
-    }
+    @open_shop(shop, readers[shop], now)
   }
+}
+
+fn Book.open_shop(edit self, shop: ShopId, readers: Copies, now: Month) {
+  proved require @published_in is not none
+  claim @differs_only_in_shops(old self)
+  claim @at_shop(shop).has_opened(old @at_shop(shop), true)
+  claim every id in 0..shop_count { id == shop or @at_shop(id) == old @at_shop(id) }
+  claim @latest[..shop] == (old @latest)[..shop] and @stock.paid == old @stock.paid
+  claim @stock.refunded == old @stock.refunded + @latest[shop].refunds
+  claim @stock.copies_sold() == old @stock.copies_sold() + @latest[shop].sold
+
+  back = @stock.unload(shop)
+  sold = @stock.sell(shop, readers)
+  unsold = @stock.accounts[shop].on_shelf
+  @buyers[shop].note_sales(sold, unsold)
+  sent_back = @stock.send_back(shop, @buyers[shop].surplus(unsold), now)
+  @latest[shop] = Figures { readers, sold, sent_back, returned: back.copies, refunds: back.money }
 }
 
 // An order that can't be filled lapses, and the shop asks again next month.
@@ -252,16 +267,24 @@ fn Book.fill_orders(edit self, now: Month) {
   }
 
   claim @stock.paid == old @stock.paid + @latest.sum(shop => shop.takings)
-  claim @stock.refunded == old @stock.refunded
+  claim @stock.refunded == old @stock.refunded and @stock.copies_sold() == old @stock.copies_sold()
+  claim @latest.sum(shop => shop.sold) == old @latest.sum(shop => shop.sold)
+  claim @has_sent_all_it_can()
   claim @latest.sum(shop => shop.refunds) == old @latest.sum(shop => shop.refunds)
 
   orders = List.filled_by(shop_count, id => @buyers[id].order(@stock.accounts[id].on_shelf))
-  for id, sent in ration(@stock.in_warehouse, orders) {
+  shares = ration(@stock.in_warehouse, orders)
+  for id, sent in shares {
     invariant every done in 0..id {
       @at_shop(done).has_ordered(old @at_shop(done), @price_for(done), now)
     }
 
     invariant @stock.paid == old @stock.paid + @latest[..id].sum(done => done.takings)
+    invariant @stock.in_warehouse == old @stock.in_warehouse - shares[..id].sum()
+    invariant every done in 0..id {
+      @latest[done].sent == shares[done] and @latest[done].ordered == orders[done]
+    }
+
     invariant every next in id..shop_count { @at_shop(next) == old @at_shop(next) }
 
     price = Shop.all[id].trade_price(@price.pence)

@@ -75,6 +75,12 @@ pub fn known_copies(house: House, book: Book) -> KnownCopies {
   claim result.sold
     == book.history.sum(it => if is_out(it.month, house) { it.figures.sold } else { 0 })
 
+  // So it never says that more are sold than are, or that fewer may yet come back than could.
+  claim if book.records_agree() {
+    result.sold <= book.stock.copies_sold()
+      and result.in_shops_or_sold >= book.stock.accounts.sum(it => it.on_shelf)
+  }
+
   truth = book.stock.whereabouts()
   sold = book.history.sum(it => if it.month < revealed_until(house) { it.figures.sold } else { 0 })
   KnownCopies {

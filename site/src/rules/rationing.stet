@@ -5,6 +5,7 @@ import ./units { Copies }
 pub fn ration(available: Copies, orders: [Copies]) -> List<Copies> {
   claim result.size == orders.size
   claim result.sum() == min(available, orders.sum())
+  claim if orders.sum() <= available { result == orders }
 
   // No shop is sent, or charged for, a copy that it didn't order.
   claim every i in 0..orders.size { result[i] <= orders[i] }

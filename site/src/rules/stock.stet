@@ -22,6 +22,8 @@ pub data Whereabouts { in_warehouse: Int, in_transit: Int, in_shops: Int, sold: 
 
 pub fn Stock.new() -> Stock { Stock { accounts: List.filled(shop_count, Account()) } }
 
+pub spec fn Stock.copies_sold(self) -> Int { @accounts.sum(account => account.sold) }
+
 pub fn Stock.whereabouts(self) -> Whereabouts {
   // Every printed copy is in the warehouse, in transit, in a shop, sold or pulped.
   claim @printed
