@@ -10,6 +10,8 @@ import ./shops { Shop }
 import ./stock { ShopId, Stock, Whereabouts, shop_count }
 import ./units { Copies, Month }
 
+part book_terms
+
 pub data Record { month: Month, figures: Figures, copies: Whereabouts, was_promoted: Bool }
 
 pub type Book {
@@ -81,14 +83,6 @@ pub fn Book.age_in(self, month: Month) -> Month? { Month.of(month - try @publish
 // What the shops have paid for this book, less what they've been refunded.
 pub fn Book.net_takings(self) -> Int { @stock.paid - @stock.refunded }
 
-// Whether the two differ at most in what the player decides: the printings, the campaign, the price
-// and the copies that are pulped.
-pub spec fn Book.has_trade_of(self, other: Book) -> Bool {
-  self == Book { ..other, printings: @printings, campaign: @campaign, price: @price, stock: @stock }
-    and @stock.printed == other.stock.printed
-    and @stock.accounts == other.stock.accounts
-}
-
 pub fn Book.order_printing(edit self, run: PrintRun, now: Month) {
   @printings.push(Printing { run, ordered_in: now })
 }
@@ -103,80 +97,6 @@ pub fn Book.pulp(edit self, copies: Copies) {
   @stock.pulp(copies)
 }
 
-// Whether the book has one record for each month from its publication up to `now`, and no others.
-pub spec fn Book.is_recorded_until(self, now: Int) -> Bool {
-  first = @published_in else return @history.is_empty()
-  first < now
-    and @history.size == now - first
-    and every i, record in @history { record.month == first + i }
-}
-
-pub spec fn Book.at_shop(self, id: ShopId) -> ShopMonth {
-  ShopMonth { account: @stock.accounts[id], memory: @buyers[id].memory(), figures: @latest[id] }
-}
-
-// Whether the records add up to the money and the sales, and end with the shops' own figures.
-pub spec fn Book.records_agree(self) -> Bool {
-  @history.sum(record => record.figures.takings) == @stock.paid
-    and @history.sum(record => record.figures.refunds) == @stock.refunded
-    and @history.sum(record => record.figures.sold) == @stock.copies_sold()
-    and if @history.last() is some(record) { record.figures.is_total_of(@latest) }
-}
-
-// What the latest month's figures say that the shops paid, less their refunds.
-pub spec fn Book.latest_takings(self) -> Int {
-  @latest.sum(shop => shop.takings) - @latest.sum(shop => shop.refunds)
-}
-
-// A shop pays the cover price of the day, less its own discount.
-spec fn Book.price_for(self, id: ShopId) -> Int {
-  @price.pence - @price.pence * Shop.all[id].discount / 100
-}
-
-// Whether this is `before` after the trade of the month `now`.
-pub spec fn Book.has_traded(self, before: Book, now: Month) -> Bool {
-  opaque
-
-  // New copies come only from the printings that are due, and none is pulped.
-  due = before.printings.filter(printing => printing.ordered_in + printing.run.months == now + 1)
-  @stock.printed == before.stock.printed + due.sum(printing => printing.run.copies)
-    and @stock.pulped == before.stock.pulped
-    and (@manuscript, @printings, @price) == (before.manuscript, before.printings, before.price)
-    and @stock.paid == before.stock.paid + @latest.sum(shop => shop.takings)
-    and @stock.refunded == before.stock.refunded + @latest.sum(shop => shop.refunds)
-    and if @stock.printed == 0 {
-      self == before
-    } else {
-      @shops_have_traded(before, now) and @has_sent_all_it_can() and @has_added_record(before)
-    }
-}
-
-// No shop goes short while there are copies in the warehouse.
-spec fn Book.has_sent_all_it_can(self) -> Bool {
-  @stock.in_warehouse == 0 or every shop in @latest { shop.sent == shop.ordered }
-}
-
-// Earlier records stand, and the new one has the shops' figures and shelves.
-spec fn Book.has_added_record(self, before: Book) -> Bool {
-  record = @history.last() else return false
-  @history == before.history + [record]
-    and record.figures.is_total_of(@latest)
-    and record.copies.in_shops == @stock.accounts.sum(account => account.on_shelf)
-}
-
-spec fn Book.shops_have_traded(self, before: Book, now: Month) -> Bool {
-  was_on_sale = before.published_in is not none
-  every id in 0..shop_count {
-    @at_shop(id).has_traded(before.at_shop(id), was_on_sale, before.price_for(id), now)
-  }
-}
-
-spec fn Book.differs_only_in_shops(self, before: Book) -> Bool {
-  identical(self, Book { ..before, stock: @stock, buyers: @buyers, latest: @latest })
-    and @stock.printed == before.stock.printed
-    and @stock.pulped == before.stock.pulped
-}
-
 pub fn Book.trade(edit self, now: Month) {
   proved require @is_recorded_until(now) and @records_agree()
   claim @is_recorded_until(now + 1) and @records_agree()
@@ -189,23 +109,8 @@ pub fn Book.trade(edit self, now: Month) {
   was_promoted = @campaign is not none and @age_in(now) is not none
   if @age_in(now) is some(age) { @open_shops(age, now) }
   spec midway = self
-  spec was_on_sale = (old @published_in) is not none
-  prove every id in 0..shop_count { @at_shop(id).has_opened(old @at_shop(id), was_on_sale) }
-
   @fill_orders(now)
-  prove every id in 0..shop_count {
-    @at_shop(id).has_traded(old @at_shop(id), was_on_sale, @price_for(id), now)
-  } by {
-    halves_make_a_month(
-      old @at_shop(id),
-      midway.at_shop(id),
-      @at_shop(id),
-      was_on_sale,
-      @price_for(id),
-      now,
-    )
-  }
-
+  proof shops_complete_the_month(old self, midway, self, now)
   if was_promoted { @count_down_campaign() }
   @history.push(Record {
     month: now,
@@ -269,8 +174,8 @@ fn Book.fill_orders(edit self, now: Month) {
   claim @stock.paid == old @stock.paid + @latest.sum(shop => shop.takings)
   claim @stock.refunded == old @stock.refunded and @stock.copies_sold() == old @stock.copies_sold()
   claim @latest.sum(shop => shop.sold) == old @latest.sum(shop => shop.sold)
-  claim @has_sent_all_it_can()
   claim @latest.sum(shop => shop.refunds) == old @latest.sum(shop => shop.refunds)
+  claim @has_sent_all_it_can()
 
   orders = List.filled_by(shop_count, id => @buyers[id].order(@stock.accounts[id].on_shelf))
   shares = ration(@stock.in_warehouse, orders)

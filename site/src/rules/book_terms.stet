@@ -1,0 +1,104 @@
+// The terms in which the claims about a book are stated. None of this runs.
+part of book
+
+// Whether this is `before` after the trade of the month `now`.
+pub spec fn Book.has_traded(self, before: Book, now: Month) -> Bool {
+  opaque
+
+  // New copies come only from the printings that are due, and none is pulped.
+  due = before.printings.filter(printing => printing.ordered_in + printing.run.months == now + 1)
+  @stock.printed == before.stock.printed + due.sum(printing => printing.run.copies)
+    and @stock.pulped == before.stock.pulped
+    and (@manuscript, @printings, @price) == (before.manuscript, before.printings, before.price)
+    and @stock.paid == before.stock.paid + @latest.sum(shop => shop.takings)
+    and @stock.refunded == before.stock.refunded + @latest.sum(shop => shop.refunds)
+    and if @stock.printed == 0 {
+      self == before
+    } else {
+      @shops_have_traded(before, now) and @has_sent_all_it_can() and @has_added_record(before)
+    }
+}
+
+spec fn Book.shops_have_traded(self, before: Book, now: Month) -> Bool {
+  was_on_sale = before.published_in is not none
+  every id in 0..shop_count {
+    @at_shop(id).has_traded(before.at_shop(id), was_on_sale, before.price_for(id), now)
+  }
+}
+
+pub spec fn Book.at_shop(self, id: ShopId) -> ShopMonth {
+  ShopMonth { account: @stock.accounts[id], memory: @buyers[id].memory(), figures: @latest[id] }
+}
+
+// A shop pays the cover price of the day, less its own discount.
+spec fn Book.price_for(self, id: ShopId) -> Int {
+  @price.pence - @price.pence * Shop.all[id].discount / 100
+}
+
+// No shop goes short while there are copies in the warehouse.
+spec fn Book.has_sent_all_it_can(self) -> Bool {
+  @stock.in_warehouse == 0 or every shop in @latest { shop.sent == shop.ordered }
+}
+
+// Earlier records stand, and the new one has the shops' figures and shelves.
+spec fn Book.has_added_record(self, before: Book) -> Bool {
+  record = @history.last() else return false
+  @history == before.history + [record]
+    and record.figures.is_total_of(@latest)
+    and record.copies.in_shops == @stock.accounts.sum(account => account.on_shelf)
+}
+
+// Whether the book has one record for each month from its publication up to `now`, and no others.
+pub spec fn Book.is_recorded_until(self, now: Int) -> Bool {
+  first = @published_in else return @history.is_empty()
+  first < now
+    and @history.size == now - first
+    and every i, record in @history { record.month == first + i }
+}
+
+// Whether the records add up to the money and the sales, and end with the shops' own figures.
+pub spec fn Book.records_agree(self) -> Bool {
+  @history.sum(record => record.figures.takings) == @stock.paid
+    and @history.sum(record => record.figures.refunds) == @stock.refunded
+    and @history.sum(record => record.figures.sold) == @stock.copies_sold()
+    and if @history.last() is some(record) { record.figures.is_total_of(@latest) }
+}
+
+// What the latest month's figures say that the shops paid, less their refunds.
+pub spec fn Book.latest_takings(self) -> Int {
+  @latest.sum(shop => shop.takings) - @latest.sum(shop => shop.refunds)
+}
+
+// Whether the two differ at most in what the player decides: the printings, the campaign, the price
+// and the copies that are pulped.
+pub spec fn Book.has_trade_of(self, other: Book) -> Bool {
+  self == Book { ..other, printings: @printings, campaign: @campaign, price: @price, stock: @stock }
+    and @stock.printed == other.stock.printed
+    and @stock.accounts == other.stock.accounts
+}
+
+spec fn Book.differs_only_in_shops(self, before: Book) -> Bool {
+  identical(self, Book { ..before, stock: @stock, buyers: @buyers, latest: @latest })
+    and @stock.printed == before.stock.printed
+    and @stock.pulped == before.stock.pulped
+}
+
+proof fn shops_complete_the_month(before: Book, midway: Book, after: Book, now: Month) {
+  require every id in 0..shop_count {
+    midway.at_shop(id).has_opened(before.at_shop(id), before.published_in is not none)
+  }
+
+  require every id in 0..shop_count {
+    after.at_shop(id).has_ordered(midway.at_shop(id), before.price_for(id), now)
+  }
+
+  claim after.shops_have_traded(before, now)
+
+  was_on_sale = before.published_in is not none
+  prove every id in 0..shop_count {
+    after.at_shop(id).has_traded(before.at_shop(id), was_on_sale, before.price_for(id), now)
+  } by {
+    (first, second, third) = (before.at_shop(id), midway.at_shop(id), after.at_shop(id))
+    halves_make_a_month(first, second, third, was_on_sale, before.price_for(id), now)
+  }
+}
