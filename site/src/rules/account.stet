@@ -27,6 +27,13 @@ pub fn Account.new() -> Account { Account {} }
 // The copies that have left the warehouse for this shop, and aren't back in it.
 pub spec fn Account.copies_out(self) -> Int { @arriving + @on_shelf + @sold + @returning }
 
+// The copies on the shelf that the shop has had for long enough to send back.
+pub spec fn Account.returnable(self, now: Month) -> Int { returnable(@parcels, now) }
+
+spec fn returnable(parcels: [Consignment], now: Month) -> Int {
+  parcels.sum(parcel => if parcel.sent_in + 3 <= now { parcel.on_shelf } else { 0 })
+}
+
 // No invoice has been added, dropped or rewritten since `before`.
 pub spec fn Account.has_invoices_of(self, before: Account) -> Bool {
   @parcels.size == before.parcels.size
@@ -61,7 +68,7 @@ pub spec fn Account.has_bought(self, before: Account, copies: Copies) -> Bool {
 pub fn Account.buy(edit self, copies: Copies, price: Pence, now: Month) {
   claim @parcels == old @parcels + if copies > 0 { [Consignment(copies, price, now)] } else { [] }
   claim @has_bought(old self, copies) and @has_added_invoice(old self, copies, price, now)
-  claim @paid == old @paid + copies * price
+  claim @paid == old @paid + copies * price and @returnable(now) == old @returnable(now)
 
   if copies == 0 { return }
   @parcels.push(Consignment(copies, price, now))
@@ -94,11 +101,16 @@ pub fn Account.sell(edit self, readers: Copies) -> Copies {
   claim result == min(readers, old @on_shelf) and @sold == old @sold + result
   claim @on_shelf == old @on_shelf - result
   claim @arriving == old @arriving and @returning == old @returning
+  claim every at, parcel in @parcels {
+    parcel.sold == (old @parcels)[at].sold or every older in @parcels[..at] { older.on_shelf == 0 }
+  }
+
   claim @paid == old @paid and @refunded == old @refunded
 
   var served: Copies = 0
   for at, edit parcel in @parcels {
     invariant served == min(readers, (old @parcels)[..at].sum(done => done.on_shelf))
+    invariant served == readers or every done in @parcels[..at] { done.on_shelf == 0 }
 
     served += parcel.sell(readers - served)
   }
@@ -111,13 +123,25 @@ pub fn Account.sell(edit self, readers: Copies) -> Copies {
 // Sends back the oldest copies first, and returns how many were old enough to go.
 pub fn Account.send_back(edit self, unwanted: Copies, now: Month) -> Copies {
   claim @has_invoices_of(old self)
-  claim result <= unwanted and @returning == old @returning + result
+  claim result == min(unwanted, old @returnable(now)) and @returning == old @returning + result
+  claim @returnable(now) == old @returnable(now) - result
+
+  // Which parcel a copy comes from sets its refund, so a newer one waits until the older are empty.
+  claim every at, parcel in @parcels {
+    parcel.returning == (old @parcels)[at].returning or returnable(@parcels[..at], now) == 0
+  }
+
   claim @on_shelf == old @on_shelf - result
   claim @arriving == old @arriving and @sold == old @sold
   claim @paid == old @paid and @refunded == old @refunded
 
   var packed: Copies = 0
-  for edit parcel in @parcels { packed += parcel.send_back(unwanted - packed, now) }
+  for at, edit parcel in @parcels {
+    invariant packed == min(unwanted, returnable((old @parcels)[..at], now))
+    invariant returnable(@parcels[..at], now) == returnable((old @parcels)[..at], now) - packed
+
+    packed += parcel.send_back(unwanted - packed, now)
+  }
 
   @on_shelf -= packed
   @returning += packed

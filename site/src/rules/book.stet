@@ -128,7 +128,7 @@ pub fn Book.copies_due(self, month: Month) -> Copies {
 fn Book.open_shops(edit self, age: Month, now: Month) {
   proved require @published_in is not none
   claim @differs_only_in_shops(old self)
-  claim every id in 0..shop_count { @at_shop(id).has_opened(old @at_shop(id), true) }
+  claim every id in 0..shop_count { @at_shop(id).has_opened(old @at_shop(id), true, now) }
   claim @stock.copies_sold() == old @stock.copies_sold() + @latest.sum(shop => shop.sold)
   claim @stock.paid == old @stock.paid
   claim @stock.refunded == old @stock.refunded + @latest.sum(shop => shop.refunds)
@@ -136,7 +136,7 @@ fn Book.open_shops(edit self, age: Month, now: Month) {
   boost = @campaign?.publicity.boost else 0
   readers = @manuscript.appeal.readers_by_shop(age, now, @price.pull * (100 + boost) / 100)
   for shop in 0..shop_count {
-    invariant every id in 0..shop { @at_shop(id).has_opened(old @at_shop(id), true) }
+    invariant every id in 0..shop { @at_shop(id).has_opened(old @at_shop(id), true, now) }
     invariant @stock.refunded == old @stock.refunded + @latest[..shop].sum(done => done.refunds)
     invariant @stock.copies_sold()
       == old @stock.copies_sold() + @latest[..shop].sum(done => done.sold)
@@ -149,7 +149,7 @@ fn Book.open_shops(edit self, age: Month, now: Month) {
 fn Book.open_shop(edit self, shop: ShopId, readers: Copies, now: Month) {
   proved require @published_in is not none
   claim @differs_only_in_shops(old self)
-  claim @at_shop(shop).has_opened(old @at_shop(shop), true)
+  claim @at_shop(shop).has_opened(old @at_shop(shop), true, now)
   claim every id in 0..shop_count { id == shop or @at_shop(id) == old @at_shop(id) }
   claim @latest[..shop] == (old @latest)[..shop] and @stock.paid == old @stock.paid
   claim @stock.refunded == old @stock.refunded + @latest[shop].refunds
@@ -192,11 +192,28 @@ fn Book.fill_orders(edit self, now: Month) {
 
     invariant every next in id..shop_count { @at_shop(next) == old @at_shop(next) }
 
-    price = Shop.all[id].trade_price(@price.pence)
-    @stock.send(id, sent, price, now)
-    @buyers[id].note_delivery(orders[id], sent)
-    @latest[id] = Figures { ..@latest[id], ordered: orders[id], sent, takings: sent * price }
+    @supply_shop(id, orders[id], sent, now)
   }
+}
+
+fn Book.supply_shop(edit self, shop: ShopId, ordered: Copies, sent: Copies, now: Month) {
+  proved require @published_in is not none
+  proved require sent <= ordered == @buyers[shop].memory().order(@stock.accounts[shop].on_shelf)
+  claim @differs_only_in_shops(old self)
+  claim @at_shop(shop).has_ordered(old @at_shop(shop), @price_for(shop), now)
+  claim every id in 0..shop_count { id == shop or @at_shop(id) == old @at_shop(id) }
+  claim @latest[..shop] == (old @latest)[..shop]
+  claim @latest[shop].ordered == ordered and @latest[shop].sent == sent
+  claim @latest.sum(it => it.sold) == old @latest.sum(it => it.sold)
+  claim @latest.sum(it => it.refunds) == old @latest.sum(it => it.refunds)
+  claim @stock.paid == old @stock.paid + @latest[shop].takings
+  claim @stock.refunded == old @stock.refunded and @stock.copies_sold() == old @stock.copies_sold()
+  claim @stock.in_warehouse == old @stock.in_warehouse - sent
+
+  price = Shop.all[shop].trade_price(@price.pence)
+  @stock.send(shop, sent, price, now)
+  @buyers[shop].note_delivery(ordered, sent)
+  @latest[shop] = Figures { ..@latest[shop], ordered, sent, takings: sent * price }
 }
 
 fn Book.count_down_campaign(edit self) {

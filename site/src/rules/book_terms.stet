@@ -85,7 +85,7 @@ spec fn Book.differs_only_in_shops(self, before: Book) -> Bool {
 
 proof fn shops_complete_the_month(before: Book, midway: Book, after: Book, now: Month) {
   require every id in 0..shop_count {
-    midway.at_shop(id).has_opened(before.at_shop(id), before.published_in is not none)
+    midway.at_shop(id).has_opened(before.at_shop(id), before.published_in is not none, now)
   }
 
   require every id in 0..shop_count {

@@ -26,7 +26,7 @@ pub spec fn Memory.order(self, in_stock: Int) -> Int {
 }
 
 pub spec fn Memory.surplus(self, in_stock: Int) -> Int {
-  opaque
+  claim result >= 0
 
   max(0, in_stock - (3 * @pace).ceil_div(10) - 2)
 }

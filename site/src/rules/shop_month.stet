@@ -40,10 +40,10 @@ spec fn ShopMonth.recall(self, before: ShopMonth, was_on_sale: Bool) -> Memory {
   before.memory.after_sales(@figures.sold, @account.on_shelf + @figures.sent_back)
 }
 
-// It sends back no more than that memory says is spare.
-spec fn ShopMonth.is_cleared_by(self, memory: Memory) -> Bool {
-  @figures.sent_back == 0
-    or @figures.sent_back <= memory.surplus(@account.on_shelf + @figures.sent_back)
+// It sends back what that memory says is spare, as far as it has copies that are old enough.
+spec fn ShopMonth.is_cleared_by(self, memory: Memory, now: Month) -> Bool {
+  spare = memory.surplus(@account.on_shelf + @figures.sent_back)
+  @figures.sent_back == min(spare, @account.returnable(now) + @figures.sent_back)
 }
 
 // It orders by that memory and its own shelf, is sent no more, and remembers what it was sent.
@@ -66,12 +66,12 @@ pub spec fn ShopMonth.has_traded(
   @has_moved_copies(before)
     and @is_refunded(before)
     and @is_charged(before, price, now)
-    and @is_cleared_by(@recall(before, was_on_sale))
+    and @is_cleared_by(@recall(before, was_on_sale), now)
     and @is_ordered_by(@recall(before, was_on_sale))
 }
 
 // The month's first half, in which the shop sells and sends back, but hasn't yet ordered.
-pub spec fn ShopMonth.has_opened(self, before: ShopMonth, was_on_sale: Bool) -> Bool {
+pub spec fn ShopMonth.has_opened(self, before: ShopMonth, was_on_sale: Bool, now: Month) -> Bool {
   opaque
 
   @figures.sent == 0
@@ -80,7 +80,7 @@ pub spec fn ShopMonth.has_opened(self, before: ShopMonth, was_on_sale: Bool) -> 
     and @account.paid == before.account.paid
     and @account.has_invoices_of(before.account)
     and @memory == @recall(before, was_on_sale)
-    and @is_cleared_by(@memory)
+    and @is_cleared_by(@memory, now)
 }
 
 // The second half, in which it orders and is sent what can be spared.
@@ -90,6 +90,7 @@ pub spec fn ShopMonth.has_ordered(self, before: ShopMonth, price: Int, now: Mont
   (ordered, sent, takings) = (@figures.ordered, @figures.sent, @figures.takings)
   @figures == Figures { ..before.figures, ordered, sent, takings }
     and @account.has_bought(before.account, sent)
+    and @account.returnable(now) == before.account.returnable(now)
     and @is_charged(before, price, now)
     and @is_ordered_by(before.memory)
 }
@@ -102,6 +103,6 @@ pub proof fn halves_make_a_month(
   price: Int,
   now: Month,
 ) {
-  require midway.has_opened(before, was_on_sale) and after.has_ordered(midway, price, now)
+  require midway.has_opened(before, was_on_sale, now) and after.has_ordered(midway, price, now)
   claim after.has_traded(before, was_on_sale, price, now)
 }
