@@ -1,0 +1,92 @@
+// No claim says what a view draws, so this looks through the page for the figures that are secret.
+import test_tabs { BrowserTab, css }
+import ./playing { hit_seed, open_game }
+import ./rules/book { Book }
+import ./rules/diary { Diary }
+import ./rules/figures
+import ./rules/house { House, Move }
+import ./rules/players { Player }
+
+with test_tabs
+
+// The wary player's moves, as far as the start of `month`.
+fn moves_until(month: Int) -> List<Move> {
+  var house = House(hit_seed), moves = List<Move>()
+  while house.month < month { moves.append(Player.wary.take_turn(edit house)) }
+  moves
+}
+
+// Each book's readers, sales and shelves in year 2, by the month and in total.
+fn secrets_of_year_2(house: House) -> List<Int> {
+  var secrets = List<Int>()
+  for book in house.books {
+    records = book.history.filter(record => record.month >= 12)
+    for record in records {
+      secrets.extend([record.figures.readers, record.figures.sold])
+      secrets.extend([record.copies.sold, record.copies.in_shops])
+    }
+
+    year = figures.total(records.map(record => record.figures))
+    secrets.extend([year.readers, year.sold])
+  }
+
+  // A small number is bound to turn up by chance, and so is one that equals an open figure.
+  open = house.books.flat_map(book => open_figures(book))
+  secrets.filter(secret => secret > 200 and not open.has(secret))
+}
+
+fn open_figures(book: Book) -> List<Int> {
+  var open: List<Int> = [book.stock.in_warehouse]
+  for record in book.history {
+    open.extend([record.figures.ordered, record.figures.sent, record.figures.returned])
+    if record.month < 12 { open.extend([record.figures.readers, record.copies.sold]) }
+  }
+
+  open
+}
+
+// Sums of money are left out.
+fn numbers_in(text: Str) -> List<Int> {
+  counts = text.words().list().filter(word => not word.contains("£")).join(" ")
+  digits = counts.replace(",", "").bytes.map(byte => if byte.is_digit() { byte } else { ' ' })
+  digits.utf8_lossy().words().list().filter_map(word => word.to_int())
+}
+
+// The screen runs neighbouring numbers together, so each element is read by itself too.
+fn read_all(tab: BrowserTab) -> Text { "{tab.screen()} {tab.texts(css("body *")).join(" ")} " }
+
+// Opens every book, with a shop's account for it, and then the annual chart and the manuscripts.
+fn numbers_on_show(tab: BrowserTab) -> List<Int> {
+  var shown = ""
+  for at in 1..=tab.count(css("[role=tab]")) {
+    tab.click(css("[role=tab]:nth-child({at})"))
+    shown.add("{read_all(tab)} {tab.attribute(css("g.readers polyline"), "points") else ""} ")
+    tab.click("Stacks")
+    shown.add(read_all(tab))
+    tab.click("Close")
+  }
+
+  for sheet in ["Annual chart", "Read manuscripts"] {
+    tab.click(sheet)
+    shown.add(read_all(tab))
+    tab.click("Close")
+  }
+
+  numbers_in(shown)
+}
+
+test "this year's readers and sales are nowhere on the page until January" {
+  set_time_limit(120s)
+  moves = moves_until(each(20, 24))
+  house = Diary { seed: hit_seed, moves }.replay()
+  shown = numbers_on_show(open_game(hit_seed, moves))
+  leaked = secrets_of_year_2(house).filter(secret => shown.has(secret))
+  expect house.books.size >= 3 and secrets_of_year_2(house).size > 30
+  if house.month < 24 { expect leaked == [] } else { expect leaked.size > 20 }
+}
+
+test "a shop's tip tells of its order and delivery, and not of its sales" {
+  tab = open_game(hit_seed)
+  ordered = House(hit_seed).books[0].latest[18].ordered
+  expect tab.attribute("Stacks", "data-tip") == "Stacks ordered {ordered} copies, and was sent 0."
+}
