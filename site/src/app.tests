@@ -1,5 +1,6 @@
 import test_tabs { css, open_blank_tab, open_tab }
 import ./playing { echo_seed, end_months, hit_seed, open_game }
+import ./rules/house { Move }
 import ./rules/players { Player }
 
 with test_tabs
@@ -63,4 +64,16 @@ test "a full list fits a phone" {
 test "clicking at random breaks nothing" {
   set_time_limit(120s)
   open_game(each(echo_seed, hit_seed)).run_random_steps(60)
+}
+
+test "when two tabs make the same move at once, it's paid for once" {
+  (move, cash) = each((Move.print(0, :small), "£7,223"), (Move.sign(:unknown), "£8,723"))
+  tab = open_game(echo_seed, moves: [move, move])
+  expect tab.texts(css("#cash")) == [cash]
+}
+
+test "a save that was edited to make impossible moves gains nothing by them" {
+  moves: List<Move> = [:pulp(0, 5), :print(7, :tiny), :reprice(-1, :premium), :sign(:famous)]
+  tab = open_game(echo_seed, moves)
+  expect tab.texts(css("#cash")) == ["£10,223"] and tab.is_visible("0 pulped")
 }

@@ -1,6 +1,7 @@
 import test_tabs { css }
 import ./playing { echo_seed, end_months, hit_seed, open_game, read_pounds }
 import ./rules/players { Player }
+import ./rules/valuation { Valuation }
 
 with test_tabs
 
@@ -40,6 +41,31 @@ test "five years end with a valuation that adds up, and another game can begin" 
   tab.type(css("dialog input"), "1")
   tab.click("Start")
   expect tab.texts(css("#today, #cash")) == ["May, year 1", "£10,223"]
+}
+
+test "the ending speaks for every book" {
+  house = Player.wary.play_game(17)
+  tab = open_game(17, moves: Player.wary.moves(17))
+  tab.click("See how it ended")
+
+  valuation = Valuation.of(house)
+  readers = valuation.steady_readers
+  expect tab.texts(css("#worth dt"))[2]
+    == "A backlist with {readers.with_commas()} steady readers a year"
+  expect tab.texts(css("#worth dd"))[1..3].map(read_pounds)
+    == [-((valuation.owed_to_shops + 50) / 100), 3 * readers]
+
+  // In this game, the cash alone would earn a lesser name.
+  expect house.cash < 20_000_000 <= valuation.worth() < 40_000_000
+  expect tab.texts(css("dialog h3")) == ["A great house"]
+
+  printed = house.books.sum(book => book.printings.sum(it => it.run.copies))
+    - house.books.sum(book => book.at_printer(60).sum(it => it.run.copies))
+  sold = house.books.sum(book => book.stock.whereabouts().sold)
+  expect tab.has_text(
+    css("#lifetime"),
+    "You printed {printed.with_commas()} copies, and readers bought {sold.with_commas()}.",
+  )
 }
 
 test "a new game that's abandoned, or has a bad number, leaves the old one alone" {

@@ -1,6 +1,6 @@
 import test_tabs { css }
 import ./playing { echo_seed, end_months, open_game, open_overprinted_echo }
-import ./rules/house { Move }
+import ./rules/house { House, Move }
 
 with test_tabs
 
@@ -61,4 +61,23 @@ test "the post has news of every book, and the bookkeeper adds them up" {
     "The printer: We've delivered 1,000 copies of “The Salt Orchard”.",
     "The bookkeeper: In June we took £10,106, refunded £0 and paid £1,278 in bills.",
   ]
+}
+
+test "the carrier warns of a later book's returns too" {
+  var moves: List<Move> = [:sign(:unknown), :print(1, :tiny), :end_month, :print(1, :medium)]
+  var house = House(echo_seed)
+  for move in moves { house.play(move) }
+  while house.books[1].last_month().sent_back < 100 {
+    house.play(:end_month)
+    moves.push(:end_month)
+  }
+
+  count = house.books[1].last_month().sent_back
+  house.play(:end_month)
+  refund = (house.books[1].last_month().refunds + 50) / 100
+  expect open_game(echo_seed, moves)
+    .texts(css(".urgent"))
+    .has(
+      "The carrier: {count.with_commas()} copies of “Night Moths” are on their way back. You'll refund £{refund.with_commas()} this month."
+    )
 }

@@ -46,3 +46,19 @@ test "any book and any past year can be looked up" {
   expect tab.texts(css("dialog h3")) == ["Night Moths"]
   expect (tab.attribute(css("dialog g.ordered polyline"), "points") else "").starts_with("5,-510 ")
 }
+
+test "each year has its own ranking and accounts, with each cost on its own line" {
+  opening = [Move.sign(:unknown), Move.print(1, :small), Move.promote(1, :reviews)]
+  tab = open_game(echo_seed, moves: opening + List.filled(20, Move.end_month))
+  tab.click("Annual chart")
+  second = tab.texts(css(".accounts dd"))
+  ranked = tab.texts(css("#ranking td"))
+  tab.click("Year 1")
+  first = tab.texts(css(".accounts dd"))
+
+  // The printing is the novel's £3,000 and £1,560, and £3,000 for the new book.
+  expect tab.texts(css(".accounts dt"))[3..6] == ["Advances", "Printing", "Publicity"]
+  expect first[3..6] == ["−£1,500", "−£7,560", "−£400"] and second[3..6] == ["£0", "£0", "£0"]
+  expect first[0] == "£9,000" and first.last() == second[0]
+  expect tab.texts(css("#ranking td")) != ranked
+}

@@ -1,5 +1,6 @@
 import test_tabs { css }
 import ./playing { echo_seed, open_game, open_overprinted_echo }
+import ./rules/house { Move }
 
 with test_tabs
 
@@ -34,4 +35,18 @@ test "a shop's account refunds its returns at the price on their invoice" {
   cells = tab.texts(css("#invoices td"))
   expect [cells[0], cells[2], cells[4], cells[5]] == ["August, year 1", "£6.00", "493", "£2,958.00"]
   expect cells[6..12] == ["March, year 1", "79", "£6.00", "£474.00", "0", "£0.00"]
+}
+
+test "a shop's account is for the open book, and a visit shows each book that was on sale" {
+  opening = [Move.sign(:unknown), Move.print(1, :tiny), Move.reprice(1, :premium)]
+  tab = open_game(echo_seed, moves: opening + List.filled(2, Move.end_month))
+  tab.click(css("[role=tab]:last-child"))
+  tab.click("Albion")
+  tab.click("Go in and count the shelves")
+
+  // Albion gets 42% off £15.
+  expect tab.texts(css("#invoices td")) == ["May, year 1", "19", "£8.70", "£165.30", "0", "£0.00"]
+  [title, sold, left, _, other, ..] = tab.texts(css("#shelves td")) else panic("a book is missing")
+  expect (title, other) == ("Night Moths", "The Salt Orchard")
+  expect [sold, left].sum(count => count.to_int() else panic("not a number")) == 19
 }

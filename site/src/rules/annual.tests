@@ -28,3 +28,10 @@ test "a year has no ranking until it has ended, whoever asks" {
     _ = Player.wary.take_turn(edit house)
   }
 }
+
+test "even an old book is an echo if its returns come to more than half its readers" {
+  book = Player.wary.play_game(1).books[0]
+  (returned, outcome) = each((500, Outcome.steady), (501, Outcome.echo))
+  total = Figures { readers: 1000, sold: 1000, sent: 1000, returned }
+  expect judge(book, book.history[24..36], total) == outcome
+}

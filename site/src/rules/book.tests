@@ -47,13 +47,15 @@ test "shops that sell out order the same, however many readers they turned away"
 }
 
 test "publicity waits for the launch, and adds its readers for three months" {
+  (publicity, more) =
+    each((Publicity.reviews, 120), (Publicity.tour, 145), (Publicity.posters, 190))
   var plain = book_with(Appeal { splash: 0, fade: 0, steady: 10_000 })
   plain.order_printing(:medium, 0)
   var promoted = copy plain
-  promoted.promote(:tour)
+  promoted.promote(publicity)
   plain.trade_through(0, 7)
   promoted.trade_through(0, 7)
-  expect percent_of_readers(promoted, plain) == [145, 145, 145, 100, 100]
+  expect percent_of_readers(promoted, plain) == [more, more, more, 100, 100]
   expect promoted.history.map(record => record.was_promoted)
     == [false, true, true, true, false, false]
 }

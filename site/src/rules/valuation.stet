@@ -63,6 +63,16 @@ pub fn reputation(worth: Int) -> Str {
 
 expect reputation(-1) == "A labour of love" and reputation(10_000_000) == "A respected imprint"
 
+test reputation {
+  2_999_999  => "A labour of love"
+  3_000_000  => "A going concern"
+  9_999_999  => "A going concern"
+  19_999_999 => "A respected imprint"
+  20_000_000 => "A great house"
+  39_999_999 => "A great house"
+  40_000_000 => "A legend of the trade"
+}
+
 test "a book that was never on sale adds nothing, and copies on the road count against the house" {
   var house = House(1)
   house.play(:sign(:unknown))
