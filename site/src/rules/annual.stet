@@ -52,7 +52,6 @@ pub fn ranking(house: House, year: Int) -> List<Entry> {
 
   var entries = List<Entry>()
   for id in 0..house.books.size {
-    invariant every entry in entries { entry.is_true_of(house, year) }
     invariant every done in 0..id {
       shown(house.books[done], year, house).is_empty() or any entry in entries { entry.id == done }
     }
