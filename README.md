@@ -20,37 +20,64 @@ only been tried in Chromium.
 
 ## The rules that it keeps
 
-**Every printed copy is in the warehouse, in transit, in a shop, sold or pulped.** It's proved that
-those five always add up to the copies printed, and that a month adds just the printings that are
-due. That each count is shown under the right name is only tested.
+The proofs run from a move, through every book on the list, to each shop's account. They stop at the
+page: no claim says what a view draws or which move a button makes, so tests read those back, with
+one book and with several.
 
-**A return refunds exactly the price that shop paid for it.** Each parcel keeps its own price. It's
-proved that the parcel's payment and its refunds are both at that price, that a sold copy is never
-refunded, and that your cash is the founding money, plus those payments, less those refunds and your
-expenses. The size of each shop's discount, and that a shop sells and returns its oldest copies
-first, are only tested, against a model that follows every copy.
+**Every printed copy is in the warehouse, in transit, in a shop, sold or pulped.** It's proved that:
+
+- those five add up to the copies printed, and each copy is counted where it is;
+- a month adds just the printings that are due, and only you pulp anything;
+- a parcel reaches its shop's shelf a month after it's sent, and a return reaches the warehouse a
+  month after it's sent back;
+- a shop sells to as many of its readers as it has copies for, and the month's figures count just the
+  copies that moved.
+
+**A return refunds exactly the price that shop paid for it.** It's proved that:
+
+- a shop is charged the cover price of the day less its own discount, on an invoice that's never
+  rewritten;
+- each copy is refunded at its own invoice's price, and a sold copy never is;
+- a shop sells and returns its oldest copies first, and returns none in a parcel's first three months;
+- the takings and refunds in each month's figures are the ones that reached and left your cash, which
+  is the founding money, plus those takings, less those refunds and your expenses.
+
+Adding those figures up for the bookkeeper's letter and the year's accounts is only tested.
 
 **Shops order from their own sales and past shortages.** It's proved that:
 
-- an order is worked out from that shop's memory and shelf alone, and no more than that is sent;
+- a shop's memory is fed only its own sales, shelf and deliveries. A new book has no sales yet, so it
+  starts from what an author of that fame usually sells there;
+- what a shop orders and sends back is worked out from that memory and its own stock alone;
+- it's sent no more than it ordered, and no less while the warehouse has copies;
 - a short delivery alarms a shop, a full one calms it, and its sales do neither;
 - a shop that needs copies asks for more than it needs exactly when it's alarmed, and never for more
   than four times as many.
 
-How a shop estimates its need is only tested, and so is the fact that its memory is fed only its own
-sales and deliveries. A new book has no sales yet, so a shop starts from what an author of that
-fame usually sells there.
+That short supplies are shared in proportion to the orders is only tested.
+
+**The readers stay hidden until January.** It's proved that the figures for the monthly chart, the
+annual ranking and the copies "known to be sold" include a month's readers and sales once its year or
+the game has ended, and never before. It's also proved that a visit shows the sales of no other shop,
+and that Undo takes back neither a visit nor anything from a month that has ended. But a view could
+still read the true figures, so a test searches the page for them, in one game. The critic, your
+reader and a bookseller's remark are hints by design, and are only tested.
 
 These are proved too:
 
+- A move is accepted exactly when the rules allow it and you can pay for it. It costs what its price
+  list says, and changes only the book that it names. One that's refused changes nothing.
+- A month can always be ended until the game is over, and that trades every book exactly once.
+- The bills and the overdraft are worked out over every book. Their rates are only tested.
+- The bank closes you exactly when two months running end beyond the overdraft. Otherwise the game
+  lasts its five years.
+- The valuation counts every book's unsold copies and steady readers. How many steady readers a book
+  has, and the final sum, are only tested.
 - A larger printing is cheaper per copy, and takes more months, than any smaller one.
-- Rationing shares out every copy that's both available and ordered.
-- The figures for the monthly chart include a month's readers once its year or the game has ended,
-  and never before. That the page draws only those is tested.
-- A move that's refused changes nothing, and a month can always be ended until the game is over.
 
-The proofs say nothing about a call that panics. Everything else is only tested: the readership, the
-bills, the overdraft, the reports, the valuation, saving, Undo and all that's drawn. Simple
+The proofs say nothing about a call that panics. Everything else is only tested: the readership and
+what prices and publicity do to it, the manuscripts, the annual chart's verdicts, the post and saving.
+One model follows every copy of a book, and another follows the money of a house with several. Simple
 strategies play whole games, to check that believing the orders is usually ruinous, that wariness
 survives, and that knowing the readers does best.
 
@@ -58,6 +85,8 @@ survives, and that knowing the readers does best.
 
 - `site/src/rules/` has the rules, with no vars or views. Read it from the inside out:
   `consignment`, `account`, `stock`, `buyer`, `book` and `house`.
+- `memory`, `shop_month`, `book_terms` and `outcomes`, in the same folder, never run. They state
+  what the proofs hold that code to, so a rule that's changed has to be changed there too.
 - `site/src/game.stet` and `screen.stet` have the state, and `site/src/views/` draws it.
 - A save is a game's number and its moves, which are played again to rebuild it. So retuning the
   rules also changes the games that are under way.
