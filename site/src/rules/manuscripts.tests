@@ -20,3 +20,9 @@ test "a rave is a good sign, but no promise" {
 
   expect hit_rates[0] < hit_rates[1] < hit_rates[2] < 70
 }
+
+test "the first manuscript's genre doesn't say whether the first novel is a hit" {
+  genre = Genre.all[each(0..7)]
+  seeds = List.filled_by(200, seed => seed).filter(seed => offers(seed, 0)[0].work.genre == genre)
+  expect 0 < seeds.count(seed => first_novel(seed).appeal.swell > 0) < seeds.size
+}
