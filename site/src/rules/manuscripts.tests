@@ -26,3 +26,50 @@ test "the first manuscript's genre doesn't say whether the first novel is a hit"
   seeds = List.filled_by(200, seed => seed).filter(seed => offers(seed, 0)[0].work.genre == genre)
   expect 0 < seeds.count(seed => first_novel(seed).appeal.swell > 0) < seeds.size
 }
+
+// What the player can see of a manuscript, and what they can't.
+fn clues(book: Manuscript) -> List<Int> { [Int(book.work.genre), book.advance, Int(book.verdict)] }
+
+fn secrets(book: Manuscript) -> List<Int> {
+  Appeal { splash, fade, swell, crest, steady, .. } = book.appeal
+  [splash, fade, swell, crest, steady]
+}
+
+// Scales some figures so that multiplying two such lists, item by item, adds up to their
+// correlation.
+fn normalised(figures: [Int]) -> List<F64> {
+  mean = F64(figures.sum()) / F64(figures.size)
+  offsets = figures.map(figure => F64(figure) - mean)
+  length = offsets.sum(offset => offset * offset).sqrt()
+  offsets.map(offset => if length > 0.0 { offset / length } else { 0.0 })
+}
+
+// Returns each figure of a book, as it varies from game to game.
+fn series(games: [List<Int>]) -> List<List<F64>> {
+  List.filled_by(games[0].size, at => normalised(games.map(figures => figures[at])))
+}
+
+test "nothing that's shown of one book is a clue to the readers of another" {
+  set_time_limit(120s)
+  games = List.filled_by(400, seed => [first_novel(seed)] + all_offers(seed))
+  shown = List.filled_by(40, book => series(games.map(books => clues(books[book]))))
+  hidden = List.filled_by(40, book => series(games.map(books => secrets(books[book]))))
+
+  // Over 400 games, chance alone gives a correlation of about 0.05.
+  var giveaways = List<(Int, Int)>()
+  for seen, its_clues in shown {
+    for other, its_secrets in hidden {
+      if seen != other and its_clues.any(clue => its_secrets.any(it => are_linked(clue, it))) {
+        giveaways.push((seen, other))
+      }
+    }
+  }
+
+  expect giveaways == []
+}
+
+fn are_linked(first: [F64], second: [F64]) -> Bool {
+  var correlation = 0.0
+  for game, figure in first { correlation += figure * second[game] }
+  correlation.abs() > 0.3
+}
