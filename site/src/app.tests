@@ -1,6 +1,6 @@
 import test_tabs { css, open_blank_tab, open_tab }
 import ./playing { echo_seed, end_months, hit_seed, open_game }
-import ./rules/house { Move }
+import ./rules/house { House, Move }
 import ./rules/players { Player }
 
 with test_tabs
@@ -27,6 +27,26 @@ test "a save that can't be read gives a new game" {
   tab.store(:local, "sale-or-return", each("nonsense", `{"seed": 0}`))
   tab.visit("/")
   expect tab.texts(css("#today")) == ["May, year 1"]
+}
+
+test "a game that was saved with the original shuffle keeps its books and its money" {
+  tab = open_blank_tab()
+  first = `{"sign":"unknown"},{"print":[1,"small"]},"end_month","end_month","end_month","end_month"`
+  second = `{"sign":"known"},{"print":[2,"small"]},"end_month","end_month"`
+  tab.store(:local, "sale-or-return", `{"seed":1,"moves":[` + "{first},{second}]}")
+  tab.visit("/")
+  tab.click("End November")
+  tab.reload()
+  expect tab.texts(css("#stock-list .link")) == ["The Salt Orchard", "Night Moths", "One Pot"]
+  expect tab.texts(css("#cash")) == ["£4,403"]
+
+  // A new game is shuffled fairly, even if it has the same number.
+  tab.click("New game")
+  tab.type(css("dialog input"), "1")
+  tab.click("Give up this game and start")
+  tab.click("Read manuscripts")
+  expect tab.texts(css("article h3")) == House(1).offers.map(offer => offer.work.title)
+  expect not tab.has_text(css("dialog"), "Night Moths")
 }
 
 test "the game goes on when the browser can't save it" {

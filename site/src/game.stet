@@ -5,14 +5,14 @@ import ./rules/diary { Diary, Seed }
 import ./rules/house { Move }
 
 var first_seed = random_seed()
-live saved = storage.slot("sale-or-return", Diary { seed: @first_seed })
+live saved = storage.slot("sale-or-return", Diary(@first_seed))
 
 pub live house = @saved.value.replay()
 pub live can_undo = @saved.value.last_decision() is not none
 
 pub fn random_seed() -> Seed { 1 + Random.below(99_999) }
 
-pub fn start(seed: Seed) { @saved.set(Diary { seed }) }
+pub fn start(seed: Seed) { @saved.set(Diary(seed)) }
 
 pub fn play(move: Move) {
   match @house.refusal(move) {

@@ -6,6 +6,7 @@ import ./rules/diary { Diary }
 import ./rules/figures
 import ./rules/house { House, Move }
 import ./rules/players { Player }
+import ./rules/shops { Shop }
 
 with test_tabs
 
@@ -42,7 +43,7 @@ fn open_figures(book: Book) -> List<Int> {
     if record.month < 12 { open.extend([record.figures.readers, record.copies.sold]) }
   }
 
-  open
+  open + book.stock.accounts[Shop.stacks.id()].parcels.map(invoice => Int(invoice.copies))
 }
 
 // Sums of money are left out.
@@ -78,7 +79,7 @@ fn numbers_on_show(tab: BrowserTab) -> List<Int> {
 test "this year's readers and sales are nowhere on the page until January" {
   set_time_limit(120s)
   moves = moves_until(each(20, 24))
-  house = Diary { seed: hit_seed, moves }.replay()
+  house = Diary(hit_seed, moves: moves).replay()
   shown = numbers_on_show(open_game(hit_seed, moves))
   leaked = secrets_of_year_2(house).filter(secret => shown.has(secret))
   expect house.books.size >= 3 and secrets_of_year_2(house).size > 30

@@ -15,13 +15,13 @@ test "a manuscript is signed, printed, and ordered as the offer said" {
 
   tab.click("Sign for £1,500")
   expect tab.texts(css("#cash")) == ["£8,723"] and tab.count(role(:tab)) == 2
-  expect tab.has_text(css(".street h2"), "Night Moths") and tab.count(css(".flag")) == 2
+  expect tab.has_text(css(".street h2"), "After Dark") and tab.count(css(".flag")) == 2
 
   tab.click(css("#print-tiny"))
   expect tab.count(css(".flag")) == 1
   tab.click("End May")
   expect tab.texts(css("#summary")) == ["Shops ordered 510 copies in May. You sent 400."]
-  expect tab.texts(css("#stock-list td"))[7..9] == ["Night Moths", "510"]
+  expect tab.texts(css("#stock-list td"))[7..9] == ["After Dark", "510"]
 
   // Albion was sent 19 of its 25, on a slip that's 52 wide.
   expect tab.attribute(css("#shop-albion .filled"), "width") == "39"

@@ -10,7 +10,7 @@ pub const hit_seed: Seed = 2
 
 pub fn open_game(seed: Seed, moves: [Move] = []) -> BrowserTab {
   tab = open_blank_tab()
-  tab.store(:local, "sale-or-return", json.encode(Diary { seed, moves }))
+  tab.store(:local, "sale-or-return", json.encode(Diary(seed, moves: moves)))
   tab.visit("/")
   tab
 }

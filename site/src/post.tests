@@ -43,10 +43,10 @@ test "the bank warns of an overdraft that's been passed" {
 
 test "an author asks after a book until it goes to the printer" {
   tab = open_game(echo_seed, moves: [:sign(:unknown)])
-  expect tab.has_text(css(".post"), "Suki Lowe: When will you print “Night Moths”?")
+  expect tab.has_text(css(".post"), "Colm Reyes: When will you print “After Dark”?")
   tab.click(css("[role=tab]:last-child"))
   tab.click(css("#print-small"))
-  expect not tab.has_text(css(".post"), "Suki Lowe")
+  expect not tab.has_text(css(".post"), "Colm Reyes")
 }
 
 test "the post has news of every book, and the bookkeeper adds them up" {
@@ -55,8 +55,8 @@ test "the post has news of every book, and the bookkeeper adds them up" {
 
   // The books took £6,669 and £3,437. The bills are £800, carriage on 1,510 and storage of 490.
   expect tab.texts(css(".post li"))[1..] == [
-    "The warehouse: We're down to 490 copies of “Night Moths”.",
-    "The printer: We've delivered 1,000 copies of “Night Moths”.",
+    "The warehouse: We're down to 490 copies of “After Dark”.",
+    "The printer: We've delivered 1,000 copies of “After Dark”.",
     "The warehouse: That was the last of “The Salt Orchard”.",
     "The printer: We've delivered 1,000 copies of “The Salt Orchard”.",
     "The bookkeeper: In June we took £10,106, refunded £0 and paid £1,278 in bills.",
@@ -78,6 +78,6 @@ test "the carrier warns of a later book's returns too" {
   expect open_game(echo_seed, moves)
     .texts(css(".urgent"))
     .has(
-      "The carrier: {count.with_commas()} copies of “Night Moths” are on their way back. You'll refund £{refund.with_commas()} this month."
+      "The carrier: {count.with_commas()} copies of “After Dark” are on their way back. You'll refund £{refund.with_commas()} this month."
     )
 }

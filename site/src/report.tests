@@ -41,9 +41,9 @@ test "any book and any past year can be looked up" {
   tab.click("Annual chart")
   expect tab.texts(css("dialog .when")) == ["December, year 2"]
   tab.click("Year 1")
-  expect tab.texts(css("#ranking .link")) == ["The Salt Orchard", "Night Moths"]
-  tab.click(css("#ranking .link", text: "Night Moths"))
-  expect tab.texts(css("dialog h3")) == ["Night Moths"]
+  expect tab.texts(css("#ranking .link")) == ["The Salt Orchard", "After Dark"]
+  tab.click(css("#ranking .link", text: "After Dark"))
+  expect tab.texts(css("dialog h3")) == ["After Dark"]
   expect (tab.attribute(css("dialog g.ordered polyline"), "points") else "").starts_with("5,-510 ")
 }
 

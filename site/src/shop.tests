@@ -47,6 +47,6 @@ test "a shop's account is for the open book, and a visit shows each book that wa
   // Albion gets 42% off £15.
   expect tab.texts(css("#invoices td")) == ["May, year 1", "19", "£8.70", "£165.30", "0", "£0.00"]
   [title, sold, left, _, other, ..] = tab.texts(css("#shelves td")) else panic("a book is missing")
-  expect (title, other) == ("Night Moths", "The Salt Orchard")
+  expect (title, other) == ("After Dark", "The Salt Orchard")
   expect [sold, left].sum(count => count.to_int() else panic("not a number")) == 19
 }

@@ -15,9 +15,14 @@ test "believing the orders is ruinous, wariness survives, and knowing the reader
 }
 
 test "a backlist grows until the bank will lend several times what it did at first" {
-  house = Player.wary.play_game(each(0..4))
+  house = Player.wary.play_game(each(0..4), shuffle: :original)
   expect House(house.seed).overdraft_limit() == 500_000
   expect house.overdraft_limit() > 1_500_000
+}
+
+// A few games in a hundred deal so poorly that the backlist stays small.
+test "a typical backlist does that with the fair shuffle too" {
+  expect play_games(:wary).sum(house => house.overdraft_limit()) / 8 > 2_500_000
 }
 
 test "the bank lends half of a book's takings from its thirteenth month on sale, for a year" {

@@ -2,14 +2,18 @@
 // text, however it was edited, can produce a house that breaks the rules.
 import json { Json }
 import ./house { House, Move }
+import ./manuscripts { Shuffle }
 
 pub type Seed = Int where 1 <= it <= 99_999, "Choose a number from 1 to 99999."
 
-pub data Diary { seed: Seed, moves: List<Move> = [] }
+// A save that names no shuffle was made with the original one.
+pub type Diary { pub seed: Seed, pub moves: List<Move> = [], shuffle: Shuffle = :original }
 pub Diary is Json
 
+pub fn Diary.new(seed: Seed, moves: [Move] = []) -> Diary { Diary { seed, moves, shuffle: :fair } }
+
 pub fn Diary.replay(self) -> House {
-  var house = House(@seed)
+  var house = House(@seed, shuffle: @shuffle)
 
   // A move can be refused here if two tabs made it at once, and then it changes nothing.
   for move in @moves {
@@ -28,7 +32,7 @@ pub fn Diary.last_decision(self) -> Int? {
 
 pub fn Diary.undo(edit self) {
   // Undo is no way to peek. It takes back no visit, and nothing from a month that has ended.
-  claim @seed == old @seed
+  claim @seed == old @seed and @shuffle == old @shuffle
   claim @moves == old @moves or any at in 0..old @moves.size {
     @moves == (old @moves).without(at)
       and (old @moves)[at] is not :visit(_)
@@ -39,11 +43,7 @@ pub fn Diary.undo(edit self) {
 }
 
 test "undo passes over a visit, and stops at the start of the month" {
-  var diary = Diary {
-    seed: 1,
-    moves: [:print(0, :tiny), :end_month, :sign(:unknown), :visit(:owl)],
-  }
-
+  var diary = Diary(1, moves: [:print(0, :tiny), :end_month, :sign(:unknown), :visit(:owl)])
   diary.undo()
   diary.undo()
   expect diary.moves == [:print(0, :tiny), :end_month, :visit(:owl)]

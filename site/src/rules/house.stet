@@ -3,7 +3,7 @@ import ./book { Book }
 import ./calendar { closing_month, opening_month }
 import ./choices { CoverPrice, PrintRun, Publicity }
 import ./costs { Cost, Expense }
-import ./manuscripts { Fame, Manuscript }
+import ./manuscripts { Fame, Manuscript, Shuffle }
 import ./outcomes { has_followed, is_allowed, price_of }
 import ./shops { Shop }
 import ./units { Copies, Month, Pence }
@@ -37,6 +37,7 @@ pub type Standing = trading | warned | bankrupt | retired
 
 pub type House {
   pub readonly seed: Int,
+  shuffle: Shuffle,
   pub readonly month: Month = 0,
   pub readonly standing: Standing = :trading,
   pub readonly cash: Int = founding_cash,
@@ -61,8 +62,8 @@ pub type House {
   claim every at, offer in @offers { Int(offer.fame) == at }
 
 // The first months are played for you. Two cautious printings have sold into the shops and run out.
-pub fn House.new(seed: Int) -> House {
-  var house = House { seed, books: [Book(manuscripts.first_novel(seed))] }
+pub fn House.new(seed: Int, shuffle: Shuffle = :fair) -> House {
+  var house = House { seed, shuffle, books: [Book(manuscripts.first_novel(seed))] }
   for month in 0..opening_month {
     if month == 0 { house.order_printing(0, :small) }
     if month == 2 { house.order_printing(0, :tiny) }
@@ -197,7 +198,11 @@ fn House.end_month(edit self) {
   @standing = next_standing(@standing, @spendable() >= 0, @month >= closing_month)
   round = manuscripts.round_in(@month)
   if round != manuscripts.round_in(@month - 1) {
-    @offers = if round is some(number) { manuscripts.offers(@seed, number) } else { [] }
+    @offers = if round is some(number) {
+      manuscripts.offers(@seed, number, shuffle: @shuffle)
+    } else {
+      []
+    }
   }
 }
 

@@ -37,11 +37,19 @@ pub fn next_round_after(month: Month) -> Month? {
   if round_in(next) is none { none } else { next }
 }
 
+// The first novel takes its luck from stream 0 of the game's seed, and each round from the next
+// one. The pile needs a stream to itself, or its order would give away whichever it shared with.
+// The original shuffle does share one, and is only for finishing the games that were saved with it.
+pub table Shuffle | stream: Int {
+  original        | 0
+  fair            | round_count + 1
+}
+
 // Returns one manuscript for each level of fame.
-pub fn offers(seed: Int, round: Int) -> List<Manuscript> {
+pub fn offers(seed: Int, round: Int, shuffle: Shuffle = :fair) -> List<Manuscript> {
   claim result.size == 3 and every at, offer in result { Int(offer.fame) == at }
 
-  var dealer = random.new(seed), luck = random.stream(seed, round + 1)
+  var dealer = random.stream(seed, shuffle.stream), luck = random.stream(seed, round + 1)
   pile = dealer.sample(slush_pile.works, round_count * Fame.all.size)
   Fame.all.map(fame => appraise(pile[round * Fame.all.size + Int(fame)], fame, edit luck))
 }

@@ -3,6 +3,7 @@ import ./book { Book }
 import ./choices { PrintRun }
 import ./costs { office_rent }
 import ./house { House, Move }
+import ./manuscripts { Shuffle }
 
 // A credulous player prints what's ordered. A wary one discounts a flood, and waits to see what
 // follows each delivery. A clairvoyant one can see the readers coming.
@@ -57,8 +58,8 @@ pub fn Player.moves(self, seed: Int) -> List<Move> {
   made
 }
 
-pub fn Player.play_game(self, seed: Int) -> House {
-  var house = House(seed)
+pub fn Player.play_game(self, seed: Int, shuffle: Shuffle = :fair) -> House {
+  var house = House(seed, shuffle: shuffle)
   while not house.is_over() { _ = @take_turn(edit house) }
   house
 }
