@@ -35,3 +35,9 @@ test "even an old book is an echo if its returns come to more than half its read
   total = Figures { readers: 1000, sold: 1000, sent: 1000, returned }
   expect judge(book, book.history[24..36], total) == outcome
 }
+
+test "a hit that comes out late in the year isn't called an echo" {
+  house = Player.wary.play_game(9)
+  outcomes = [4, 5].filter_map(year => ranking(house, year).first_where(it => it.id == 9)?.outcome)
+  expect outcomes == [:young, :hit]
+}
