@@ -41,3 +41,19 @@ test "a hit that comes out late in the year isn't called an echo" {
   outcomes = [4, 5].filter_map(year => ranking(house, year).first_where(it => it.id == 9)?.outcome)
   expect outcomes == [:young, :hit]
 }
+
+// The bank can close a house in any month, so this is the book's verdict if each were the last.
+fn verdicts_by_month(book: Book) -> List<Outcome> {
+  book.history.map(last => {
+    records = book.history.filter(it => last.month / 12 * 12 <= it.month <= last.month)
+    judge(book, records, figures.total(records.map(record => record.figures)))
+  })
+}
+
+test "no book is called an echo and then turns out to be a hit" {
+  for book in Player.all[each(0..3)].play_game(each(0..8)).books {
+    verdicts = verdicts_by_month(book)
+    first_hit = verdicts.find(:hit) else continue
+    expect not verdicts[..first_hit].has(:echo)
+  }
+}
