@@ -85,6 +85,9 @@ fn judge(book: Book, records: [Record], total: Figures) -> Outcome {
 
   // A shop orders two months ahead, so a new book's orders are bound to outrun its readers.
   if ages.size < 3 { return :young }
+
+  // However far the orders ran ahead, they were no echo if the readers are still on their way.
+  if ages.all(age => book.manuscript.appeal.is_catching_on(age)) { return :young }
   if total.returned * 2 > total.readers { return :echo }
   if ages.any(age => age >= costs.backlist_age) { return :steady }
   if total.ordered > 2 * total.readers { :echo } else { :young }

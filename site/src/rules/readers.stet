@@ -43,6 +43,8 @@ pub fn Appeal.readers_at(self, age: Month) -> Copies {
   faded(@splash, @fade, age) + @swell_at(age) + @steady_at(age)
 }
 
+pub fn Appeal.is_catching_on(self, age: Month) -> Bool { @swell > 0 and age < @crest }
+
 pub fn Appeal.is_riding_high(self, age: Month) -> Bool { @swell_at(age) * 2 > @swell }
 
 // The critics praise seven hits in ten, and three in ten of the rest.
