@@ -57,3 +57,14 @@ test "no book is called an echo and then turns out to be a hit" {
     expect not verdicts[..first_hit].has(:echo)
   }
 }
+
+test "a two-year-old book isn't in its early days because the bank closed you in February" {
+  var house = House(1)
+  house.play(:print(0, :medium))
+  while not house.is_over() {
+    if house.month == 11 { house.play(:print(0, :large)) }
+    house.play(:end_month)
+  }
+
+  expect house.month == 26 and ranking(house, 3).map(entry => entry.outcome) == [:steady]
+}
