@@ -84,7 +84,7 @@ fn judge(book: Book, records: [Record], total: Figures) -> Outcome {
   if total.sent == 0 and total.sold * 2 < total.readers { return :out_of_print }
 
   // A shop orders two months ahead, so a new book's orders are bound to outrun its readers.
-  if ages.size < 3 { return :young }
+  if ages.all(age => age < 2) { return :young }
 
   // However far the orders ran ahead, they were no echo if the readers are still on their way.
   if ages.all(age => book.manuscript.appeal.is_catching_on(age)) { return :young }
