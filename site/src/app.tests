@@ -14,6 +14,15 @@ test "ending a month moves the date on, and a reload keeps it" {
   expect tab.texts(css("#today")) == ["June, year 1"] and tab.texts(css("#cash")) == cash
 }
 
+test "a reload before the first move keeps the game that was dealt" {
+  tab = open_tab("/")
+  tab.click("New game")
+  number = tab.texts(css("dialog small"))
+  tab.reload()
+  tab.click("New game")
+  expect tab.texts(css("dialog small")) == number
+}
+
 test "two tabs take turns in the same game" {
   first = open_game(echo_seed)
   second = open_tab("/")
