@@ -23,6 +23,23 @@ test "a reload before the first move keeps the game that was dealt" {
   expect tab.texts(css("dialog small")) == number
 }
 
+test "whatever has been done so far, a reload and a second tab show the same game" {
+  steps = [
+    css("#print-small"),
+    css("button", text: "Undo"),
+    css(".turn .primary"),
+    css("[aria-label='New game']"),
+    css("dialog .primary"),
+  ]
+
+  tab = open_tab("/")
+  for step in steps[..each(0..=5)] { tab.click(step) }
+  shown = tab.texts(css("#today, #cash, main"))
+  expect open_tab("/").texts(css("#today, #cash, main")) == shown
+  tab.reload()
+  expect tab.texts(css("#today, #cash, main")) == shown
+}
+
 test "two tabs take turns in the same game" {
   first = open_game(echo_seed)
   second = open_tab("/")
