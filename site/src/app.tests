@@ -50,9 +50,11 @@ test "two tabs take turns in the same game" {
 
 test "a save that can't be read gives a new game" {
   tab = open_blank_tab()
-  tab.store(:local, "sale-or-return", each("nonsense", `{"seed": 0}`))
+  unreadable = each("nonsense", `{"seed": 0}`)
+  tab.store(:local, "sale-or-return", unreadable)
   tab.visit("/")
   expect tab.texts(css("#today")) == ["May, year 1"]
+  expect tab.stored(:local, "sale-or-return") == unreadable
 }
 
 test "a game that was saved with the original shuffle keeps its books and its money" {

@@ -10,6 +10,12 @@ live saved = storage.slot("sale-or-return", Diary(@first_seed))
 pub live house = @saved.value.replay()
 pub live can_undo = @saved.value.last_decision() is not none
 
+// The first game is saved as soon as it's dealt, so that a reload doesn't deal another. A save that
+// can't be read is left alone until a move is made, in case a later version can read it.
+task save_first_game {
+  if @saved.found is none and not @saved.is_unreadable { start(@first_seed) }
+}
+
 pub fn random_seed() -> Seed { 1 + Random.below(99_999) }
 
 pub fn start(seed: Seed) { @saved.set(Diary(seed)) }
