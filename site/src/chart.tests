@@ -69,3 +69,11 @@ test "the scale's labels stand where their copies are drawn" {
   label = tab.bounding_box(css(".level", text: "4,000"))
   expect (label.y + label.height / 2.0 - bar.y).abs() < 1.0
 }
+
+test "the arrow keys say what a star means, as the pointer does" {
+  tab = open_game(echo_seed, moves: [:promote(0, :reviews), :end_month])
+  expect tab.count(css(".promoted")) == 1
+  expect tab.has_text(css("figcaption"), "★ Publicity")
+  tab.press_in(css(".plot"), "left")
+  expect not tab.has_text(css("figcaption"), "★ Publicity")
+}
