@@ -97,6 +97,17 @@ test "the keys do what the help says, but not while held or under a dialog" {
   expect tab.texts(css("#today")) == ["June, year 1"]
 }
 
+test "every tip is on something that the keyboard can reach" {
+  moves: List<Move> = [:sign(:unknown), :print(1, :small), :promote(0, :reviews)]
+  tab = open_game(echo_seed, moves: moves + List.filled(8, Move.end_month))
+  for sheet in ["Annual chart", "Stacks", "Read manuscripts", "How to play"] {
+    tab.click(sheet)
+    expect tab.count(css("[data-tip]")) > 20
+    expect tab.texts(css("[data-tip]:not(button):not([tabindex='0'])")) == []
+    tab.click("Close")
+  }
+}
+
 test "a full list fits a phone" {
   moves = Player.wary.moves(hit_seed)
   tab = open_game(hit_seed, moves: moves[..moves.size - 1])
