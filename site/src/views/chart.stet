@@ -72,7 +72,10 @@ pub view Chart(
 // This is the chart's key, and also gives the figures for one month.
 view Readout(known: KnownMonth) {
   <figcaption aria-live="polite">
-    <span class="when">{date(known.month)}</span>
+    <span class="when">
+      {date(known.month)}
+      if known.was_promoted { " · ★ Publicity" }
+    </span>
     <span class="key ordered">"Ordered " <b>{known.ordered.with_commas()}</b></span>
     <span class="key sent">"Sent " <b>{known.sent.with_commas()}</b></span>
     <span class="key returned">"Returned " <b>{known.returned.with_commas()}</b></span>
@@ -130,7 +133,7 @@ view Labels(frame: Frame, months: List<KnownMonth>, coming: List<Printing>) {
       </span>
     }
     if months.any(it => it.month == month and it.was_promoted) {
-      <span class="promoted" data-tip="Publicity was running" style.left="{left}%">"★"</span>
+      <span class="promoted" style.left="{left}%">"★"</span>
     }
     if due > 0 {
       <span class="due" style.left="{left}%" style.top="{frame.percent_down(0)}%">
