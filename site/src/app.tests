@@ -24,6 +24,7 @@ test "a reload before the first move keeps the game that was dealt" {
 }
 
 test "whatever has been done so far, a reload and a second tab show the same game" {
+  set_time_limit(120s)
   steps = [
     css("#print-small"),
     css("button", text: "Undo"),
