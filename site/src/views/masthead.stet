@@ -22,7 +22,7 @@ pub view Masthead() {
       </div>
       <div
         tabindex="0"
-        data-tip="The bank lends {pounds(basic_overdraft)}, plus half of what your books over a year old took in the last twelve months."
+        data-tip="The bank lends {pounds(basic_overdraft)}, plus half of what your books took in the last twelve months. A book's first year on sale doesn't count."
       >
         <dt>"Overdraft limit"</dt>
         <dd id="overdraft">{pounds(game.house.overdraft_limit())}</dd>
