@@ -4,7 +4,7 @@ import ./choices { Campaign, CoverPrice, PrintRun, Printing, Publicity }
 import ./figures { Figures }
 import ./manuscripts { Manuscript }
 import ./memory { Memory }
-import ./rationing { ration }
+import ./rationing { is_fair_share, ration }
 import ./shop_month { ShopMonth, halves_make_a_month }
 import ./shops { Shop }
 import ./stock { ShopId, Stock, Whereabouts, shop_count }
@@ -175,7 +175,7 @@ fn Book.fill_orders(edit self, now: Month) {
   claim @stock.refunded == old @stock.refunded and @stock.copies_sold() == old @stock.copies_sold()
   claim @latest.sum(shop => shop.sold) == old @latest.sum(shop => shop.sold)
   claim @latest.sum(shop => shop.refunds) == old @latest.sum(shop => shop.refunds)
-  claim @has_sent_all_it_can()
+  claim @has_sent_all_it_can() and @has_shared_fairly()
 
   orders = List.filled_by(shop_count, id => @buyers[id].order(@stock.accounts[id].on_shelf))
   shares = ration(@stock.in_warehouse, orders)

@@ -15,7 +15,10 @@ pub spec fn Book.has_traded(self, before: Book, now: Month) -> Bool {
     and if @stock.printed == 0 {
       self == before
     } else {
-      @shops_have_traded(before, now) and @has_sent_all_it_can() and @has_added_record(before)
+      @shops_have_traded(before, now)
+        and @has_sent_all_it_can()
+        and @has_shared_fairly()
+        and @has_added_record(before)
     }
 }
 
@@ -38,6 +41,14 @@ spec fn Book.price_for(self, id: ShopId) -> Int {
 // No shop goes short while there are copies in the warehouse.
 spec fn Book.has_sent_all_it_can(self) -> Bool {
   @stock.in_warehouse == 0 or every shop in @latest { shop.sent == shop.ordered }
+}
+
+// A short supply is shared in proportion to the orders.
+spec fn Book.has_shared_fairly(self) -> Bool {
+  opaque
+
+  (sent, ordered) = (@latest.sum(shop => shop.sent), @latest.sum(shop => shop.ordered))
+  sent >= ordered or every shop in @latest { is_fair_share(shop.sent, sent, shop.ordered, ordered) }
 }
 
 // Earlier records stand, and the new one has the shops' figures and shelves.

@@ -2,6 +2,10 @@
 // and it's also why a shop gains by asking for more than it wants.
 import ./units { Copies }
 
+pub spec fn is_fair_share(share: Int, available: Int, order: Int, wanted: Int) -> Bool {
+  (share - 1) * wanted < order * available < (share + 1) * wanted
+}
+
 pub fn ration(available: Copies, orders: [Copies]) -> List<Copies> {
   claim result.size == orders.size
   claim result.sum() == min(available, orders.sum())
@@ -9,6 +13,11 @@ pub fn ration(available: Copies, orders: [Copies]) -> List<Copies> {
 
   // No shop is sent, or charged for, a copy that it didn't order.
   claim every i in 0..orders.size { result[i] <= orders[i] }
+
+  // Each share of a short supply is within a copy of its exact proportion.
+  claim if available < orders.sum() {
+    every i in 0..orders.size { is_fair_share(result[i], available, orders[i], orders.sum()) }
+  }
 
   wanted: Int = orders.sum()
   if wanted <= available { return orders }
@@ -18,6 +27,7 @@ pub fn ration(available: Copies, orders: [Copies]) -> List<Copies> {
   for at, order in orders {
     invariant 0 <= carry < wanted
     invariant shares.sum() * wanted + carry == available * orders[..at].sum()
+    invariant every i in 0..at { is_fair_share(shares[i], available, orders[i], wanted) }
 
     due = available * order + carry
     shares.push(due / wanted)
