@@ -18,6 +18,20 @@ game's number always deals the same manuscripts and readers, so a friend can try
 It's written in Stet, whose pages are experimental. It needs Node 22.15 or later to build, and has
 only been tried in Chromium.
 
+## Questions for the owner
+
+- **Should changing the price be free?** Shops pay the price of the day, and readers go by the price
+  when they buy. So you can charge £15 in just the months when a printing reaches an empty warehouse,
+  and lose few readers. That nearly doubles a wary player's score. A price could be fixed for some
+  months, or readers could go by the price on the copy's invoice.
+- **Should a double click on End play two months?** It does, so that you can click through quiet
+  months, but neither can be undone. The second click could be ignored.
+- **Should the page say when a save can't be read?** It starts a new game without a word. The old text
+  stays in the browser, under `sale-or-return.unread` once a move is made.
+- **May retuning the rules change the games that are under way?** It does, because a save is played
+  again from its moves, and one that's no longer allowed is skipped. A save could record its rules,
+  as it does its shuffle.
+
 ## The rules that it keeps
 
 The proofs run from a move, through every book on the list, to each shop's account. They stop at the
@@ -50,18 +64,20 @@ Adding those figures up for the bookkeeper's letter and the year's accounts is o
   starts from what an author of that fame usually sells there;
 - what a shop orders and sends back is worked out from that memory and its own stock alone;
 - it's sent no more than it ordered, and no less while the warehouse has copies;
+- a short supply is shared in proportion to the orders, to within a copy;
 - a short delivery alarms a shop, a full one calms it, and its sales do neither;
 - a shop that needs copies asks for more than it needs exactly when it's alarmed, and never for more
   than four times as many.
 
-That short supplies are shared in proportion to the orders is only tested.
-
 **The readers stay hidden until January.** It's proved that the figures for the monthly chart, the
 annual ranking and the copies "known to be sold" include a month's readers and sales once its year or
 the game has ended, and never before. It's also proved that a visit shows the sales of no other shop,
-and that Undo takes back neither a visit nor anything from a month that has ended. But a view could
-still read the true figures, so a test searches the page for them, in one game. The critic, your
-reader and a bookseller's remark are hints by design, and are only tested.
+and that Undo takes back neither a visit nor anything from a month that has ended.
+
+No proof says that nothing else gives the readers away. One test searches the page for the true
+figures over 200, in one game. Another checks that nothing shown of one manuscript is a clue to the
+readers of another. The critic, your reader, a bookseller's remark and the annual chart's verdicts are
+hints by design, and are only tested. A hit that's still catching on is never called an echo.
 
 These are proved too:
 
@@ -71,12 +87,13 @@ These are proved too:
 - The bills and the overdraft are worked out over every book. Their rates are only tested.
 - The bank closes you exactly when two months running end beyond the overdraft. Otherwise the game
   lasts its five years.
-- The valuation counts every book's unsold copies and steady readers. How many steady readers a book
-  has, and the final sum, are only tested.
+- The valuation takes off a refund for each copy that's in a shop or in transit, and counts every
+  book's steady readers. How many those are, and the final sum, are only tested. Copies in the
+  warehouse count for nothing.
 - A larger printing is cheaper per copy, and takes more months, than any smaller one.
 
 The proofs say nothing about a call that panics. Everything else is only tested: the readership and
-what prices and publicity do to it, the manuscripts, the annual chart's verdicts, the post and saving.
+what prices and publicity do to it, how long a campaign runs, the manuscripts, the post and saving.
 One model follows every copy of a book, and another follows the money of a house with several. Simple
 strategies play whole games, to check that believing the orders is usually ruinous, that wariness
 survives, and that knowing the readers does best.
@@ -88,8 +105,9 @@ survives, and that knowing the readers does best.
 - `memory`, `shop_month`, `book_terms` and `outcomes`, in the same folder, never run. They state
   what the proofs hold that code to, so a rule that's changed has to be changed there too.
 - `site/src/game.stet` and `screen.stet` have the state, and `site/src/views/` draws it.
-- A save is a game's number and its moves, which are played again to rebuild it. So retuning the
-  rules also changes the games that are under way.
+- A save is a game's number, its shuffle and its moves, which are played again to rebuild it. A save
+  that names no shuffle keeps the original one, whose order hints at the first novel's readers. A new
+  game with the same number has the same first novel, but other manuscripts.
 
 The page uses Stet's look, data tables, dialogs, tabs, toasts, tooltips, shortcuts and icons. It
 leaves out extra/undo, which keeps whole copies of a value in memory: here Undo just drops a move
