@@ -17,7 +17,8 @@ test "a second month beyond the overdraft ends the game, and nothing more can be
   expect tab.has_text(css("#lifetime"), "Another {(readers - 1400).with_commas()} went home")
 
   tab.click("See the true readers")
-  expect tab.texts(css("dialog .when")) == ["June, year 1"] and tab.count(css(".fog")) == 0
+  expect tab.texts(css("dialog .when")) == ["June, year 1 · ★ Publicity"]
+    and tab.count(css(".fog")) == 0
   tab.click("Close")
   tab.click(css("#price-bargain"))
   expect tab.is_visible("The game is over.")
