@@ -18,19 +18,19 @@ game's number always deals the same manuscripts and readers, so a friend can try
 It's written in Stet, whose pages are experimental. It needs Node 22.15 or later to build, and has
 only been tried in Chromium.
 
-## Questions for the owner
+## Prices, turns and saves
 
-- **Should changing the price be free?** Shops pay the price of the day, and readers go by the price
-  when they buy. So you can charge £15 in just the months when a printing reaches an empty warehouse,
-  and lose few readers. That nearly doubles a wary player's score. A price could be fixed for some
-  months, or readers could go by the price on the copy's invoice.
-- **Should a double click on End play two months?** It does, so that you can click through quiet
-  months, but neither can be undone. The second click could be ignored.
-- **Should the page say when a save can't be read?** It starts a new game without a word. The old text
-  stays in the browser, under `sale-or-return.unread` once a move is made.
-- **May retuning the rules change the games that are under way?** It does, because a save is played
-  again from its moves, and one that's no longer allowed is skipped. A save could record its rules,
-  as it does its shuffle.
+- **Readers go by the price on the copy.** A copy carries the cover price of the day on which it was
+  sent to its shop, and a returned one is priced afresh when it goes out again. Once the month's vans
+  have arrived, a shop's readers go by the oldest copy on its shelf for the whole month, or by the price
+  of the day if the shelf is bare. Changing the price is free, and shops pay by the price of the day.
+- **A change of rule doesn't alter a game under way.** A save records its rules. One from before
+  prices were printed on the copies keeps the old rule to its end, so its readers always go by the
+  price of the day. Every new game has the new rule, and its number deals the same books as before.
+- **A double click on End plays one month.** A click or a tap is ignored if it comes less than half a
+  second after one that played a month. Each press of a key plays a month, however quick.
+- **The page says when a save can't be read,** until you make a move or start another game. The old text
+  stays in the browser, and is under `sale-or-return.unread` from then on.
 
 ## The rules that it keeps
 
