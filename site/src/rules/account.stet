@@ -1,5 +1,6 @@
 // One shop's account for one book: every parcel that it has been sent, oldest first, and their
 // totals.
+import ./choices { CoverPrice }
 import ./consignment { Consignment }
 import ./units { Copies, Month, Pence }
 
@@ -46,13 +47,17 @@ pub spec fn Account.has_added_invoice(
   before: Account,
   copies: Copies,
   price: Int,
+  cover: CoverPrice,
   now: Month,
 ) -> Bool {
   count = before.parcels.size
   @parcels.size == count + min(copies, 1)
     and (every i in 0..count { @parcels[i].has_terms_of(before.parcels[i]) })
     and every added in @parcels[count..] {
-      added.copies == copies and added.price == price and added.sent_in == now
+      added.copies == copies
+        and added.price == price
+        and added.cover == cover
+        and added.sent_in == now
     }
 }
 
@@ -65,15 +70,22 @@ pub spec fn Account.has_bought(self, before: Account, copies: Copies) -> Bool {
     and @refunded == before.refunded
 }
 
-pub fn Account.buy(edit self, copies: Copies, price: Pence, now: Month) {
-  claim @parcels == old @parcels + if copies > 0 { [Consignment(copies, price, now)] } else { [] }
-  claim @has_bought(old self, copies) and @has_added_invoice(old self, copies, price, now)
+pub fn Account.buy(edit self, copies: Copies, price: Pence, cover: CoverPrice, now: Month) {
+  claim @parcels
+    == old @parcels + if copies > 0 { [Consignment(copies, price, cover, now)] } else { [] }
+  claim @has_bought(old self, copies) and @has_added_invoice(old self, copies, price, cover, now)
   claim @paid == old @paid + copies * price and @returnable(now) == old @returnable(now)
 
   if copies == 0 { return }
-  @parcels.push(Consignment(copies, price, now))
+  @parcels.push(Consignment(copies, price, cover, now))
   @arriving += copies
   @paid += copies * price
+}
+
+// The price on the oldest copy that the shop will have once its van has arrived, if it will have
+// any.
+pub fn Account.oldest_cover(self) -> CoverPrice? {
+  @parcels.first_where(parcel => parcel.on_shelf + parcel.arriving > 0)?.cover
 }
 
 // What will be refunded when the copies that are on their way back arrive.

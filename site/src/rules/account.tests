@@ -1,8 +1,8 @@
 // Ten copies were sent in January at £7.20, and ten in February at £6.
 fn two_parcels() -> Account {
   var account = Account()
-  account.buy(10, 720, 0)
-  account.buy(10, 600, 1)
+  account.buy(10, 720, :standard, 0)
+  account.buy(10, 600, :bargain, 1)
   _ = account.unload()
   account
 }
@@ -26,7 +26,20 @@ test "a parcel can't go back until three months after it was sent" {
 
 test "copies on the road can't be sold, and sold copies can't go back" {
   var account = two_parcels()
-  account.buy(10, 600, 2)
+  account.buy(10, 600, :bargain, 2)
   expect account.sell(25) == 20
   expect account.send_back(30, 9) == 0
+}
+
+test "the oldest copy's price stands until the last of its parcel is sold or sent back" {
+  var account = two_parcels()
+  _ = account.sell(9)
+  expect account.oldest_cover() == :standard
+  _ = if each(true, false) { account.sell(1) } else { account.send_back(1, 3) }
+  expect account.oldest_cover() == :bargain
+  _ = account.sell(10)
+  expect account.oldest_cover() is none
+
+  account.buy(5, 900, :premium, 3)
+  expect account.oldest_cover() == :premium
 }

@@ -168,7 +168,7 @@ fn Book.fill_orders(edit self, now: Month) {
   proved require @published_in is not none
   claim @differs_only_in_shops(old self)
   claim every id in 0..shop_count {
-    @at_shop(id).has_ordered(old @at_shop(id), @price_for(id), now)
+    @at_shop(id).has_ordered(old @at_shop(id), @price_for(id), @price, now)
   }
 
   claim @stock.paid == old @stock.paid + @latest.sum(shop => shop.takings)
@@ -181,7 +181,7 @@ fn Book.fill_orders(edit self, now: Month) {
   shares = ration(@stock.in_warehouse, orders)
   for id, sent in shares {
     invariant every done in 0..id {
-      @at_shop(done).has_ordered(old @at_shop(done), @price_for(done), now)
+      @at_shop(done).has_ordered(old @at_shop(done), @price_for(done), @price, now)
     }
 
     invariant @stock.paid == old @stock.paid + @latest[..id].sum(done => done.takings)
@@ -200,7 +200,7 @@ fn Book.supply_shop(edit self, shop: ShopId, ordered: Copies, sent: Copies, now:
   proved require @published_in is not none
   proved require sent <= ordered == @buyers[shop].memory().order(@stock.accounts[shop].on_shelf)
   claim @differs_only_in_shops(old self)
-  claim @at_shop(shop).has_ordered(old @at_shop(shop), @price_for(shop), now)
+  claim @at_shop(shop).has_ordered(old @at_shop(shop), @price_for(shop), @price, now)
   claim every id in 0..shop_count { id == shop or @at_shop(id) == old @at_shop(id) }
   claim @latest[..shop] == (old @latest)[..shop]
   claim @latest[shop].ordered == ordered and @latest[shop].sent == sent
@@ -211,7 +211,7 @@ fn Book.supply_shop(edit self, shop: ShopId, ordered: Copies, sent: Copies, now:
   claim @stock.in_warehouse == old @stock.in_warehouse - sent
 
   price = Shop.all[shop].trade_price(@price.pence)
-  @stock.send(shop, sent, price, now)
+  @stock.send(shop, sent, price, @price, now)
   @buyers[shop].note_delivery(ordered, sent)
   @latest[shop] = Figures { ..@latest[shop], ordered, sent, takings: sent * price }
 }

@@ -25,7 +25,8 @@ pub spec fn Book.has_traded(self, before: Book, now: Month) -> Bool {
 spec fn Book.shops_have_traded(self, before: Book, now: Month) -> Bool {
   was_on_sale = before.published_in is not none
   every id in 0..shop_count {
-    @at_shop(id).has_traded(before.at_shop(id), was_on_sale, before.price_for(id), now)
+    @at_shop(id)
+      .has_traded(before.at_shop(id), was_on_sale, before.price_for(id), before.price, now)
   }
 }
 
@@ -100,16 +101,17 @@ proof fn shops_complete_the_month(before: Book, midway: Book, after: Book, now: 
   }
 
   require every id in 0..shop_count {
-    after.at_shop(id).has_ordered(midway.at_shop(id), before.price_for(id), now)
+    after.at_shop(id).has_ordered(midway.at_shop(id), before.price_for(id), before.price, now)
   }
 
   claim after.shops_have_traded(before, now)
 
   was_on_sale = before.published_in is not none
   prove every id in 0..shop_count {
-    after.at_shop(id).has_traded(before.at_shop(id), was_on_sale, before.price_for(id), now)
+    after.at_shop(id)
+      .has_traded(before.at_shop(id), was_on_sale, before.price_for(id), before.price, now)
   } by {
     (first, second, third) = (before.at_shop(id), midway.at_shop(id), after.at_shop(id))
-    halves_make_a_month(first, second, third, was_on_sale, before.price_for(id), now)
+    halves_make_a_month(first, second, third, was_on_sale, before.price_for(id), before.price, now)
   }
 }

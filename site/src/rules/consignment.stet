@@ -1,5 +1,6 @@
 // A consignment is one parcel of one book, sent to one shop at one price. Its copies stay on its
 // record for good, which is how a return finds the price that was paid for it.
+import ./choices { CoverPrice }
 import ./units { Copies, Month, Pence }
 
 // A shop has to give a parcel this long before it may send any of it back.
@@ -7,7 +8,10 @@ pub const months_before_return = 3
 
 pub type Consignment {
   pub readonly sent_in: Month,
+
+  // The shop paid `price` for each copy, and `cover` is what's printed on it for the readers.
   pub readonly price: Pence,
+  pub readonly cover: CoverPrice,
   pub readonly copies: Copies,
   pub readonly arriving: Copies,
   pub readonly on_shelf: Copies = 0,
@@ -21,16 +25,16 @@ pub type Consignment {
   // A copy is refunded at exactly the price that was paid for it.
   claim @paid == @copies * @price and @refunded == @returned * @price
 
-pub fn Consignment.new(copies: Copies, price: Pence, sent_in: Month) -> Consignment {
+pub fn Consignment.new(copies: Copies, price: Pence, cover: CoverPrice, sent_in: Month) -> Consignment {
   claim result.copies == copies and result.arriving == copies
-  claim result.price == price and result.sent_in == sent_in
+  claim result.price == price and result.cover == cover and result.sent_in == sent_in
 
-  Consignment { sent_in, price, copies, arriving: copies, paid: copies * price }
+  Consignment { sent_in, price, cover, copies, arriving: copies, paid: copies * price }
 }
 
 // Whether this is the same invoice as `other`, wherever its copies have got to since.
 pub spec fn Consignment.has_terms_of(self, other: Consignment) -> Bool {
-  @sent_in == other.sent_in and @price == other.price and @copies == other.copies
+  @sent_in == other.sent_in and @price == other.price and @cover == other.cover and @copies == other.copies
 }
 
 // The copies on the road reach the end of their journey, and those that came back are refunded.

@@ -1,6 +1,7 @@
 // What a month has to do at one shop. This is only for the proofs, which show that every shop keeps
 // it for every book.
 import ./account { Account }
+import ./choices { CoverPrice }
 import ./figures { Figures }
 import ./memory { Memory }
 import ./units { Month }
@@ -26,11 +27,12 @@ spec fn ShopMonth.is_refunded(self, before: ShopMonth) -> Bool {
     and @account.refunded == before.account.refunded + @figures.refunds
 }
 
-// What was sent is on one new invoice at `price`, which is paid, and the older invoices stand.
-spec fn ShopMonth.is_charged(self, before: ShopMonth, price: Int, now: Month) -> Bool {
+// What was sent is marked `cover`, and is on one new invoice at `price`, which is paid. The older
+// invoices stand.
+spec fn ShopMonth.is_charged(self, before: ShopMonth, price: Int, cover: CoverPrice, now: Month) -> Bool {
   @figures.takings == @figures.sent * price
     and @account.paid == before.account.paid + @figures.takings
-    and @account.has_added_invoice(before.account, @figures.sent, price, now)
+    and @account.has_added_invoice(before.account, @figures.sent, price, cover, now)
 }
 
 // The shop's memory once it has counted its own sales and shelf. There are none to count in the
@@ -59,13 +61,14 @@ pub spec fn ShopMonth.has_traded(
   before: ShopMonth,
   was_on_sale: Bool,
   price: Int,
+  cover: CoverPrice,
   now: Month,
 ) -> Bool {
   opaque
 
   @has_moved_copies(before)
     and @is_refunded(before)
-    and @is_charged(before, price, now)
+    and @is_charged(before, price, cover, now)
     and @is_cleared_by(@recall(before, was_on_sale), now)
     and @is_ordered_by(@recall(before, was_on_sale))
 }
@@ -84,14 +87,14 @@ pub spec fn ShopMonth.has_opened(self, before: ShopMonth, was_on_sale: Bool, now
 }
 
 // The second half, in which it orders and is sent what can be spared.
-pub spec fn ShopMonth.has_ordered(self, before: ShopMonth, price: Int, now: Month) -> Bool {
+pub spec fn ShopMonth.has_ordered(self, before: ShopMonth, price: Int, cover: CoverPrice, now: Month) -> Bool {
   opaque
 
   (ordered, sent, takings) = (@figures.ordered, @figures.sent, @figures.takings)
   @figures == Figures { ..before.figures, ordered, sent, takings }
     and @account.has_bought(before.account, sent)
     and @account.returnable(now) == before.account.returnable(now)
-    and @is_charged(before, price, now)
+    and @is_charged(before, price, cover, now)
     and @is_ordered_by(before.memory)
 }
 
@@ -101,8 +104,9 @@ pub proof fn halves_make_a_month(
   after: ShopMonth,
   was_on_sale: Bool,
   price: Int,
+  cover: CoverPrice,
   now: Month,
 ) {
-  require midway.has_opened(before, was_on_sale, now) and after.has_ordered(midway, price, now)
-  claim after.has_traded(before, was_on_sale, price, now)
+  require midway.has_opened(before, was_on_sale, now) and after.has_ordered(midway, price, cover, now)
+  claim after.has_traded(before, was_on_sale, price, cover, now)
 }

@@ -1,5 +1,6 @@
 // Every copy of one book that has been printed, and where it is now.
 import ./account { Account, Trade }
+import ./choices { CoverPrice }
 import ./units { Copies, Month, Pence }
 
 pub const shop_count = 20
@@ -71,14 +72,21 @@ pub spec fn Stock.differs_only_at(self, before: Stock, shop: ShopId) -> Bool {
     and every id in 0..shop_count { id == shop or @accounts[id] == before.accounts[id] }
 }
 
-pub fn Stock.send(edit self, shop: ShopId, copies: Copies, price: Pence, now: Month) {
+pub fn Stock.send(
+  edit self,
+  shop: ShopId,
+  copies: Copies,
+  price: Pence,
+  cover: CoverPrice,
+  now: Month,
+) {
   require copies <= @in_warehouse
   claim @differs_only_at(old self, shop) and @in_warehouse == old @in_warehouse - copies
   claim @accounts[shop].has_bought(old @accounts[shop], copies)
   claim @paid == old @paid + copies * price and @refunded == old @refunded
 
   @in_warehouse -= copies
-  @accounts[shop].buy(copies, price, now)
+  @accounts[shop].buy(copies, price, cover, now)
   @paid += copies * price
 }
 
