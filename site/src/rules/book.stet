@@ -1,6 +1,6 @@
 // One title on the publisher's list, and what a month of trade does to it.
 import ./buyer { Buyer }
-import ./choices { Campaign, CoverPrice, PrintRun, Printing, Publicity }
+import ./choices { Campaign, CoverPrice, PriceRule, PrintRun, Printing, Publicity }
 import ./figures { Figures }
 import ./manuscripts { Manuscript }
 import ./memory { Memory }
@@ -97,17 +97,17 @@ pub fn Book.pulp(edit self, copies: Copies) {
   @stock.pulp(copies)
 }
 
-pub fn Book.trade(edit self, now: Month) {
+pub fn Book.trade(edit self, rule: PriceRule, now: Month) {
   proved require @is_recorded_until(now) and @records_agree()
   claim @is_recorded_until(now + 1) and @records_agree()
-  claim @has_traded(old self, now)
+  claim @has_traded(old self, rule, now)
 
   @stock.receive_printing(@copies_due(now))
   if @stock.printed == 0 { return }
   if @published_in is none { @published_in = now }
 
   was_promoted = @campaign is not none and @age_in(now) is not none
-  if @age_in(now) is some(age) { @open_shops(age, now) }
+  if @age_in(now) is some(age) { @open_shops(@readers(rule, age, now), now) }
   spec midway = self
   @fill_orders(now)
   proof shops_complete_the_month(old self, midway, self, now)
@@ -124,8 +124,27 @@ pub fn Book.copies_due(self, month: Month) -> Copies {
   @printings.sum(printing => if printing.due() == month { printing.run.copies } else { 0 })
 }
 
+// How many readers come into each shop this month, given the price that they go by there.
+fn Book.readers(self, rule: PriceRule, age: Month, now: Month) -> List<Copies> {
+  prices = @stock.accounts.map(account => match rule {
+    :on_the_copy => account.oldest_cover() else @price
+    :of_the_day => @price
+  })
+
+  // Most months have only one price in use, and the others aren't worth working out.
+  by_price =
+    CoverPrice.all.map(price => if prices.has(price) { @readers_at(price, age, now) } else { [] })
+  List.filled_by(shop_count, id => by_price[Int(prices[id])][id])
+}
+
+// How many would come into each shop if they all went by `price`.
+fn Book.readers_at(self, price: CoverPrice, age: Month, now: Month) -> List<Copies> {
+  boost = @campaign?.publicity.boost else 0
+  @manuscript.appeal.readers_by_shop(age, now, price.pull * (100 + boost) / 100)
+}
+
 // The vans arrive, readers buy what they can find, and each shop packs up what it can't sell.
-fn Book.open_shops(edit self, age: Month, now: Month) {
+fn Book.open_shops(edit self, readers: [Copies], now: Month) {
   proved require @published_in is not none
   claim @differs_only_in_shops(old self)
   claim every id in 0..shop_count { @at_shop(id).has_opened(old @at_shop(id), true, now) }
@@ -133,8 +152,6 @@ fn Book.open_shops(edit self, age: Month, now: Month) {
   claim @stock.paid == old @stock.paid
   claim @stock.refunded == old @stock.refunded + @latest.sum(shop => shop.refunds)
 
-  boost = @campaign?.publicity.boost else 0
-  readers = @manuscript.appeal.readers_by_shop(age, now, @price.pull * (100 + boost) / 100)
   for shop in 0..shop_count {
     invariant every id in 0..shop { @at_shop(id).has_opened(old @at_shop(id), true, now) }
     invariant @stock.refunded == old @stock.refunded + @latest[..shop].sum(done => done.refunds)

@@ -5,7 +5,7 @@ fn book_with(appeal: Appeal) -> Book { Book(Manuscript { ..manuscripts.first_nov
 fn steady_book() -> Book { book_with(Appeal { splash: 0, fade: 0, steady: 250 }) }
 
 fn Book.trade_through(edit self, first: Month, last: Month) {
-  for month in first..=last { @trade(month) }
+  for month in first..=last { @trade(:on_the_copy, month) }
 }
 
 fn Book.lifetime(self) -> Figures { figures.total(@history.map(record => record.figures)) }
@@ -15,7 +15,7 @@ test "a printing arrives after its months at the printer, and only once" {
   var book = steady_book()
   book.order_printing(run, 0)
   for month in 0..8 {
-    book.trade(month)
+    book.trade(:on_the_copy, month)
     expect book.stock.printed == if month + 1 < months { 0 } else { copies }
   }
 }
@@ -40,8 +40,8 @@ test "shops that sell out order the same, however many readers they turned away"
   enormous.order_printing(:tiny, 0)
   enormous.promote(:posters)
   for month in 0..6 {
-    modest.trade(month)
-    enormous.trade(month)
+    modest.trade(:on_the_copy, month)
+    enormous.trade(:on_the_copy, month)
     expect modest.latest.map(shop => shop.ordered) == enormous.latest.map(shop => shop.ordered)
   }
 }
@@ -79,31 +79,52 @@ fn percent_of_readers(book: Book, base: Book) -> List<Int> {
   })
 }
 
-// A slow model of one shop, which writes its price inside every single copy.
-data PencilledShop { arriving: List<Int> = [], shelf: List<Int> = [], returning: List<Int> = [] }
+// A slow model of one shop, which writes what it paid inside every single copy.
+data PencilledCopy { paid: Int, cover: CoverPrice }
 
-fn PencilledShop.follow(edit self, month: Figures, price: Int) {
-  expect month.returned == @returning.size and month.refunds == @returning.sum()
+data PencilledShop {
+  arriving: List<PencilledCopy> = [],
+  shelf: List<PencilledCopy> = [],
+  returning: List<PencilledCopy> = [],
+}
+
+fn PencilledShop.oldest_copy(self) -> PencilledCopy? { (@shelf + @arriving).first() }
+
+fn PencilledShop.follow(edit self, month: Figures, sent: PencilledCopy) {
+  expect month.returned == @returning.size and month.refunds == @returning.sum(it => it.paid)
   @shelf.extend(@arriving)
   expect month.sold == min(month.readers, @shelf.size)
   @returning = @shelf[month.sold..month.sold + month.sent_back]
   @shelf.remove_range(0, month.sold + month.sent_back)
-  @arriving = List.filled(month.sent, price)
-  expect month.takings == @arriving.sum()
+  @arriving = List.filled(month.sent, sent)
+  expect month.takings == @arriving.sum(it => it.paid)
 }
 
-test "sales and refunds match a model that follows each copy" (
+// The readers that a shop would get by the old rule, with the book at `price`.
+fn Book.readers_if_priced(self, price: CoverPrice, shop: Int, month: Month) -> Int {
+  age = @age_in(month) else return 0
+  boost = @campaign?.publicity.boost else 0
+  @manuscript.appeal.readers_by_shop(age, month, price.pull * (100 + boost) / 100)[shop]
+}
+
+test "readers, sales and refunds match a model that follows each copy" (
   seed: u8,
-  plan: [(PrintRun?, CoverPrice); 12],
+  rule: PriceRule,
+  plan: [(PrintRun?, CoverPrice, Publicity?); 12],
 ) {
   var book = Book(manuscripts.first_novel(seed))
   var models = List.filled(20, PencilledShop {})
-  for month, (printing, price) in plan {
+  for month, (printing, price, publicity) in plan {
     if printing is some(run) { book.order_printing(run, month) }
+    if publicity is some(kind) and book.campaign is none { book.promote(kind) }
     book.reprice(price)
-    book.trade(month)
+    before = copy book
+    book.trade(rule, month)
     for id, shop in Shop.all {
-      models[id].follow(book.latest[id], price.pence - price.pence * shop.discount / 100)
+      seen = if rule is :on_the_copy { models[id].oldest_copy()?.cover else price } else { price }
+      expect book.latest[id].readers == before.readers_if_priced(seen, id, month)
+      paid = price.pence - price.pence * shop.discount / 100
+      models[id].follow(book.latest[id], PencilledCopy { paid, cover: price })
     }
 
     expect book.stock.whereabouts().in_shops == models.sum(model => model.shelf.size)

@@ -2,7 +2,7 @@
 part of book
 
 // Whether this is `before` after the trade of the month `now`.
-pub spec fn Book.has_traded(self, before: Book, now: Month) -> Bool {
+pub spec fn Book.has_traded(self, before: Book, rule: PriceRule, now: Month) -> Bool {
   opaque
 
   // New copies come only from the printings that are due, and none is pulped.
@@ -16,6 +16,7 @@ pub spec fn Book.has_traded(self, before: Book, now: Month) -> Bool {
       self == before
     } else {
       @shops_have_traded(before, now)
+        and @has_drawn_readers(before, rule, now)
         and @has_sent_all_it_can()
         and @has_shared_fairly()
         and @has_added_record(before)
@@ -28,6 +29,24 @@ spec fn Book.shops_have_traded(self, before: Book, now: Month) -> Bool {
     @at_shop(id)
       .has_traded(before.at_shop(id), was_on_sale, before.price_for(id), before.price, now)
   }
+}
+
+// Each shop gets just the readers that it would if the whole town went by the price that it shows.
+spec fn Book.has_drawn_readers(self, before: Book, rule: PriceRule, now: Month) -> Bool {
+  opaque
+
+  age = before.age_in(now) else return @latest.all(shop => shop.readers == 0)
+  every id in 0..shop_count {
+    @latest[id].readers == before.readers_at(before.price_shown(id, rule), age, now)[id]
+  }
+}
+
+// The price on a shop's oldest copy, counting those on the van. With none, or under the old rule,
+// it's the price of the day.
+spec fn Book.price_shown(self, id: ShopId, rule: PriceRule) -> CoverPrice {
+  parcels = @stock.accounts[id].parcels
+  oldest = parcels.first_where(it => it.copies > it.sold + it.returning + it.returned)
+  if rule is :on_the_copy and oldest is some(parcel) { parcel.cover } else { @price }
 }
 
 pub spec fn Book.at_shop(self, id: ShopId) -> ShopMonth {

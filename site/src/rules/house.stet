@@ -1,7 +1,7 @@
 // The publishing house: its books, its money, and the moves that a player can make.
 import ./book { Book }
 import ./calendar { closing_month, opening_month }
-import ./choices { CoverPrice, PrintRun, Publicity }
+import ./choices { CoverPrice, PriceRule, PrintRun, Publicity }
 import ./costs { Cost, Expense }
 import ./manuscripts { Fame, Manuscript, Shuffle }
 import ./outcomes { has_followed, is_allowed, price_of }
@@ -38,6 +38,7 @@ pub type Standing = trading | warned | bankrupt | retired
 pub type House {
   pub readonly seed: Int,
   shuffle: Shuffle,
+  pub readonly price_rule: PriceRule,
   pub readonly month: Month = 0,
   pub readonly standing: Standing = :trading,
   pub readonly cash: Int = founding_cash,
@@ -62,8 +63,10 @@ pub type House {
   claim every at, offer in @offers { Int(offer.fame) == at }
 
 // The first months are played for you. Two cautious printings have sold into the shops and run out.
-pub fn House.new(seed: Int, shuffle: Shuffle = :fair) -> House {
-  var house = House { seed, shuffle, books: [Book(manuscripts.first_novel(seed))] }
+pub fn House.new(seed: Int, shuffle: Shuffle = :fair, price_rule: PriceRule = :on_the_copy) -> House {
+  claim result.price_rule == price_rule
+
+  var house = House { seed, shuffle, price_rule, books: [Book(manuscripts.first_novel(seed))] }
   for month in 0..opening_month {
     if month == 0 { house.order_printing(0, :small) }
     if month == 2 { house.order_printing(0, :tiny) }
@@ -107,11 +110,12 @@ pub fn House.play(edit self, move: Move) fails Refusal {
   claim if fails { identical(self, old self) }
   claim if old @is_over() { fails } else if move is :end_month { succeeds }
   claim succeeds == is_allowed(move, old self)
+  claim @price_rule == old @price_rule
 
   // A move changes only the book that it names, and the month's end trades every book.
   claim if succeeds {
     @books.size == old @books.size + (if move is :sign(_) { 1 } else { 0 })
-      and every id, book in old @books { has_followed(@books[id], book, id, move, old @month) }
+      and every id, book in old @books { has_followed(@books[id], book, id, move, @price_rule, old @month) }
   }
 
   claim if succeeds and move is :sign(fame) {
@@ -186,10 +190,10 @@ spec fn House.has_ended_month(self, before: House) -> Bool {
 
 fn House.end_month(edit self) {
   claim @has_ended_month(old self) and @books.size == old @books.size
-  claim every id, book in old @books { @books[id].has_traded(book, old @month) }
+  claim every id, book in old @books { @books[id].has_traded(book, @price_rule, old @month) }
 
   cash_during_month = @cash
-  @cash += trade(edit @books, @month)
+  @cash += trade(edit @books, @price_rule, @month)
   bills = costs.monthly_bills(@books, cash_during_month, @month)
   @cash -= bills.sum(bill => bill.amount)
   @expenses.extend(bills)
@@ -207,11 +211,11 @@ fn House.end_month(edit self) {
 }
 
 // Returns what the shops paid, less what they were refunded.
-fn trade(edit books: List<Book>, now: Month) -> Int {
+fn trade(edit books: List<Book>, rule: PriceRule, now: Month) -> Int {
   proved require every book in books { book.is_recorded_until(now) and book.records_agree() }
   claim every book in books { book.is_recorded_until(now + 1) and book.records_agree() }
   claim books.size == old books.size
-  claim every id, book in old books { books[id].has_traded(book, now) }
+  claim every id, book in old books { books[id].has_traded(book, rule, now) }
   claim result
     == books.sum(book => book.stock.paid - book.stock.refunded)
       - (old books).sum(book => book.stock.paid - book.stock.refunded)
@@ -219,10 +223,10 @@ fn trade(edit books: List<Book>, now: Month) -> Int {
 
   var takings = 0
   for at, edit book in books {
-    invariant every id in 0..at { books[id].has_traded((old books)[id], now) }
+    invariant every id in 0..at { books[id].has_traded((old books)[id], rule, now) }
 
     before = book.net_takings()
-    book.trade(now)
+    book.trade(rule, now)
     takings += book.net_takings() - before
   }
 

@@ -1,6 +1,6 @@
 // When each move is allowed, and just what it does. This is only for the proof of House.play.
 import ./book { Book }
-import ./choices { Campaign, Printing }
+import ./choices { Campaign, PriceRule, Printing }
 import ./costs
 import ./house { House, Move }
 import ./units { Month }
@@ -31,8 +31,8 @@ pub spec fn is_allowed(move: Move, house: House) -> Bool {
 }
 
 // What a move does to the book at `id`, whether or not that's the book it names.
-pub spec fn has_followed(book: Book, before: Book, id: Int, move: Move, now: Month) -> Bool {
-  if move is :end_month { return book.has_traded(before, now) }
+pub spec fn has_followed(book: Book, before: Book, id: Int, move: Move, rule: PriceRule, now: Month) -> Bool {
+  if move is :end_month { return book.has_traded(before, rule, now) }
   book.has_trade_of(before)
     and book.printings
       == before.printings + match move {

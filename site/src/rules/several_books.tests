@@ -34,7 +34,7 @@ fn Model.end_month(edit self) {
   if @cash < 0 { @cash -= -@cash / 100 }
   @cash -= 80_000
   for edit book in @books {
-    book.trade(@month)
+    book.trade(:on_the_copy, @month)
     @cash -= 5 * book.stock.in_warehouse
     for shop in book.latest {
       @cash += shop.takings - shop.refunds - 30 * (shop.sent + shop.returned)
