@@ -8,11 +8,15 @@ import ./rules/house { Move }
 pub const echo_seed: Seed = 1
 pub const hit_seed: Seed = 2
 
-pub fn open_game(seed: Seed, moves: [Move] = []) -> BrowserTab {
+pub fn open_save(text: Str) -> BrowserTab {
   tab = open_blank_tab()
-  tab.store(:local, "sale-or-return", json.encode(Diary(seed, moves: moves)))
+  tab.store(:local, "sale-or-return", text)
   tab.visit("/")
   tab
+}
+
+pub fn open_game(seed: Seed, moves: [Move] = []) -> BrowserTab {
+  open_save(json.encode(Diary(seed, moves: moves)))
 }
 
 pub fn end_months(tab: BrowserTab, count: Int) {

@@ -87,7 +87,12 @@ view Pricing(id: Int, book: Book) {
         </button>
       }
     </div>
-    <p>"Shops pay 50–65% of it, and a return refunds whatever they paid at the time."</p>
+    <p>
+      "Shops pay 50–65% of it, and a return refunds whatever they paid at the time."
+      if game.house.price_rule is :on_the_copy {
+        " A new price reaches readers only as the older copies go."
+      }
+    </p>
   </div>
 }
 

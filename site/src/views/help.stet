@@ -1,5 +1,6 @@
 import widgets/shortcuts
 import ../commands { commands }
+import ../game
 import ../rules/costs
 import ./format { pounds }
 import ./sheet { Sheet }
@@ -23,6 +24,19 @@ pub view Help() {
         "A shop pays as you send. After three months it can send back what it won't sell, and you "
         "refund exactly what it paid. Some of your cash is never really yours."
       </Topic>
+      <Topic title="Prices">
+        match game.house.price_rule {
+          :on_the_copy => {
+            "A copy carries the price of the day it was sent. A shop's readers go by its oldest copy, "
+            "or by today's price if it has none. So a new price reaches readers only as the older "
+            "copies go."
+          }
+          :of_the_day => {
+            "In this game, a new price reaches every reader at once. It was saved under an earlier "
+            "rule, which it keeps to its end."
+          }
+        }
+      </Topic>
       <Topic title="Clues">
         "Visit one shop a month, and watch whether orders follow a delivery. The critic and your "
         "reader are right more often than not. Each January, the chart shows the truth."
@@ -32,8 +46,8 @@ pub view Help() {
         "copy each way, and debt {costs.interest_percent}% a month. Books over a year old raise your "
         "overdraft. End two months running beyond it, and you're closed."
       </Topic>
+      <shortcuts.Sheet commands={commands} class="wide-only keys"/>
     </div>
-    <shortcuts.Sheet commands={commands} class="wide-only keys"/>
   </Sheet>
 }
 
