@@ -44,6 +44,6 @@ pub table CoverPrice | pence: Pence | pull: Int {
   premium            | 1500         | 62
 }
 
-// Which price a shop's readers go by. A game keeps the rule that it began with, and the price of the
-// day is only for finishing the games that were saved before copies carried a price.
+// Which price a shop's readers go by. A game keeps the rule that it began with, and the price of
+// the day is only for finishing the games that were saved before copies carried a price.
 pub type PriceRule = of_the_day | on_the_copy

@@ -25,7 +25,12 @@ pub type Consignment {
   // A copy is refunded at exactly the price that was paid for it.
   claim @paid == @copies * @price and @refunded == @returned * @price
 
-pub fn Consignment.new(copies: Copies, price: Pence, cover: CoverPrice, sent_in: Month) -> Consignment {
+pub fn Consignment.new(
+  copies: Copies,
+  price: Pence,
+  cover: CoverPrice,
+  sent_in: Month,
+) -> Consignment {
   claim result.copies == copies and result.arriving == copies
   claim result.price == price and result.cover == cover and result.sent_in == sent_in
 
@@ -34,7 +39,10 @@ pub fn Consignment.new(copies: Copies, price: Pence, cover: CoverPrice, sent_in:
 
 // Whether this is the same invoice as `other`, wherever its copies have got to since.
 pub spec fn Consignment.has_terms_of(self, other: Consignment) -> Bool {
-  @sent_in == other.sent_in and @price == other.price and @cover == other.cover and @copies == other.copies
+  @sent_in == other.sent_in
+    and @price == other.price
+    and @cover == other.cover
+    and @copies == other.copies
 }
 
 // The copies on the road reach the end of their journey, and those that came back are refunded.

@@ -9,7 +9,13 @@ pub type Seed = Int where 1 <= it <= 99_999, "Choose a number from 1 to 99999."
 
 // A save that names no shuffle or no price rule is from before there was a choice, so the defaults
 // are the old ways.
-pub type Diary { pub seed: Seed, pub moves: List<Move> = [], shuffle: Shuffle = :original, price_rule: PriceRule = :of_the_day }
+pub type Diary {
+  pub seed: Seed,
+  pub moves: List<Move> = [],
+  shuffle: Shuffle = :original,
+  price_rule: PriceRule = :of_the_day,
+}
+
 pub Diary is Json
 
 pub fn Diary.new(seed: Seed, moves: [Move] = []) -> Diary {

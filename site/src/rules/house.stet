@@ -63,7 +63,11 @@ pub type House {
   claim every at, offer in @offers { Int(offer.fame) == at }
 
 // The first months are played for you. Two cautious printings have sold into the shops and run out.
-pub fn House.new(seed: Int, shuffle: Shuffle = :fair, price_rule: PriceRule = :on_the_copy) -> House {
+pub fn House.new(
+  seed: Int,
+  shuffle: Shuffle = :fair,
+  price_rule: PriceRule = :on_the_copy,
+) -> House {
   claim result.price_rule == price_rule
 
   var house = House { seed, shuffle, price_rule, books: [Book(manuscripts.first_novel(seed))] }
@@ -115,7 +119,9 @@ pub fn House.play(edit self, move: Move) fails Refusal {
   // A move changes only the book that it names, and the month's end trades every book.
   claim if succeeds {
     @books.size == old @books.size + (if move is :sign(_) { 1 } else { 0 })
-      and every id, book in old @books { has_followed(@books[id], book, id, move, @price_rule, old @month) }
+      and every id, book in old @books {
+        has_followed(@books[id], book, id, move, @price_rule, old @month)
+      }
   }
 
   claim if succeeds and move is :sign(fame) {

@@ -31,7 +31,14 @@ pub spec fn is_allowed(move: Move, house: House) -> Bool {
 }
 
 // What a move does to the book at `id`, whether or not that's the book it names.
-pub spec fn has_followed(book: Book, before: Book, id: Int, move: Move, rule: PriceRule, now: Month) -> Bool {
+pub spec fn has_followed(
+  book: Book,
+  before: Book,
+  id: Int,
+  move: Move,
+  rule: PriceRule,
+  now: Month,
+) -> Bool {
   if move is :end_month { return book.has_traded(before, rule, now) }
   book.has_trade_of(before)
     and book.printings

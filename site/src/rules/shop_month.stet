@@ -29,7 +29,13 @@ spec fn ShopMonth.is_refunded(self, before: ShopMonth) -> Bool {
 
 // What was sent is marked `cover`, and is on one new invoice at `price`, which is paid. The older
 // invoices stand.
-spec fn ShopMonth.is_charged(self, before: ShopMonth, price: Int, cover: CoverPrice, now: Month) -> Bool {
+spec fn ShopMonth.is_charged(
+  self,
+  before: ShopMonth,
+  price: Int,
+  cover: CoverPrice,
+  now: Month,
+) -> Bool {
   @figures.takings == @figures.sent * price
     and @account.paid == before.account.paid + @figures.takings
     and @account.has_added_invoice(before.account, @figures.sent, price, cover, now)
@@ -87,7 +93,13 @@ pub spec fn ShopMonth.has_opened(self, before: ShopMonth, was_on_sale: Bool, now
 }
 
 // The second half, in which it orders and is sent what can be spared.
-pub spec fn ShopMonth.has_ordered(self, before: ShopMonth, price: Int, cover: CoverPrice, now: Month) -> Bool {
+pub spec fn ShopMonth.has_ordered(
+  self,
+  before: ShopMonth,
+  price: Int,
+  cover: CoverPrice,
+  now: Month,
+) -> Bool {
   opaque
 
   (ordered, sent, takings) = (@figures.ordered, @figures.sent, @figures.takings)
@@ -107,6 +119,7 @@ pub proof fn halves_make_a_month(
   cover: CoverPrice,
   now: Month,
 ) {
-  require midway.has_opened(before, was_on_sale, now) and after.has_ordered(midway, price, cover, now)
+  require midway.has_opened(before, was_on_sale, now)
+    and after.has_ordered(midway, price, cover, now)
   claim after.has_traded(before, was_on_sale, price, cover, now)
 }
