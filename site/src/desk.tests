@@ -12,7 +12,7 @@ test "a printing costs what its button says, and arrives when it says" {
   expect tab.texts(css("#cash")) == ["£4,348"]
   end_months(tab, 2)
   expect tab.is_visible("2,500 due") and tab.is_visible("1,400 copies printed:")
-  tab.click("End July")
+  end_months(tab, 1)
   expect not tab.is_visible("2,500 due") and tab.is_visible("3,900 copies printed:")
 }
 

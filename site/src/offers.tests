@@ -42,7 +42,7 @@ test "more manuscripts come when the tray says" {
   tab = open_game(echo_seed, moves: [:sign(:unknown)])
   end_months(tab, 3)
   expect tab.is_visible("More manuscripts in September")
-  tab.click("End August")
+  end_months(tab, 1)
   tab.click("Read manuscripts")
   expect tab.count(css("dialog article")) == 3
 }

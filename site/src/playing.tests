@@ -1,6 +1,6 @@
 // Helpers for the page tests.
 import json
-import test_tabs { BrowserTab, css, open_blank_tab }
+import test_tabs { BrowserTab, css, open_blank_tab, wait }
 import ./rules/diary { Diary, Seed }
 import ./rules/house { Move }
 
@@ -19,8 +19,12 @@ pub fn open_game(seed: Seed, moves: [Move] = []) -> BrowserTab {
   open_save(json.encode(Diary(seed, moves: moves)))
 }
 
+// It pauses before each click, so that no two make a double click.
 pub fn end_months(tab: BrowserTab, count: Int) {
-  for _ in 0..count { tab.click(css(".turn .primary")) }
+  for _ in 0..count {
+    wait(500ms)
+    tab.click(css(".turn .primary"))
+  }
 }
 
 // The classic mistake: 5,000 copies of a novel that's already fading. They reach the shops in

@@ -1,5 +1,5 @@
 import test_tabs { css }
-import ./playing { hit_seed, open_game, open_overprinted_echo, read_pounds }
+import ./playing { end_months, hit_seed, open_game, open_overprinted_echo, read_pounds }
 import ./rules/house { Move }
 
 with test_tabs
@@ -30,7 +30,7 @@ test "a year-old book joins the backlist, and half of what it takes from then on
   tab.click(css("[role=tab]:first-child"))
   tab.click(css("#print-tiny"))
   before = read_pounds(tab.texts(css("#stock-list td"))[6])
-  tab.click("End March")
+  end_months(tab, 1)
   taken = read_pounds(tab.texts(css("#stock-list td"))[6]) - before
   expect 400 * 6 <= taken <= 400 * 8
   expect (read_pounds(tab.texts(css("#overdraft"))[0]) - 5000 - taken / 2).abs() <= 1

@@ -57,7 +57,22 @@ view Menu() {
   </nav>
 }
 
+const double_click_ms = 500.0
+
 view TurnButtons() {
+  var clicked_at: F64? = none
+
+  // A month can't be taken back, so the rest of a double click is dropped. That goes by the time,
+  // since devices differ in which clicks they count as a pair. Enter and Space have a count of 0.
+  fn end_month(click: PointerEvent) {
+    if click.click_count > 0 {
+      if @clicked_at is some(last) and click.time_stamp - last < double_click_ms { return }
+      @clicked_at = click.time_stamp
+    }
+
+    screen.end_month()
+  }
+
   <div class="turn">
     <button
       disabled={not game.can_undo}
@@ -69,7 +84,7 @@ view TurnButtons() {
     if game.house.is_over() {
       <button class="primary" on.click={screen.open(:ending)}>"See how it ended"</button>
     } else {
-      <button class="primary" on.click={screen.end_month()}>
+      <button class="primary" on.click={end_month(event)}>
         "End {month_name(game.house.month)}" <Icon name={icons.arrow_right}/>
       </button>
     }
