@@ -1,3 +1,6 @@
+.top, .alert { position: sticky; top: 0; z-index: 5 }
+.alert { margin: 0; padding-inline: var(--gutter); border-radius: 0 }
+
 main {
   display: grid;
   grid-template-columns: minmax(0, 1fr) 21.5rem;
@@ -9,5 +12,7 @@ main {
 
 @media (max-width: 1000px) {
   main { grid-template-columns: minmax(0, 1fr); padding-bottom: 5rem }
-  .office { display: contents }
+
+  /* The masthead scrolls away here, and an alert stays in sight by itself. */
+  .top, .office { display: contents }
 }

@@ -25,7 +25,12 @@ view Page() {
   <div
     on.keydown={if not event.repeat and @listener.press(event, commands) is some(id) { run(id) }}
   >
-    <Masthead/>
+    <div class="top">
+      <Masthead/>
+      if game.is_save_unreadable {
+        <p class="alert warning" role="alert">"Your saved game couldn't be read, so this is a new one."</p>
+      }
+    </div>
     <main>
       <div class="trade">
         <Shelf/>

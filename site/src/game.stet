@@ -10,6 +10,9 @@ live saved = storage.slot("sale-or-return", Diary(@first_seed))
 pub live house = @saved.value.replay()
 pub live can_undo = @saved.value.last_decision() is not none
 
+// A move or a new game puts an end to this, even if the browser has no room to save it.
+pub live is_save_unreadable = @saved.is_unreadable and not @saved.has_failed
+
 // The first game is saved as soon as it's dealt, so that a reload doesn't deal another. A save that
 // can't be read is left alone until a move is made, in case a later version can read it.
 task save_first_game {

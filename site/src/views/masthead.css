@@ -1,7 +1,4 @@
 .masthead {
-  position: sticky;
-  top: 0;
-  z-index: 5;
   display: flex;
   flex-wrap: wrap;
   align-items: center;
@@ -30,7 +27,7 @@ nav { display: flex }
 
 /* On a phone or a tablet, the button that's pressed most stays under the thumb. */
 @media (max-width: 1000px) {
-  .masthead { position: static; column-gap: 0.5rem }
+  .masthead { column-gap: 0.5rem }
   h1 { margin-right: auto; font-size: 1.4rem }
   dl { order: 1; gap: 1rem; width: 100%; justify-content: space-between }
   svg { width: 150px }
