@@ -28,7 +28,9 @@ view Page() {
     <div class="top">
       <Masthead/>
       if game.is_save_unreadable {
-        <p class="alert warning" role="alert">"Your saved game couldn't be read, so this is a new one."</p>
+        <p class="alert warning" role="alert">
+          "Your saved game couldn't be read, so this is a new one."
+        </p>
       }
     </div>
     <main>

@@ -1,6 +1,7 @@
 import test_tabs { css }
 import ./playing { echo_seed, end_months, hit_seed, open_game, read_pounds }
 import ./rules/players { Player }
+import ./rules/secrets { copies_sold }
 import ./rules/valuation { Valuation }
 
 with test_tabs
@@ -62,7 +63,7 @@ test "the ending speaks for every book" {
 
   printed = house.books.sum(book => book.printings.sum(it => it.run.copies))
     - house.books.sum(book => book.at_printer(60).sum(it => it.run.copies))
-  sold = house.books.sum(book => book.stock.whereabouts().sold)
+  sold = house.books.sum(book => copies_sold(book))
   expect tab.has_text(
     css("#lifetime"),
     "You printed {printed.with_commas()} copies, and readers bought {sold.with_commas()}.",

@@ -1,12 +1,10 @@
 // No claim says what a view draws, so this looks through the page for the figures that are secret.
 import test_tabs { BrowserTab, css }
 import ./playing { hit_seed, open_game }
-import ./rules/book { Book }
 import ./rules/diary { Diary }
-import ./rules/figures
 import ./rules/house { House, Move }
 import ./rules/players { Player }
-import ./rules/shops { Shop }
+import ./rules/secrets { secrets_of_year_2 }
 
 with test_tabs
 
@@ -15,35 +13,6 @@ fn moves_until(month: Int) -> List<Move> {
   var house = House(hit_seed), moves = List<Move>()
   while house.month < month { moves.append(Player.wary.take_turn(edit house)) }
   moves
-}
-
-// Each book's readers, sales and shelves in year 2, by the month and in total.
-fn secrets_of_year_2(house: House) -> List<Int> {
-  var secrets = List<Int>()
-  for book in house.books {
-    records = book.history.filter(record => record.month >= 12)
-    for record in records {
-      secrets.extend([record.figures.readers, record.figures.sold])
-      secrets.extend([record.copies.sold, record.copies.in_shops])
-    }
-
-    year = figures.total(records.map(record => record.figures))
-    secrets.extend([year.readers, year.sold])
-  }
-
-  // A small number is bound to turn up by chance, and so is one that equals an open figure.
-  open = house.books.flat_map(book => open_figures(book))
-  secrets.filter(secret => secret > 200 and not open.has(secret))
-}
-
-fn open_figures(book: Book) -> List<Int> {
-  var open: List<Int> = [book.stock.in_warehouse]
-  for record in book.history {
-    open.extend([record.figures.ordered, record.figures.sent, record.figures.returned])
-    if record.month < 12 { open.extend([record.figures.readers, record.copies.sold]) }
-  }
-
-  open + book.stock.accounts[Shop.stacks.id()].parcels.map(invoice => Int(invoice.copies))
 }
 
 // Sums of money are left out.

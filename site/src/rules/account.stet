@@ -7,8 +7,8 @@ import ./units { Copies, Month, Pence }
 pub type Account {
   pub readonly parcels: List<Consignment> = [],
   pub readonly arriving: Copies = 0,
-  pub readonly on_shelf: Copies = 0,
-  pub readonly sold: Copies = 0,
+  internal readonly on_shelf: Copies = 0,
+  internal readonly sold: Copies = 0,
   pub readonly returning: Copies = 0,
   pub readonly paid: Pence = 0,
   pub readonly refunded: Pence = 0,

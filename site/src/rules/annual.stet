@@ -23,7 +23,16 @@ pub table Outcome | label: Str {
   young           | "Early days"
 }
 
-pub data Entry { id: Int, title: Text, figures: Figures, in_shops: Int, outcome: Outcome }
+// A view can't read the readers and sales in `figures`, so they're given out beside it.
+pub data Entry {
+  id: Int,
+  title: Text,
+  figures: Figures,
+  readers: Int,
+  sold: Int,
+  in_shops: Int,
+  outcome: Outcome,
+}
 
 // The part of a book's year that the player may see.
 spec fn shown(book: Book, year: Int, house: House) -> [Record] {
@@ -36,7 +45,9 @@ spec fn Entry.is_true_of(self, house: House, year: Int) -> Bool {
   book = house.books.get(@id) else return false
   records = shown(book, year, house)
   last = records.last() else return false
-  @figures.is_total_of(records.map(record => record.figures)) and @in_shops == last.copies.in_shops
+  @figures.is_total_of(records.map(record => record.figures))
+    and (@readers, @sold) == (@figures.readers, @figures.sold)
+    and @in_shops == last.copies.in_shops
 }
 
 // Returns the books that traded in a year, with the most read first.
@@ -75,7 +86,15 @@ fn entry_for(house: House, id: Int, year: Int) -> Entry? {
   last = try records.last()
   total = figures.total(records.map(record => record.figures))
   outcome = judge(book, records, total)
-  Entry { id, title: book.title(), figures: total, in_shops: last.copies.in_shops, outcome }
+  Entry {
+    id,
+    title: book.title(),
+    figures: total,
+    readers: total.readers,
+    sold: total.sold,
+    in_shops: last.copies.in_shops,
+    outcome,
+  }
 }
 
 fn judge(book: Book, records: [Record], total: Figures) -> Outcome {

@@ -14,8 +14,8 @@ pub type Consignment {
   pub readonly cover: CoverPrice,
   pub readonly copies: Copies,
   pub readonly arriving: Copies,
-  pub readonly on_shelf: Copies = 0,
-  pub readonly sold: Copies = 0,
+  internal readonly on_shelf: Copies = 0,
+  internal readonly sold: Copies = 0,
   pub readonly returning: Copies = 0,
   pub readonly returned: Copies = 0,
   pub readonly paid: Pence,

@@ -1,19 +1,21 @@
 // What happened to a book in a month, either at one shop or at them all.
 import ./units { Copies, Pence }
 
-pub data Figures {
-  // The player learns these two only from a visit or the annual chart.
-  readers: Copies = 0,
-  sold: Copies = 0,
-  ordered: Copies = 0,
-  sent: Copies = 0,
+pub type Figures {
+  // The player learns these two only from a visit or the annual chart, so no view can read them.
+  internal readers: Copies = 0,
+  internal sold: Copies = 0,
+  pub ordered: Copies = 0,
+  pub sent: Copies = 0,
 
   // Copies are sent back in one month, and are returned to the warehouse in the next.
-  sent_back: Copies = 0,
-  returned: Copies = 0,
-  takings: Pence = 0,
-  refunds: Pence = 0,
+  pub sent_back: Copies = 0,
+  pub returned: Copies = 0,
+  pub takings: Pence = 0,
+  pub refunds: Pence = 0,
 }
+
+pub const no_trade = Figures {}
 
 pub spec fn Figures.is_total_of(self, parts: [Figures]) -> Bool {
   @readers == parts.sum(part => part.readers)

@@ -3,6 +3,7 @@
 import ./book { Book, Record }
 import ./house { House }
 import ./units { Copies, Month }
+import ./valuation { Valuation }
 
 // The rule, for the claims: a month's readers and sales are out once its year or the game has
 // ended.
@@ -90,4 +91,43 @@ pub fn known_copies(house: House, book: Book) -> KnownCopies {
     sold,
     pulped: truth.pulped,
   }
+}
+
+pub data KnownTotals { readers: Int, sold: Int }
+
+// Every book's readers and sales, in the years that are out.
+pub fn known_totals(house: House) -> KnownTotals {
+  claim result.readers
+    == house.books.sum(book => book.history.sum(it => if is_out(it.month, house) {
+      it.figures.readers
+    } else {
+      0
+    }))
+
+  claim result.sold == house.books.sum(book => book.history.sum(it => if is_out(it.month, house) {
+    it.figures.sold
+  } else {
+    0
+  }))
+
+  until = revealed_until(house)
+  KnownTotals {
+    readers: house.books.sum(book => book.history.sum(it => if it.month < until {
+      it.figures.readers
+    } else {
+      0
+    })),
+    sold: house.books.sum(book => book.history.sum(it => if it.month < until {
+      it.figures.sold
+    } else {
+      0
+    })),
+  }
+}
+
+// A valuation counts the shelves and the steady readers, so there's none until the game is over.
+pub fn final_valuation(house: House) -> Valuation? {
+  claim (result is not none) == house.is_over()
+
+  if house.is_over() { Valuation.of(house) } else { none }
 }

@@ -21,7 +21,16 @@ pub table Verdict | label: Str {
   rave            | "I missed my stop reading it."
 }
 
-pub data Manuscript { work: Work, fame: Fame, advance: Pence, verdict: Verdict, appeal: Appeal }
+pub type Manuscript {
+  pub work: Work,
+  pub fame: Fame,
+  pub advance: Pence,
+  pub verdict: Verdict,
+  internal appeal: Appeal,
+}
+
+// The critic's opinion is a hint at the appeal, and is meant to be.
+pub fn Manuscript.is_praised(self) -> Bool { @appeal.is_praised() }
 
 const months_between_rounds = 4
 const round_count = 13

@@ -19,7 +19,13 @@ pub type Stock {
   claim @paid == @accounts.sum(account => account.paid)
   claim @refunded == @accounts.sum(account => account.refunded)
 
-pub data Whereabouts { in_warehouse: Int, in_transit: Int, in_shops: Int, sold: Int, pulped: Int }
+pub type Whereabouts {
+  pub in_warehouse: Int,
+  pub in_transit: Int,
+  internal in_shops: Int,
+  internal sold: Int,
+  pub pulped: Int,
+}
 
 pub fn Stock.new() -> Stock { Stock { accounts: List.filled(shop_count, Account()) } }
 

@@ -1,8 +1,8 @@
 // The buildings on the high street. Each stands on a pavement at y = 112.
-import ../rules/figures { Figures }
+import ../rules/figures { Figures, no_trade }
 import ../rules/shops { Shop }
 
-pub view Shopfront(shop: Shop, trade: Figures = Figures {}) {
+pub view Shopfront(shop: Shop, trade: Figures = no_trade) {
   // A busier shop is taller.
   live eaves = 62 - shop.share * 5 / 2
 

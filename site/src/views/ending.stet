@@ -2,7 +2,7 @@
 import ../game
 import ../rules/calendar
 import ../rules/diary { Seed }
-import ../rules/figures
+import ../rules/knowledge
 import ../rules/valuation { Valuation, reputation }
 import ../screen
 import ./cover { Cover }
@@ -23,8 +23,8 @@ pub view Ending() {
     </div>
     if @is_bankrupt {
       <p id="debt">"In {date(game.house.month)}, you owed {pounds(-game.house.cash)}."</p>
-    } else {
-      <Worth valuation={Valuation.of(game.house)}/>
+    } else if knowledge.final_valuation(game.house) is some(valuation) {
+      <Worth valuation={valuation}/>
     }
     <Lifetime/>
     <div class="row">
@@ -50,7 +50,7 @@ view Worth(valuation: Valuation) {
 
 view Lifetime() {
   live printed = game.house.books.sum(book => book.stock.printed)
-  live total = figures.total(game.house.books.flat_map(book => book.history.map(it => it.figures)))
+  live total = knowledge.known_totals(game.house)
 
   <p id="lifetime">
     "You printed {copies(@printed)}, and readers bought {@total.sold.with_commas()}. "

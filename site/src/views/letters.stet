@@ -126,7 +126,7 @@ const faint_praise: List<Text> = [
 
 fn review(book: Book, now: Month) -> Letter? {
   if book.age_in(now) != 2 { return none }
-  remarks = if book.manuscript.appeal.is_praised() { praise } else { faint_praise }
+  remarks = if book.manuscript.is_praised() { praise } else { faint_praise }
   Letter { from: "The Sunday critic", text: "“{book.title()}” {remarks[now % remarks.size]}" }
 }
 

@@ -53,16 +53,15 @@ view Year(year: Int) {
 
 view Unveiling(entry: Entry, year: Int) {
   book = game.house.books.get(entry.id) else return
-  total = entry.figures
 
   <div class="story">
     <Cover work={book.manuscript.work}/>
     <div>
       <h3>{entry.title}</h3>
       <p id="story">
-        "Shops ordered {copies(total.ordered)}. "
-        <b>"The readers numbered {total.readers.with_commas()}"</b>
-        ", and {(total.readers - total.sold).with_commas()} of them found none to buy."
+        "Shops ordered {copies(entry.figures.ordered)}. "
+        <b>"The readers numbered {entry.readers.with_commas()}"</b>
+        ", and {(entry.readers - entry.sold).with_commas()} of them found none to buy."
       </p>
     </div>
     <strong class="stamp {entry.outcome.name}">{entry.outcome.label}</strong>
@@ -93,8 +92,8 @@ fn rank_row(entry: Entry) -> RankRow {
   RankRow {
     id: entry.id,
     title: entry.title,
-    readers: total.readers,
-    sold: total.sold,
+    readers: entry.readers,
+    sold: entry.sold,
     ordered: total.ordered,
     sent: total.sent,
     returned: total.returned,
