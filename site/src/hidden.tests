@@ -1,10 +1,13 @@
 // No claim says what a view draws, so this looks through the page for the figures that are secret.
 import test_tabs { BrowserTab, css }
 import ./playing { hit_seed, open_game }
+import ./rules/book { Book }
 import ./rules/diary { Diary }
 import ./rules/house { House, Move }
 import ./rules/players { Player }
 import ./rules/secrets { secrets_of_year_2 }
+import ./rules/shops { Shop }
+import ./views/format { date }
 
 with test_tabs
 
@@ -25,14 +28,31 @@ fn numbers_in(text: Str) -> List<Int> {
 // The screen runs neighbouring numbers together, so each element is read by itself too.
 fn read_all(tab: BrowserTab) -> Text { "{tab.screen()} {tab.texts(css("body *")).join(" ")} " }
 
+// An invoice's size can equal a secret by chance. So each is checked to be the true one, and is
+// then left out of its own row, and nowhere else.
+fn read_stacks_account(tab: BrowserTab, book: Book) -> Text {
+  size_cells = "#invoices td:nth-child(2)"
+  invoices = book.stock.accounts[Shop.stacks.id()].parcels.reversed()
+  if invoices.is_empty() { return read_all(tab) }
+  expect tab.texts(css(size_cells)) == invoices.map(it => it.copies.with_commas())
+
+  others = tab.texts(css("body *:not({size_cells}):not({size_cells} *)"))
+  var text = "{tab.screen()} {others.join(" ")} "
+  for it in invoices {
+    text = text.replace("{date(it.sent_in)} {it.copies.with_commas()} £", "{date(it.sent_in)} £")
+  }
+
+  text
+}
+
 // Opens every book, with a shop's account for it, and then the annual chart and the manuscripts.
-fn numbers_on_show(tab: BrowserTab) -> List<Int> {
+fn numbers_on_show(tab: BrowserTab, house: House) -> List<Int> {
   var shown = ""
   for at in 1..=tab.count(css("[role=tab]")) {
     tab.click(css("[role=tab]:nth-child({at})"))
     shown.add("{read_all(tab)} {tab.attribute(css("g.readers polyline"), "points") else ""} ")
     tab.click("Stacks")
-    shown.add(read_all(tab))
+    shown.add(read_stacks_account(tab, house.books[at - 1]))
     tab.click("Close")
   }
 
@@ -49,7 +69,7 @@ test "this year's readers and sales are nowhere on the page until January" {
   set_time_limit(120s)
   moves = moves_until(each(20, 24))
   house = Diary(hit_seed, moves: moves).replay()
-  shown = numbers_on_show(open_game(hit_seed, moves))
+  shown = numbers_on_show(open_game(hit_seed, moves), house)
   leaked = secrets_of_year_2(house).filter(secret => shown.has(secret))
   expect house.books.size >= 3 and secrets_of_year_2(house).size > 30
   if house.month < 24 { expect leaked == [] } else { expect leaked.size > 20 }

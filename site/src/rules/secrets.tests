@@ -2,7 +2,6 @@
 import ./book { Book }
 import ./figures
 import ./house { House }
-import ./shops { Shop }
 
 pub fn is_hit(book: Book) -> Bool { book.manuscript.appeal.swell > 0 }
 
@@ -34,5 +33,5 @@ fn open_figures(book: Book) -> List<Int> {
     if record.month < 12 { open.extend([record.figures.readers, record.copies.sold]) }
   }
 
-  open + book.stock.accounts[Shop.stacks.id()].parcels.map(invoice => Int(invoice.copies))
+  open
 }
