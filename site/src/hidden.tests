@@ -1,12 +1,13 @@
 // No claim says what a view draws, so this looks through the page for the figures that are secret.
 import test_tabs { BrowserTab, css }
-import ./playing { hit_seed, open_game }
+import ./playing { echo_seed, hit_seed, open_game }
 import ./rules/book { Book }
 import ./rules/diary { Diary }
 import ./rules/house { House, Move }
 import ./rules/players { Player }
-import ./rules/secrets { secrets_of_year_2 }
+import ./rules/secrets { copies_on_shelves, copies_sold, secrets_of_year_2 }
 import ./rules/shops { Shop }
+import ./rules/valuation { Valuation }
 import ./views/format { date }
 
 with test_tabs
@@ -79,4 +80,33 @@ test "a shop's tip tells of its order and delivery, and not of its sales" {
   tab = open_game(hit_seed)
   ordered = House(hit_seed).books[0].latest[18].ordered
   expect tab.attribute("Stacks", "data-tip") == "Stacks ordered {ordered} copies, and was sent 0."
+}
+
+test "the opening page says neither what the shops hold nor what they paid for it" {
+  house = House(echo_seed)
+  expect copies_on_shelves(house.books[0]) == 96 and Valuation.of(house).owed_to_shops == 64_188
+
+  tab = open_game(echo_seed)
+  shown = read_all(tab)
+  expect shown.contains("£10,223") and not shown.contains("£641") and not shown.contains("£642")
+
+  // Inkwell happens to have ordered 96, so that one slip is excused.
+  expect house.books[0].latest[Shop.inkwell.id()].ordered == 96
+  leaves = tab.texts(css("body *:not(:has(*)):not(#shop-inkwell .slip text)"))
+  expect numbers_in(leaves.join(" ")).has(360) and not numbers_in(leaves.join(" ")).has(96)
+  expect numbers_in(tab.screen()).count(number => number == 96) == 1
+}
+
+test "the tip of a shop that ordered none says just that" {
+  moves = [Move.print(0, :medium)] + List.filled(4, Move.end_month)
+  (july, august) =
+    (Diary(echo_seed, moves: moves[..4]).replay(), Diary(echo_seed, moves: moves).replay())
+  expect copies_sold(august.books[0]) - copies_sold(july.books[0]) == 299
+
+  tab = open_game(echo_seed, moves)
+  silent = Shop.all.filter(shop => august.books[0].latest[shop.id()].ordered == 0)
+  expect silent.size == 19
+  for shop in silent {
+    expect tab.attribute(shop.label, "data-tip") == "{shop.label} ordered none."
+  }
 }

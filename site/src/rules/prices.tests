@@ -6,7 +6,7 @@ import ./house { House, Move }
 import ./knowledge
 import ./players { Player }
 
-fn months(count: Int) -> List<Move> { List.filled(count, Move.end_month) }
+pub fn months(count: Int) -> List<Move> { List.filled(count, Move.end_month) }
 
 // Prints 2,500 in May, and charges £15 in July only, which is when they're sent out.
 pub fn dear_july() -> List<Move> {

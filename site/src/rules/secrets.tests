@@ -5,6 +5,10 @@ import ./house { House }
 
 pub fn is_hit(book: Book) -> Bool { book.manuscript.appeal.swell > 0 }
 
+pub fn readers(book: Book) -> Int { book.history.sum(record => record.figures.readers) }
+
+pub fn copies_on_shelves(book: Book) -> Int { book.stock.whereabouts().in_shops }
+
 pub fn copies_sold(book: Book) -> Int { book.stock.whereabouts().sold }
 
 // Each book's readers, sales and shelves in year 2, by the month and in total.
