@@ -102,12 +102,13 @@ pub fn Book.trade(edit self, rule: PriceRule, now: Month) {
   claim @is_recorded_until(now + 1) and @records_agree()
   claim @has_traded(old self, rule, now)
 
+  readers = if @age_in(now) is some(age) { some(@readers(rule, age, now)) } else { none }
   @stock.receive_printing(@copies_due(now))
   if @stock.printed == 0 { return }
   if @published_in is none { @published_in = now }
 
   was_promoted = @campaign is not none and @age_in(now) is not none
-  if @age_in(now) is some(age) { @open_shops(@readers(rule, age, now), now) }
+  if readers is some(by_shop) { @open_shops(by_shop, now) }
   spec midway = self
   @fill_orders(now)
   proof shops_complete_the_month(old self, midway, self, now)
@@ -126,6 +127,11 @@ pub fn Book.copies_due(self, month: Month) -> Copies {
 
 // How many readers come into each shop this month, given the price that they go by there.
 fn Book.readers(self, rule: PriceRule, age: Month, now: Month) -> List<Copies> {
+  claim result.size == shop_count
+  claim every id in 0..shop_count {
+    @readers_if_known(id, @price_shown(id, rule), age, now) == result[id]
+  }
+
   prices = @stock.accounts.map(account => match rule {
     :on_the_copy => account.oldest_cover() else @price
     :of_the_day => @price
@@ -145,15 +151,17 @@ fn Book.readers_at(self, price: CoverPrice, age: Month, now: Month) -> List<Copi
 
 // The vans arrive, readers buy what they can find, and each shop packs up what it can't sell.
 fn Book.open_shops(edit self, readers: [Copies], now: Month) {
-  proved require @published_in is not none
+  proved require @published_in is not none and readers.size == shop_count
   claim @differs_only_in_shops(old self)
   claim every id in 0..shop_count { @at_shop(id).has_opened(old @at_shop(id), true, now) }
+  claim every id in 0..shop_count { @latest[id].readers == readers[id] }
   claim @stock.copies_sold() == old @stock.copies_sold() + @latest.sum(shop => shop.sold)
   claim @stock.paid == old @stock.paid
   claim @stock.refunded == old @stock.refunded + @latest.sum(shop => shop.refunds)
 
   for shop in 0..shop_count {
     invariant every id in 0..shop { @at_shop(id).has_opened(old @at_shop(id), true, now) }
+    invariant every id in 0..shop { @latest[id].readers == readers[id] }
     invariant @stock.refunded == old @stock.refunded + @latest[..shop].sum(done => done.refunds)
     invariant @stock.copies_sold()
       == old @stock.copies_sold() + @latest[..shop].sum(done => done.sold)
@@ -167,6 +175,7 @@ fn Book.open_shop(edit self, shop: ShopId, readers: Copies, now: Month) {
   proved require @published_in is not none
   claim @differs_only_in_shops(old self)
   claim @at_shop(shop).has_opened(old @at_shop(shop), true, now)
+  claim @latest[shop].readers == readers
   claim every id in 0..shop_count { id == shop or @at_shop(id) == old @at_shop(id) }
   claim @latest[..shop] == (old @latest)[..shop] and @stock.paid == old @stock.paid
   claim @stock.refunded == old @stock.refunded + @latest[shop].refunds
@@ -192,6 +201,7 @@ fn Book.fill_orders(edit self, now: Month) {
   claim @stock.refunded == old @stock.refunded and @stock.copies_sold() == old @stock.copies_sold()
   claim @latest.sum(shop => shop.sold) == old @latest.sum(shop => shop.sold)
   claim @latest.sum(shop => shop.refunds) == old @latest.sum(shop => shop.refunds)
+  claim every id in 0..shop_count { @latest[id].readers == old @latest[id].readers }
   claim @has_sent_all_it_can() and @has_shared_fairly()
 
   orders = List.filled_by(shop_count, id => @buyers[id].order(@stock.accounts[id].on_shelf))

@@ -37,8 +37,13 @@ spec fn Book.has_drawn_readers(self, before: Book, rule: PriceRule, now: Month) 
 
   age = before.age_in(now) else return @latest.all(shop => shop.readers == 0)
   every id in 0..shop_count {
-    @latest[id].readers == before.readers_at(before.price_shown(id, rule), age, now)[id]
+    before.readers_if_known(id, before.price_shown(id, rule), age, now) == @latest[id].readers
   }
+}
+
+// A claim can only use a call that might overflow if its result is optional.
+fn Book.readers_if_known(self, id: ShopId, price: CoverPrice, age: Month, now: Month) -> Copies? {
+  @readers_at(price, age, now)[id]
 }
 
 // The price on a shop's oldest copy, counting those on the van. With none, or under the old rule,
