@@ -69,15 +69,32 @@ Adding those figures up for the bookkeeper's letter and the year's accounts is o
 - a shop that needs copies asks for more than it needs exactly when it's alarmed, and never for more
   than four times as many.
 
-**The readers stay hidden until January.** It's proved that the figures for the monthly chart, the
-annual ranking and the copies "known to be sold" include a month's readers and sales once its year or
-the game has ended, and never before. It's also proved that a visit shows the sales of no other shop,
-and that Undo takes back neither a visit nor anything from a month that has ended.
+**Readers go by the price on the copy.** It's proved that:
 
-No proof says that nothing else gives the readers away. One test searches the page for the true
-figures over 200, in one game. Another checks that nothing shown of one manuscript is a clue to the
-readers of another. The critic, your reader, a bookseller's remark and the annual chart's verdicts are
-hints by design, and are only tested. A hit that's still catching on is never called an echo.
+- a parcel is marked with the cover price of the day on which it's sent, and the mark never changes;
+- each month, a shop gets just the readers that it would if the whole town went by the price on its
+  oldest copy, or by the price of the day if it has none or the game has the old rule;
+- a game is rebuilt with the rule in its save, and neither a move nor Undo changes that rule.
+
+How many readers a price brings is only tested. So is it that an old save is read as having the old
+rule, and that a new game gets the new one.
+
+**The readers stay hidden until January.** It's proved that the figures for the monthly chart, the
+annual ranking, the ending and the copies "known to be sold" include a month's readers and sales once
+its year or the game has ended, and never before, and that the final valuation is given only once the
+game is over. It's also proved that a visit shows the sales of no other shop, and that Undo takes back
+neither a visit nor anything from a month that has ended.
+
+The compiler keeps the page from going round those. The fields that hold readers, sales, shelves and a
+book's appeal are `internal` to the rules, and the page may call only the rules that package.stet
+names. So a view that asks for any other doesn't build, whether it's for a text, a tip or a size.
+
+No proof says that the rest of the functions named there give nothing away. Two tests each play a pair
+of games that differ only in their hidden figures, and compare the words, the tips and the size of
+everything drawn. One searches the page for the true figures over 200, in one game. Another checks
+that nothing shown of one manuscript is a clue to the readers of another. The critic, your reader, a
+bookseller's remark and the annual chart's verdicts are hints by design, and are only tested. A hit
+that's still catching on is never called an echo.
 
 These are proved too:
 
@@ -93,10 +110,10 @@ These are proved too:
 - A larger printing is cheaper per copy, and takes more months, than any smaller one.
 
 The proofs say nothing about a call that panics. Everything else is only tested: the readership and
-what prices and publicity do to it, how long a campaign runs, the manuscripts, the post and saving.
-One model follows every copy of a book, and another follows the money of a house with several. Simple
-strategies play whole games, to check that believing the orders is usually ruinous, that wariness
-survives, and that knowing the readers does best.
+what prices and publicity do to it, how long a campaign runs, the manuscripts, the post, saving and
+the End button. One model follows every copy of a book, and another follows the money of a house with
+several. Simple strategies play whole games, to check that believing the orders is usually ruinous,
+that wariness survives, and that knowing the readers does best.
 
 ## The code
 
@@ -105,9 +122,10 @@ survives, and that knowing the readers does best.
 - `memory`, `shop_month`, `book_terms` and `outcomes`, in the same folder, never run. They state
   what the proofs hold that code to, so a rule that's changed has to be changed there too.
 - `site/src/game.stet` and `screen.stet` have the state, and `site/src/views/` draws it.
-- A save is a game's number, its shuffle and its moves, which are played again to rebuild it. A save
-  that names no shuffle keeps the original one, whose order hints at the first novel's readers. A new
-  game with the same number has the same first novel, but other manuscripts.
+- A save is a game's number, its shuffle, its price rule and its moves, which are played again to
+  rebuild it. So a change of rule needs a field in the save, whose default is the old way. A save that
+  names no shuffle keeps the original one, whose order hints at the first novel's readers. A new game
+  with the same number has the same first novel, but other manuscripts.
 
 The page uses Stet's look, data tables, dialogs, tabs, toasts, tooltips, shortcuts and icons. It
 leaves out extra/undo, which keeps whole copies of a value in memory: here Undo just drops a move
