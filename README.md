@@ -18,6 +18,23 @@ game's number always deals the same manuscripts and readers, so a friend can try
 It's written in Stet, whose pages are experimental. It needs Node 22.15 or later to build, and has
 only been tried in Chromium.
 
+## Selling for good
+
+- **Firm sale** is free, and covers a book's orders for six months, from this month or from its first
+  orders. It can't be stopped, or chosen again while it runs or waits. Shops order just what they need,
+  and get five more points of discount. Deliveries still alarm or calm them, which shows afterwards.
+- **A copy keeps the terms on which it was sent.** A shop sells its oldest first and reckons on its whole
+  shelf, but sends back only sale-or-return copies. The valuation takes nothing off for firm ones.
+- **Remainders** are warehouse copies that a dealer buys for £1 each. He pays at once, even beyond the
+  overdraft, and there's no carriage. Remaindering none is refused. The copies are sold, but never
+  count as bought by readers. The money has its own line in the accounts, and isn't lent against.
+- **His copies take readers.** For that month and the next five, each shop loses a quarter of the book's
+  readers, with the loss rounded down. Remaindering again restarts the six months, and takes no more.
+  The steady readers in the valuation are untouched.
+- **From July of year 5 both are refused,** and a firm sale that's running or waiting ends with June.
+  A remainder's six months run on. Your partner warns you in May.
+- Undo takes either back within its month, and a game that was saved earlier has both.
+
 ## Prices, turns and saves
 
 - **Readers go by the price on the copy.** A copy carries the cover price of the day on which it was
