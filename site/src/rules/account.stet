@@ -1,6 +1,6 @@
 // One shop's account for one book: every parcel that it has been sent, oldest first, and their
 // totals.
-import ./choices { CoverPrice }
+import ./choices { CoverPrice, Terms }
 import ./consignment { Consignment }
 import ./units { Copies, Month, Pence }
 
@@ -28,11 +28,15 @@ pub fn Account.new() -> Account { Account {} }
 // The copies that have left the warehouse for this shop, and aren't back in it.
 pub spec fn Account.copies_out(self) -> Int { @arriving + @on_shelf + @sold + @returning }
 
-// The copies on the shelf that the shop has had for long enough to send back.
+// The sale-or-return copies on the shelf that the shop has had for long enough to send back.
 pub spec fn Account.returnable(self, now: Month) -> Int { returnable(@parcels, now) }
 
 spec fn returnable(parcels: [Consignment], now: Month) -> Int {
-  parcels.sum(parcel => if parcel.sent_in + 3 <= now { parcel.on_shelf } else { 0 })
+  parcels.sum(parcel => if parcel.terms is :sale_or_return and parcel.sent_in + 3 <= now {
+    parcel.on_shelf
+  } else {
+    0
+  })
 }
 
 // No invoice has been added, dropped or rewritten since `before`.
@@ -48,6 +52,7 @@ pub spec fn Account.has_added_invoice(
   copies: Copies,
   price: Int,
   cover: CoverPrice,
+  terms: Terms,
   now: Month,
 ) -> Bool {
   count = before.parcels.size
@@ -57,6 +62,7 @@ pub spec fn Account.has_added_invoice(
       added.copies == copies
         and added.price == price
         and added.cover == cover
+        and added.terms == terms
         and added.sent_in == now
     }
 }
@@ -70,14 +76,22 @@ pub spec fn Account.has_bought(self, before: Account, copies: Copies) -> Bool {
     and @refunded == before.refunded
 }
 
-pub fn Account.buy(edit self, copies: Copies, price: Pence, cover: CoverPrice, now: Month) {
+pub fn Account.buy(
+  edit self,
+  copies: Copies,
+  price: Pence,
+  cover: CoverPrice,
+  terms: Terms,
+  now: Month,
+) {
   claim @parcels
-    == old @parcels + if copies > 0 { [Consignment(copies, price, cover, now)] } else { [] }
-  claim @has_bought(old self, copies) and @has_added_invoice(old self, copies, price, cover, now)
+    == old @parcels + if copies > 0 { [Consignment(copies, price, cover, terms, now)] } else { [] }
+  claim @has_bought(old self, copies)
+    and @has_added_invoice(old self, copies, price, cover, terms, now)
   claim @paid == old @paid + copies * price and @returnable(now) == old @returnable(now)
 
   if copies == 0 { return }
-  @parcels.push(Consignment(copies, price, cover, now))
+  @parcels.push(Consignment(copies, price, cover, terms, now))
   @arriving += copies
   @paid += copies * price
 }
@@ -132,7 +146,7 @@ pub fn Account.sell(edit self, readers: Copies) -> Copies {
   served
 }
 
-// Sends back the oldest copies first, and returns how many were old enough to go.
+// Sends back the oldest sale-or-return copies first, and returns how many were old enough to go.
 pub fn Account.send_back(edit self, unwanted: Copies, now: Month) -> Copies {
   claim @has_invoices_of(old self)
   claim result == min(unwanted, old @returnable(now)) and @returning == old @returning + result

@@ -1,8 +1,8 @@
 // Ten copies were sent in January at £7.20, and ten in February at £6.
 fn two_parcels() -> Account {
   var account = Account()
-  account.buy(10, 720, :standard, 0)
-  account.buy(10, 600, :bargain, 1)
+  account.buy(10, 720, :standard, :sale_or_return, 0)
+  account.buy(10, 600, :bargain, :sale_or_return, 1)
   _ = account.unload()
   account
 }
@@ -26,7 +26,7 @@ test "a parcel can't go back until three months after it was sent" {
 
 test "copies on the road can't be sold, and sold copies can't go back" {
   var account = two_parcels()
-  account.buy(10, 600, :bargain, 2)
+  account.buy(10, 600, :bargain, :sale_or_return, 2)
   expect account.sell(25) == 20
   expect account.send_back(30, 9) == 0
 }
@@ -40,6 +40,20 @@ test "the oldest copy's price stands until the last of its parcel is sold or sen
   _ = account.sell(10)
   expect account.oldest_cover() is none
 
-  account.buy(5, 900, :premium, 3)
+  account.buy(5, 900, :premium, :sale_or_return, 3)
   expect account.oldest_cover() == :premium
+}
+
+test "a shop sells its oldest copies whatever their terms, and sends back none that's firm" {
+  var account = Account()
+  account.buy(10, 540, :standard, :firm, 0)
+  account.buy(10, 600, :standard, :sale_or_return, 1)
+  account.buy(10, 540, :standard, :firm, 2)
+  account.buy(10, 750, :premium, :sale_or_return, 3)
+  _ = account.unload()
+  expect account.sell(4) == 4 and account.send_back(30, 3) == 0
+  expect account.send_back(12, 6) == 12
+  expect account.unload() == Trade { copies: 12, money: 10 * 600 + 2 * 750 }
+  expect account.parcels.map(parcel => parcel.on_shelf) == [6, 0, 10, 8]
+  expect account.send_back(30, 59) == 8 and account.on_shelf == 16
 }

@@ -238,7 +238,7 @@ fn Book.supply_shop(edit self, shop: ShopId, ordered: Copies, sent: Copies, now:
   claim @stock.in_warehouse == old @stock.in_warehouse - sent
 
   price = Shop.all[shop].trade_price(@price.pence)
-  @stock.send(shop, sent, price, @price, now)
+  @stock.send(shop, sent, price, @price, :sale_or_return, now)
   @buyers[shop].note_delivery(ordered, sent)
   @latest[shop] = Figures { ..@latest[shop], ordered, sent, takings: sent * price }
 }

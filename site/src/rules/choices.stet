@@ -47,3 +47,6 @@ pub table CoverPrice | pence: Pence | pull: Int {
 // Which price a shop's readers go by. A game keeps the rule that it began with, and the price of
 // the day is only for finishing the games that were saved before copies carried a price.
 pub type PriceRule = of_the_day | on_the_copy
+
+// What a shop agrees to when it's sent a copy. It can never send back one that it bought firm.
+pub type Terms = sale_or_return | firm

@@ -1,6 +1,6 @@
-// A consignment is one parcel of one book, sent to one shop at one price. Its copies stay on its
-// record for good, which is how a return finds the price that was paid for it.
-import ./choices { CoverPrice }
+// A consignment is one parcel of one book, sent to one shop at one price and on one set of terms.
+// Its copies stay on its record for good, which is how a return finds the price that was paid.
+import ./choices { CoverPrice, Terms }
 import ./units { Copies, Month, Pence }
 
 // A shop has to give a parcel this long before it may send any of it back.
@@ -8,6 +8,7 @@ pub const months_before_return = 3
 
 pub type Consignment {
   pub readonly sent_in: Month,
+  pub readonly terms: Terms,
 
   // The shop paid `price` for each copy, and `cover` is what's printed on it for the readers.
   pub readonly price: Pence,
@@ -24,22 +25,27 @@ pub type Consignment {
   claim @copies == @arriving + @on_shelf + @sold + @returning + @returned
   // A copy is refunded at exactly the price that was paid for it.
   claim @paid == @copies * @price and @refunded == @returned * @price
+  // A copy that was sold firm never comes back, and is never refunded.
+  claim if @terms is :firm { @returning == 0 and @returned == 0 and @refunded == 0 }
 
 pub fn Consignment.new(
   copies: Copies,
   price: Pence,
   cover: CoverPrice,
+  terms: Terms,
   sent_in: Month,
 ) -> Consignment {
   claim result.copies == copies and result.arriving == copies
   claim result.price == price and result.cover == cover and result.sent_in == sent_in
+  claim result.terms == terms
 
-  Consignment { sent_in, price, cover, copies, arriving: copies, paid: copies * price }
+  Consignment { sent_in, terms, price, cover, copies, arriving: copies, paid: copies * price }
 }
 
 // Whether this is the same invoice as `other`, wherever its copies have got to since.
 pub spec fn Consignment.has_terms_of(self, other: Consignment) -> Bool {
   @sent_in == other.sent_in
+    and @terms == other.terms
     and @price == other.price
     and @cover == other.cover
     and @copies == other.copies
@@ -72,9 +78,10 @@ pub fn Consignment.sell(edit self, readers: Copies) -> Copies {
 pub fn Consignment.send_back(edit self, unwanted: Copies, now: Month) -> Copies {
   claim @has_terms_of(old self)
   claim @returning == old @returning + result and @sold == old @sold
-  claim result == if now - @sent_in < 3 { 0 } else { min(unwanted, old @on_shelf) }
+  claim result
+    == if @terms is :firm or now - @sent_in < 3 { 0 } else { min(unwanted, old @on_shelf) }
 
-  if now - @sent_in < months_before_return { return 0 }
+  if @terms is :firm or now - @sent_in < months_before_return { return 0 }
   copies = min(unwanted, @on_shelf)
   @on_shelf -= copies
   @returning += copies

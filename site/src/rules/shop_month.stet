@@ -38,7 +38,9 @@ spec fn ShopMonth.is_charged(
 ) -> Bool {
   @figures.takings == @figures.sent * price
     and @account.paid == before.account.paid + @figures.takings
-    and @account.has_added_invoice(before.account, @figures.sent, price, cover, now)
+    and @account.has_added_invoice(
+      before.account, @figures.sent, price, cover, :sale_or_return, now,
+    )
 }
 
 // The shop's memory once it has counted its own sales and shelf. There are none to count in the

@@ -1,6 +1,6 @@
 // Every copy of one book that has been printed, and where it is now.
 import ./account { Account, Trade }
-import ./choices { CoverPrice }
+import ./choices { CoverPrice, Terms }
 import ./units { Copies, Month, Pence }
 
 pub const shop_count = 20
@@ -84,6 +84,7 @@ pub fn Stock.send(
   copies: Copies,
   price: Pence,
   cover: CoverPrice,
+  terms: Terms,
   now: Month,
 ) {
   require copies <= @in_warehouse
@@ -92,7 +93,7 @@ pub fn Stock.send(
   claim @paid == old @paid + copies * price and @refunded == old @refunded
 
   @in_warehouse -= copies
-  @accounts[shop].buy(copies, price, cover, now)
+  @accounts[shop].buy(copies, price, cover, terms, now)
   @paid += copies * price
 }
 

@@ -10,7 +10,8 @@ const pence_per_steady_reader = 300
 pub data Valuation { cash: Int, owed_to_shops: Int, steady_readers: Int }
 
 pub fn Valuation.of(house: House) -> Valuation {
-  // Once the shops are paid off, the house keeps the price of each copy that was sold, and no more.
+  // Once the shops are paid off, the house keeps the price of each copy that was sold firm or to
+  // a reader, and no more.
   claim result.cash == house.cash
   claim result.owed_to_shops
     == house.books.sum(book => book.stock.accounts.sum(it => it.parcels.sum(unearned)))
@@ -28,7 +29,7 @@ pub fn Valuation.of(house: House) -> Valuation {
 }
 
 spec fn unearned(parcel: Consignment) -> Int {
-  parcel.paid - parcel.refunded - parcel.sold * parcel.price
+  if parcel.terms is :firm { 0 } else { parcel.paid - parcel.refunded - parcel.sold * parcel.price }
 }
 
 // A claim can only add up a call that might overflow if its result is optional.
@@ -40,8 +41,11 @@ pub fn Valuation.worth(self) -> Int { @cash - @owed_to_shops + @goodwill() }
 
 fn refundable(parcel: Consignment) -> Int {
   // Stuffing the shops at the last minute gains nothing, since only a sale is left paid for.
-  claim parcel.paid - parcel.refunded - result == parcel.sold * parcel.price
+  // Every firm copy is a sale.
+  claim parcel.paid - parcel.refunded - result
+    == (if parcel.terms is :firm { parcel.copies } else { parcel.sold }) * parcel.price
 
+  if parcel.terms is :firm { return 0 }
   (parcel.arriving + parcel.on_shelf + parcel.returning) * parcel.price
 }
 
@@ -84,4 +88,11 @@ test "a book that was never on sale adds nothing, and copies on the road count a
   valuation = Valuation.of(house)
   expect valuation.goodwill() == 95 * 12 * 300
   expect valuation.owed_to_shops == house.books.sum(book => book.last_month().takings)
+}
+
+test "nothing is taken off for firm copies, on the road or on the shelf" {
+  var firm = Consignment(10, 540, :standard, :firm, 0)
+  if each(false, true) { firm.unload() }
+  expect refundable(firm) == 0
+  expect refundable(Consignment(10, 600, :standard, :sale_or_return, 0)) == 6000
 }
