@@ -1,6 +1,8 @@
 // One title on the publisher's list, and what a month of trade does to it.
 import ./buyer { Buyer }
-import ./choices { Campaign, CoverPrice, PriceRule, PrintRun, Printing, Publicity }
+import ./choices {
+  Campaign, CoverPrice, PriceRule, PrintRun, Printing, Publicity, Terms, firm_months,
+}
 import ./figures { Figures }
 import ./manuscripts { Manuscript }
 import ./memory { Memory }
@@ -12,7 +14,13 @@ import ./units { Copies, Month }
 
 part book_terms
 
-pub data Record { month: Month, figures: Figures, copies: Whereabouts, was_promoted: Bool }
+pub data Record {
+  month: Month,
+  figures: Figures,
+  copies: Whereabouts,
+  was_promoted: Bool,
+  terms: Terms,
+}
 
 pub type Book {
   pub readonly manuscript: Manuscript,
@@ -20,6 +28,9 @@ pub type Book {
   pub readonly price: CoverPrice = :standard,
   pub readonly printings: List<Printing> = [],
   pub readonly campaign: Campaign? = none,
+
+  // The month in which a firm sale was last chosen, which may be before the book was out.
+  pub readonly chose_firm_in: Month? = none,
 
   // The month in which the first copies left for the shops.
   pub readonly published_in: Month? = none,
@@ -83,6 +94,15 @@ pub fn Book.age_in(self, month: Month) -> Month? { Month.of(month - try @publish
 // What the shops have paid for this book, less what they've been refunded.
 pub fn Book.net_takings(self) -> Int { @stock.paid - @stock.refunded }
 
+// The terms of this month's orders. A firm sale waits for a book that isn't out.
+pub fn Book.terms(self, now: Month) -> Terms {
+  claim result == @terms_due(now)
+
+  chosen = @chose_firm_in else return :sale_or_return
+  start = max(chosen, @published_in else now)
+  if now - start < firm_months { :firm } else { :sale_or_return }
+}
+
 pub fn Book.order_printing(edit self, run: PrintRun, now: Month) {
   @printings.push(Printing { run, ordered_in: now })
 }
@@ -90,6 +110,8 @@ pub fn Book.order_printing(edit self, run: PrintRun, now: Month) {
 pub fn Book.promote(edit self, publicity: Publicity) { @campaign = Campaign { publicity } }
 
 pub fn Book.reprice(edit self, price: CoverPrice) { @price = price }
+
+pub fn Book.sell_firm(edit self, now: Month) { @chose_firm_in = now }
 
 pub fn Book.pulp(edit self, copies: Copies) {
   require copies <= @stock.in_warehouse
@@ -103,6 +125,7 @@ pub fn Book.trade(edit self, rule: PriceRule, now: Month) {
   claim @has_traded(old self, rule, now)
 
   readers = if @age_in(now) is some(age) { some(@readers(rule, age, now)) } else { none }
+  terms = @terms(now)
   @stock.receive_printing(@copies_due(now))
   if @stock.printed == 0 { return }
   if @published_in is none { @published_in = now }
@@ -110,7 +133,7 @@ pub fn Book.trade(edit self, rule: PriceRule, now: Month) {
   was_promoted = @campaign is not none and @age_in(now) is not none
   if readers is some(by_shop) { @open_shops(by_shop, now) }
   spec midway = self
-  @fill_orders(now)
+  @fill_orders(terms, now)
   proof shops_complete_the_month(old self, midway, self, now)
   if was_promoted { @count_down_campaign() }
   @history.push(Record {
@@ -118,6 +141,7 @@ pub fn Book.trade(edit self, rule: PriceRule, now: Month) {
     figures: @last_month(),
     copies: @stock.whereabouts(),
     was_promoted,
+    terms,
   })
 }
 
@@ -190,11 +214,11 @@ fn Book.open_shop(edit self, shop: ShopId, readers: Copies, now: Month) {
 }
 
 // An order that can't be filled lapses, and the shop asks again next month.
-fn Book.fill_orders(edit self, now: Month) {
+fn Book.fill_orders(edit self, terms: Terms, now: Month) {
   proved require @published_in is not none
   claim @differs_only_in_shops(old self)
   claim every id in 0..shop_count {
-    @at_shop(id).has_ordered(old @at_shop(id), @price_for(id), @price, now)
+    @at_shop(id).has_ordered(old @at_shop(id), @price_for(id, terms), @price, terms, now)
   }
 
   claim @stock.paid == old @stock.paid + @latest.sum(shop => shop.takings)
@@ -204,11 +228,11 @@ fn Book.fill_orders(edit self, now: Month) {
   claim every id in 0..shop_count { @latest[id].readers == old @latest[id].readers }
   claim @has_sent_all_it_can() and @has_shared_fairly()
 
-  orders = List.filled_by(shop_count, id => @buyers[id].order(@stock.accounts[id].on_shelf))
+  orders = List.filled_by(shop_count, id => @buyers[id].order(@stock.accounts[id].on_shelf, terms))
   shares = ration(@stock.in_warehouse, orders)
   for id, sent in shares {
     invariant every done in 0..id {
-      @at_shop(done).has_ordered(old @at_shop(done), @price_for(done), @price, now)
+      @at_shop(done).has_ordered(old @at_shop(done), @price_for(done, terms), @price, terms, now)
     }
 
     invariant @stock.paid == old @stock.paid + @latest[..id].sum(done => done.takings)
@@ -219,15 +243,24 @@ fn Book.fill_orders(edit self, now: Month) {
 
     invariant every next in id..shop_count { @at_shop(next) == old @at_shop(next) }
 
-    @supply_shop(id, orders[id], sent, now)
+    @supply_shop(id, orders[id], sent, terms, now)
   }
 }
 
-fn Book.supply_shop(edit self, shop: ShopId, ordered: Copies, sent: Copies, now: Month) {
+fn Book.supply_shop(
+  edit self,
+  shop: ShopId,
+  ordered: Copies,
+  sent: Copies,
+  terms: Terms,
+  now: Month,
+) {
   proved require @published_in is not none
-  proved require sent <= ordered == @buyers[shop].memory().order(@stock.accounts[shop].on_shelf)
+  proved require sent
+    <= ordered
+    == @buyers[shop].memory().order(@stock.accounts[shop].on_shelf, terms)
   claim @differs_only_in_shops(old self)
-  claim @at_shop(shop).has_ordered(old @at_shop(shop), @price_for(shop), @price, now)
+  claim @at_shop(shop).has_ordered(old @at_shop(shop), @price_for(shop, terms), @price, terms, now)
   claim every id in 0..shop_count { id == shop or @at_shop(id) == old @at_shop(id) }
   claim @latest[..shop] == (old @latest)[..shop]
   claim @latest[shop].ordered == ordered and @latest[shop].sent == sent
@@ -237,8 +270,8 @@ fn Book.supply_shop(edit self, shop: ShopId, ordered: Copies, sent: Copies, now:
   claim @stock.refunded == old @stock.refunded and @stock.copies_sold() == old @stock.copies_sold()
   claim @stock.in_warehouse == old @stock.in_warehouse - sent
 
-  price = Shop.all[shop].trade_price(@price.pence)
-  @stock.send(shop, sent, price, @price, :sale_or_return, now)
+  price = Shop.all[shop].trade_price(@price.pence, terms)
+  @stock.send(shop, sent, price, @price, terms, now)
   @buyers[shop].note_delivery(ordered, sent)
   @latest[shop] = Figures { ..@latest[shop], ordered, sent, takings: sent * price }
 }

@@ -79,8 +79,8 @@ fn percent_of_readers(book: Book, base: Book) -> List<Int> {
   })
 }
 
-// A slow model of one shop, which writes what it paid inside every single copy.
-data PencilledCopy { paid: Int, cover: CoverPrice }
+// A slow model of one shop, which writes what it paid, when and on what terms inside every copy.
+data PencilledCopy { paid: Int, cover: CoverPrice, sent_in: Int, is_firm: Bool }
 
 data PencilledShop {
   arriving: List<PencilledCopy> = [],
@@ -90,12 +90,21 @@ data PencilledShop {
 
 fn PencilledShop.oldest_copy(self) -> PencilledCopy? { (@shelf + @arriving).first() }
 
-fn PencilledShop.follow(edit self, month: Figures, sent: PencilledCopy) {
+fn PencilledShop.follow(edit self, month: Figures, buyer: Buyer, sent: PencilledCopy) {
   expect month.returned == @returning.size and month.refunds == @returning.sum(it => it.paid)
   @shelf.extend(@arriving)
   expect month.sold == min(month.readers, @shelf.size)
-  @returning = @shelf[month.sold..month.sold + month.sent_back]
-  @shelf.remove_range(0, month.sold + month.sent_back)
+  @shelf.remove_range(0, month.sold)
+
+  surplus = buyer.surplus(@shelf.size)
+  @returning.clear()
+  for it in replace(edit @shelf, []) {
+    goes_back = @returning.size < surplus and not it.is_firm and it.sent_in + 3 <= sent.sent_in
+    if goes_back { @returning.push(it) } else { @shelf.push(it) }
+  }
+
+  expect month.sent_back == @returning.size
+  if sent.is_firm { expect month.ordered == buyer.need(@shelf.size) }
   @arriving = List.filled(month.sent, sent)
   expect month.takings == @arriving.sum(it => it.paid)
 }
@@ -110,25 +119,43 @@ fn Book.readers_if_priced(self, price: CoverPrice, shop: Int, month: Month) -> I
 test "readers, sales and refunds match a model that follows each copy" (
   seed: u8,
   rule: PriceRule,
-  plan: [(PrintRun?, CoverPrice, Publicity?); 12],
+  plan: [(PrintRun?, CoverPrice, Publicity?, Bool); 12],
 ) {
   var book = Book(manuscripts.first_novel(seed))
   var models = List.filled(20, PencilledShop {})
-  for month, (printing, price, publicity) in plan {
+  var firm_months_left = 0
+  for month, (printing, price, publicity, sells_firm) in plan {
     if printing is some(run) { book.order_printing(run, month) }
     if publicity is some(kind) and book.campaign is none { book.promote(kind) }
     book.reprice(price)
+    if sells_firm and firm_months_left == 0 {
+      book.sell_firm(month)
+      firm_months_left = 6
+    }
+
     before = copy book
     book.trade(rule, month)
+    is_firm = firm_months_left > 0 and book.stock.printed > 0
+    if is_firm { firm_months_left -= 1 }
     for id, shop in Shop.all {
       seen = if rule is :on_the_copy { models[id].oldest_copy()?.cover else price } else { price }
       expect book.latest[id].readers == before.readers_if_priced(seen, id, month)
-      paid = price.pence - price.pence * shop.discount / 100
-      models[id].follow(book.latest[id], PencilledCopy { paid, cover: price })
+      paid = price.pence - price.pence * (shop.discount + if is_firm { 5 } else { 0 }) / 100
+      models[id].follow(book.latest[id], book.buyers[id], PencilledCopy {
+        paid,
+        cover: price,
+        sent_in: month,
+        is_firm,
+      })
     }
 
     expect book.stock.whereabouts().in_shops == models.sum(model => model.shelf.size)
   }
 
   expect book.net_takings() == book.lifetime().takings - book.lifetime().refunds
+}
+
+// What a shop found to be spare last month, whether or not it could send that back.
+pub fn surplus_at(book: Book, shop: ShopId) -> Int {
+  book.buyers[shop].surplus(book.stock.accounts[shop].on_shelf + book.latest[shop].sent_back)
 }

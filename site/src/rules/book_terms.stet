@@ -10,24 +10,33 @@ pub spec fn Book.has_traded(self, before: Book, rule: PriceRule, now: Month) -> 
   @stock.printed == before.stock.printed + due.sum(printing => printing.run.copies)
     and @stock.pulped == before.stock.pulped
     and (@manuscript, @printings, @price) == (before.manuscript, before.printings, before.price)
+    and @chose_firm_in == before.chose_firm_in
     and @stock.paid == before.stock.paid + @latest.sum(shop => shop.takings)
     and @stock.refunded == before.stock.refunded + @latest.sum(shop => shop.refunds)
     and if @stock.printed == 0 {
       self == before
     } else {
-      @shops_have_traded(before, now)
+      @published_in == some(before.published_in else now)
+        and @shops_have_traded(before, now)
         and @has_drawn_readers(before, rule, now)
         and @has_sent_all_it_can()
         and @has_shared_fairly()
-        and @has_added_record(before)
+        and @has_added_record(before, now)
     }
 }
 
 spec fn Book.shops_have_traded(self, before: Book, now: Month) -> Bool {
   was_on_sale = before.published_in is not none
+  terms = before.terms_due(now)
   every id in 0..shop_count {
-    @at_shop(id)
-      .has_traded(before.at_shop(id), was_on_sale, before.price_for(id), before.price, now)
+    @at_shop(id).has_traded(
+      before.at_shop(id),
+      was_on_sale,
+      before.price_for(id, terms),
+      before.price,
+      terms,
+      now,
+    )
   }
 }
 
@@ -58,9 +67,16 @@ pub spec fn Book.at_shop(self, id: ShopId) -> ShopMonth {
   ShopMonth { account: @stock.accounts[id], memory: @buyers[id].memory(), figures: @latest[id] }
 }
 
-// A shop pays the cover price of the day, less its own discount.
-spec fn Book.price_for(self, id: ShopId) -> Int {
-  @price.pence - @price.pence * Shop.all[id].discount / 100
+// A firm sale lasts until the sixth month after it was chosen and after the book came out.
+pub spec fn Book.terms_due(self, now: Month) -> Terms {
+  is_firm = @chose_firm_in is some(chosen)
+    and (now <= chosen + 5 or if @published_in is some(first) { now <= first + 5 })
+  if is_firm { :firm } else { :sale_or_return }
+}
+
+// A shop pays the cover price of the day, less its own discount, and five points more if it's firm.
+spec fn Book.price_for(self, id: ShopId, terms: Terms) -> Int {
+  @price.pence - @price.pence * (Shop.all[id].discount + if terms is :firm { 5 } else { 0 }) / 100
 }
 
 // No shop goes short while there are copies in the warehouse.
@@ -76,11 +92,12 @@ spec fn Book.has_shared_fairly(self) -> Bool {
   sent >= ordered or every shop in @latest { is_fair_share(shop.sent, sent, shop.ordered, ordered) }
 }
 
-// Earlier records stand, and the new one has the shops' figures and shelves.
-spec fn Book.has_added_record(self, before: Book) -> Bool {
+// Earlier records stand, and the new one has the shops' figures, shelves and terms.
+spec fn Book.has_added_record(self, before: Book, now: Month) -> Bool {
   record = @history.last() else return false
   @history == before.history + [record]
     and record.figures.is_total_of(@latest)
+    and record.terms == before.terms_due(now)
     and record.copies.in_shops == @stock.accounts.sum(account => account.on_shelf)
 }
 
@@ -105,10 +122,17 @@ pub spec fn Book.latest_takings(self) -> Int {
   @latest.sum(shop => shop.takings) - @latest.sum(shop => shop.refunds)
 }
 
-// Whether the two differ at most in what the player decides: the printings, the campaign, the price
-// and the copies that are pulped.
+// Whether the two differ at most in what the player decides: the printings, the campaign, the
+// price, the firm sale and the copies that are pulped.
 pub spec fn Book.has_trade_of(self, other: Book) -> Bool {
-  self == Book { ..other, printings: @printings, campaign: @campaign, price: @price, stock: @stock }
+  self == Book {
+    ..other,
+    printings: @printings,
+    campaign: @campaign,
+    price: @price,
+    chose_firm_in: @chose_firm_in,
+    stock: @stock,
+  }
     and @stock.printed == other.stock.printed
     and @stock.accounts == other.stock.accounts
 }
@@ -125,17 +149,35 @@ proof fn shops_complete_the_month(before: Book, midway: Book, after: Book, now: 
   }
 
   require every id in 0..shop_count {
-    after.at_shop(id).has_ordered(midway.at_shop(id), before.price_for(id), before.price, now)
+    terms = before.terms_due(now)
+    after.at_shop(id)
+      .has_ordered(midway.at_shop(id), before.price_for(id, terms), before.price, terms, now)
   }
 
   claim after.shops_have_traded(before, now)
 
   was_on_sale = before.published_in is not none
+  terms = before.terms_due(now)
   prove every id in 0..shop_count {
-    after.at_shop(id)
-      .has_traded(before.at_shop(id), was_on_sale, before.price_for(id), before.price, now)
+    after.at_shop(id).has_traded(
+      before.at_shop(id),
+      was_on_sale,
+      before.price_for(id, terms),
+      before.price,
+      terms,
+      now,
+    )
   } by {
     (first, second, third) = (before.at_shop(id), midway.at_shop(id), after.at_shop(id))
-    halves_make_a_month(first, second, third, was_on_sale, before.price_for(id), before.price, now)
+    halves_make_a_month(
+      first,
+      second,
+      third,
+      was_on_sale,
+      before.price_for(id, terms),
+      before.price,
+      terms,
+      now,
+    )
   }
 }

@@ -1,5 +1,6 @@
-// How a shop decides what to order. A Buyer is only ever told of its own shop's sales, stock and
-// deliveries. It can't see the readers, the publicity, the warehouse or another shop.
+// How a shop decides what to order. A Buyer is only ever told of its own shop's sales, stock,
+// deliveries and terms. It can't see the readers, the publicity, the warehouse or another shop.
+import ./choices { Terms }
 import ./memory { Memory }
 import ./units { Copies }
 
@@ -61,14 +62,16 @@ pub fn Buyer.need(self, in_stock: Copies) -> Copies {
   max(0, (@pace * months_to_stock).ceil_div(10) + 1 - in_stock)
 }
 
-pub fn Buyer.order(self, in_stock: Copies) -> Copies {
-  claim result == @memory().order(in_stock)
+pub fn Buyer.order(self, in_stock: Copies, terms: Terms) -> Copies {
+  claim result == @memory().order(in_stock, terms)
   claim @need(in_stock) <= result <= @need(in_stock) * @greed
 
-  // It exaggerates exactly when it needs copies and remembers a shortage.
-  claim (result > @need(in_stock)) == (@alarm > 0 and @need(in_stock) > 0)
+  // It exaggerates exactly when it needs copies, remembers a shortage and can send them back.
+  claim (result > @need(in_stock))
+    == (@alarm > 0 and @need(in_stock) > 0 and terms is :sale_or_return)
 
   need = @need(in_stock)
+  if terms is :firm { return need }
   need + (need * (@greed - 1) * @alarm).ceil_div(100)
 }
 

@@ -48,5 +48,11 @@ pub table CoverPrice | pence: Pence | pull: Int {
 // the day is only for finishing the games that were saved before copies carried a price.
 pub type PriceRule = of_the_day | on_the_copy
 
-// What a shop agrees to when it's sent a copy. It can never send back one that it bought firm.
-pub type Terms = sale_or_return | firm
+// What a shop agrees to when it's sent a copy. It can never send back one that it bought firm, and
+// gets `extra_discount` more points off the cover price for that.
+pub table Terms  | extra_discount: Int {
+  sale_or_return | 0
+  firm           | 5
+}
+
+pub const firm_months = 6

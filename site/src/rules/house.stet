@@ -16,6 +16,7 @@ pub type Move =
   | promote(book: Int, publicity: Publicity)
   | reprice(book: Int, price: CoverPrice)
   | pulp(book: Int, copies: Copies)
+  | sell_firm(book: Int)
   | sign(fame: Fame)
   | visit(shop: Shop)
   | end_month
@@ -26,6 +27,7 @@ pub table Refusal  | reason: Str {
   too_dear         | "That's more than the bank will lend you."
   press_booked     | "The printer takes one order a month for each book."
   already_promoted | "One campaign has to end before the next begins."
+  already_firm     | "One firm sale has to end before the next begins."
   not_in_warehouse | "There aren't that many copies in the warehouse."
   not_on_offer     | "That manuscript isn't on offer."
   already_visited  | "You have time for one visit a month."
@@ -92,17 +94,18 @@ pub fn House.refusal(self, move: Move) -> Refusal? {
 
   if @is_over() { return :game_over }
   match move {
-    :print(id, _) | :promote(id, _) | :reprice(id, _) | :pulp(id, _)
+    :print(id, _) | :promote(id, _) | :reprice(id, _) | :pulp(id, _) | :sell_firm(id)
       if not (0 <= id < @books.size) => :no_such_book
     :print(id, _) if @books[id].printings.last()?.ordered_in == @month => :press_booked
     :print(_, run) => @refusal_to_pay(run.cost())
     :promote(id, _) if @books[id].campaign is not none => :already_promoted
     :promote(_, publicity) => @refusal_to_pay(publicity.cost)
     :pulp(id, copies) if copies > @books[id].stock.in_warehouse => :not_in_warehouse
+    :sell_firm(id) if @books[id].terms(@month) is :firm => :already_firm
     :sign(fame) if Int(fame) >= @offers.size => :not_on_offer
     :sign(fame) => @refusal_to_pay(@offers[Int(fame)].advance)
     :visit(_) if @visited is not none => :already_visited
-    :reprice(_, _) | :pulp(_, _) | :visit(_) | :end_month => none
+    :reprice(_, _) | :pulp(_, _) | :sell_firm(_) | :visit(_) | :end_month => none
   }
 }
 
@@ -153,6 +156,7 @@ pub fn House.play(edit self, move: Move) fails Refusal {
     :promote(id, publicity) => @promote(id, publicity)
     :reprice(id, price) => @books[id].reprice(price)
     :pulp(id, copies) => @books[id].pulp(copies)
+    :sell_firm(id) => @books[id].sell_firm(@month)
     :sign(fame) => @sign(@offers[Int(fame)])
     :visit(shop) => @visited = shop
     :end_month => @end_month()

@@ -24,6 +24,7 @@ pub spec fn is_allowed(move: Move, house: House) -> Bool {
     :promote(id, _) => house.books.get(id) is some(book) and book.campaign is none and can_pay
     :reprice(id, _) => 0 <= id < house.books.size
     :pulp(id, copies) => house.books.get(id) is some(book) and copies <= book.stock.in_warehouse
+    :sell_firm(id) => house.books.get(id) is some(book) and book.terms_due(house.month) is not :firm
     :sign(fame) => house.offers.any(offer => offer.fame == fame) and can_pay
     :visit(_) => house.visited is none
     :end_month => true
@@ -53,6 +54,10 @@ pub spec fn has_followed(
     and book.price == match move {
       :reprice(named, price) if named == id => price
       else => before.price
+    }
+    and book.chose_firm_in == match move {
+      :sell_firm(named) if named == id => some(now)
+      else => before.chose_firm_in
     }
     and book.stock.pulped
       == before.stock.pulped + match move {

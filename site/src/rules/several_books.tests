@@ -57,6 +57,7 @@ fn Model.follow(edit self, move: Move, house: House) {
     }
     :reprice(id, price) => @books[id].reprice(price)
     :pulp(id, copies) => if copies <= @books[id].stock.in_warehouse { @books[id].pulp(copies) }
+    :sell_firm(id) => if @books[id].terms(@month) is not :firm { @books[id].sell_firm(@month) }
     :sign(fame) => if house.offers.first_where(it => it.fame == fame) is some(offer) {
       if @pay(offer.advance) { @books.push(Book(offer)) }
     }
@@ -73,6 +74,7 @@ type Step =
   | promote(Pick, Publicity)
   | reprice(Pick, CoverPrice)
   | pulp(Pick, u8)
+  | sell_firm(Pick)
   | sign(Fame)
 
 fn Step.move(self, book_count: Int) -> Move {
@@ -82,6 +84,7 @@ fn Step.move(self, book_count: Int) -> Move {
     :promote(pick, publicity) => :promote(last - pick % book_count, publicity)
     :reprice(pick, price) => :reprice(last - pick % book_count, price)
     :pulp(pick, copies) => :pulp(last - pick % book_count, copies)
+    :sell_firm(pick) => :sell_firm(last - pick % book_count)
     :sign(fame) => :sign(fame)
   }
 }

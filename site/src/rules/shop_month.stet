@@ -1,7 +1,7 @@
 // What a month has to do at one shop. This is only for the proofs, which show that every shop keeps
 // it for every book.
 import ./account { Account }
-import ./choices { CoverPrice }
+import ./choices { CoverPrice, Terms }
 import ./figures { Figures }
 import ./memory { Memory }
 import ./units { Month }
@@ -27,20 +27,19 @@ spec fn ShopMonth.is_refunded(self, before: ShopMonth) -> Bool {
     and @account.refunded == before.account.refunded + @figures.refunds
 }
 
-// What was sent is marked `cover`, and is on one new invoice at `price`, which is paid. The older
-// invoices stand.
+// What was sent is marked `cover`, and is on one new invoice at `price` and on `terms`, which is
+// paid. The older invoices stand.
 spec fn ShopMonth.is_charged(
   self,
   before: ShopMonth,
   price: Int,
   cover: CoverPrice,
+  terms: Terms,
   now: Month,
 ) -> Bool {
   @figures.takings == @figures.sent * price
     and @account.paid == before.account.paid + @figures.takings
-    and @account.has_added_invoice(
-      before.account, @figures.sent, price, cover, :sale_or_return, now,
-    )
+    and @account.has_added_invoice(before.account, @figures.sent, price, cover, terms, now)
 }
 
 // The shop's memory once it has counted its own sales and shelf. There are none to count in the
@@ -57,8 +56,8 @@ spec fn ShopMonth.is_cleared_by(self, memory: Memory, now: Month) -> Bool {
 }
 
 // It orders by that memory and its own shelf, is sent no more, and remembers what it was sent.
-spec fn ShopMonth.is_ordered_by(self, memory: Memory) -> Bool {
-  @figures.ordered == memory.order(@account.on_shelf)
+spec fn ShopMonth.is_ordered_by(self, memory: Memory, terms: Terms) -> Bool {
+  @figures.ordered == memory.order(@account.on_shelf, terms)
     and @figures.sent <= @figures.ordered
     and @memory == memory.after_delivery(@figures.ordered, @figures.sent)
 }
@@ -70,15 +69,16 @@ pub spec fn ShopMonth.has_traded(
   was_on_sale: Bool,
   price: Int,
   cover: CoverPrice,
+  terms: Terms,
   now: Month,
 ) -> Bool {
   opaque
 
   @has_moved_copies(before)
     and @is_refunded(before)
-    and @is_charged(before, price, cover, now)
+    and @is_charged(before, price, cover, terms, now)
     and @is_cleared_by(@recall(before, was_on_sale), now)
-    and @is_ordered_by(@recall(before, was_on_sale))
+    and @is_ordered_by(@recall(before, was_on_sale), terms)
 }
 
 // The month's first half, in which the shop sells and sends back, but hasn't yet ordered.
@@ -100,6 +100,7 @@ pub spec fn ShopMonth.has_ordered(
   before: ShopMonth,
   price: Int,
   cover: CoverPrice,
+  terms: Terms,
   now: Month,
 ) -> Bool {
   opaque
@@ -108,8 +109,8 @@ pub spec fn ShopMonth.has_ordered(
   @figures == Figures { ..before.figures, ordered, sent, takings }
     and @account.has_bought(before.account, sent)
     and @account.returnable(now) == before.account.returnable(now)
-    and @is_charged(before, price, cover, now)
-    and @is_ordered_by(before.memory)
+    and @is_charged(before, price, cover, terms, now)
+    and @is_ordered_by(before.memory, terms)
 }
 
 pub proof fn halves_make_a_month(
@@ -119,9 +120,10 @@ pub proof fn halves_make_a_month(
   was_on_sale: Bool,
   price: Int,
   cover: CoverPrice,
+  terms: Terms,
   now: Month,
 ) {
   require midway.has_opened(before, was_on_sale, now)
-    and after.has_ordered(midway, price, cover, now)
-  claim after.has_traded(before, was_on_sale, price, cover, now)
+    and after.has_ordered(midway, price, cover, terms, now)
+  claim after.has_traded(before, was_on_sale, price, cover, terms, now)
 }

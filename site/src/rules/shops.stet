@@ -1,5 +1,6 @@
 // The twenty bookshops.
 import ./buyer { Greed }
+import ./choices { Terms }
 import ./genres { Genre }
 import ./stock { ShopId }
 import ./units { Copies, Pence }
@@ -31,16 +32,19 @@ pub table Shop | label: Str  | share: Copies | discount: Int | greed: Greed | fa
 
 claim Shop.all.size == 20 and Shop.all.sum(shop => shop.share) == 100
 
-// The desk tells the player that shops pay from 50% to 65% of the cover price.
+// The desk tells the player that shops pay from 50% to 65% of the cover price on sale or return.
 claim every shop: Shop { 35 <= shop.discount <= 50 }
 
 pub fn Shop.id(self) -> ShopId { Int(self) }
 
-pub fn Shop.trade_price(self, cover_price: Pence) -> Pence {
+pub fn Shop.trade_price(self, cover_price: Pence, terms: Terms) -> Pence {
   // A cover price is in whole pounds, so no fraction of a penny is lost.
-  claim if cover_price % 100 == 0 { result == cover_price - cover_price * @discount / 100 }
+  claim if cover_price % 100 == 0 {
+    result == cover_price - cover_price * (@discount + if terms is :firm { 5 } else { 0 }) / 100
+  }
 
-  cover_price * (100 - @discount) / 100
+  cover_price * (100 - @discount - terms.extra_discount) / 100
 }
 
-expect Shop.albion.trade_price(1200) == 696
+expect Shop.albion.trade_price(1200, :sale_or_return) == 696
+expect Shop.bell.trade_price(1000, :firm) == 550

@@ -1,0 +1,77 @@
+// Whole games in which a book is sold firm.
+import json
+import ./book { Book, surplus_at }
+import ./diary { Diary }
+import ./house { House, Move }
+import ./prices { months, old_save }
+import ./shops { Shop }
+
+fn play(moves: [Move]) -> House { Diary(1, moves: moves).replay() }
+
+fn firm_months(book: Book) -> List<Int> {
+  book.history.filter(record => record.terms is :firm).map(record => Int(record.month))
+}
+
+fn orders_from_may_to_july(house: House) -> List<Int> {
+  house.books[0].history[3..6].map(record => Int(record.figures.ordered))
+}
+
+test "for six months, shops order what they need at five more points off, and keep it all" {
+  moves = [Move.sell_firm(0), Move.print(0, :medium)] + months(8)
+  house = if each(false, true) {
+    json.decode<Diary>(old_save(1, moves, shuffle: none)).replay()
+  } else {
+    play(moves)
+  }
+
+  expect orders_from_may_to_july(house) == [1731, 1560, 1404]
+  expect orders_from_may_to_july(play(moves[1..])) == [3879, 4845, 4445]
+
+  book = house.books[0]
+  july = book.stock.accounts[Shop.stacks.id()].parcels.first_where(it => it.sent_in == 6)
+    else panic("no invoice")
+  expect july.copies == 174 and july.price == 540 and july.terms == :firm
+  expect firm_months(book) == [4, 5, 6, 7, 8, 9]
+  expect book.history.all(record => record.figures.sent_back == 0) and house.cash == 877_352
+}
+
+test "a shop with a mixed shelf sends back only the sale-or-return copies that are old enough" {
+  opening = [Move.sell_firm(0), Move.print(0, :large)] + months(5)
+  var house = play(opening + [Move.promote(0, :posters)] + months(5))
+  stacks = Shop.stacks.id()
+  unsold =
+    house.books[0].stock.accounts[stacks].parcels.filter(it => it.on_shelf + it.returning > 0)
+  expect unsold.map(it => (it.sent_in, it.terms, it.on_shelf, it.returning))
+    == [(7, :firm, 13, 0), (10, :sale_or_return, 0, 9), (11, :sale_or_return, 42, 0)]
+  expect surplus_at(house.books[0], stacks) == 15
+
+  house.play(:end_month)
+  expect house.books[0].latest[stacks].refunds == 9 * 600
+  expect house.books[0].last_month().refunds == 44_460
+}
+
+test "a firm sale waits for a book's first orders, and can't be chosen again until it's over" {
+  var house = play([:sign(:unknown), :sell_firm(1), :print(1, :medium)])
+  expect house.books[1].title() == "After Dark"
+  while house.month < 12 {
+    expect house.refusal(:sell_firm(1)) == :already_firm
+    house.play(:end_month)
+  }
+
+  expect house.refusal(:sell_firm(1)) is none
+  for move in months(2) { house.play(move) }
+  sales = house.books[1].history.map(it => (it.month, it.figures.sent, it.figures.takings))
+  expect sales[0] == (6, 510, 313_104) and sales[7] == (13, 2, 1380)
+  expect firm_months(house.books[1]) == [6, 7, 8, 9, 10, 11] and firm_months(house.books[0]) == []
+}
+
+test "shortages in a firm sale alarm the shops, which shows when it's over" {
+  var house = play([Move.sign(:unknown), Move.sell_firm(1), Move.print(1, :tiny)] + months(6))
+  var renewed = copy house
+  renewed.play(:sell_firm(1))
+  renewed.play(:end_month)
+  house.play(:end_month)
+  expect house.books[1].last_month().ordered >= 2 * renewed.books[1].last_month().ordered > 0
+}
+
+expect House(1).refusal(:sell_firm(each(-1, 1))) == :no_such_book
