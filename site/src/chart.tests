@@ -35,6 +35,7 @@ test "the copies add up to those printed, and sales are only known to the last y
     "2,395 in transit",
     "3,012 in shops or sold",
     "0 known to be sold",
+    "0 remaindered",
     "0 pulped",
   ]
   expect open_overprinted_echo(9).texts(css(".places li")) == [
@@ -43,6 +44,7 @@ test "the copies add up to those printed, and sales are only known to the last y
     "3 in transit",
     "645 in shops or sold",
     "2,369 known to be sold",
+    "0 remaindered",
     "0 pulped",
   ]
 }

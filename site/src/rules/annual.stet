@@ -1,5 +1,6 @@
 // The annual report, which uncovers the true readership.
 import ./book { Book, Record }
+import ./choices { remainder_price }
 import ./costs { Cost }
 import ./figures { Figures }
 import ./house { House, founding_cash }
@@ -118,6 +119,7 @@ pub data Line { label: Text, amount: Int }
 fn cash_flow(house: House, from: Month, until: Month) -> List<Line> {
   records = house.books.flat_map(book => book.history.filter(it => from <= it.month < until))
   trade = figures.total(records.map(record => record.figures))
+  remainders = house.books.flat_map(book => book.remainders.filter(it => from <= it.month < until))
   expenses = house.expenses.filter(it => from <= it.month < until)
   spending = Cost.all.map(cost => Line {
     label: cost.label,
@@ -127,6 +129,7 @@ fn cash_flow(house: House, from: Month, until: Month) -> List<Line> {
   [
     Line { label: "Paid by shops", amount: trade.takings },
     Line { label: "Refunded", amount: -trade.refunds },
+    Line { label: "Remainders", amount: remainders.sum(it => it.copies) * remainder_price },
   ] + spending
 }
 

@@ -1,7 +1,8 @@
 // One title on the publisher's list, and what a month of trade does to it.
 import ./buyer { Buyer }
 import ./choices {
-  Campaign, CoverPrice, PriceRule, PrintRun, Printing, Publicity, Terms, firm_months,
+  Campaign, CoverPrice, PriceRule, PrintRun, Printing, Publicity, Remainder, Terms, firm_months,
+  remainder_months,
 }
 import ./figures { Figures }
 import ./manuscripts { Manuscript }
@@ -31,6 +32,7 @@ pub type Book {
 
   // The month in which a firm sale was last chosen, which may be before the book was out.
   pub readonly chose_firm_in: Month? = none,
+  pub readonly remainders: List<Remainder> = [],
 
   // The month in which the first copies left for the shops.
   pub readonly published_in: Month? = none,
@@ -41,6 +43,7 @@ pub type Book {
   buyers: List<Buyer>,
 }
   claim @buyers.size == shop_count and @latest.size == shop_count
+  claim @stock.remaindered == @remainders.sum(sale => sale.copies)
 
   // A book is out as soon as it has copies, and until then the shops have had nothing to do with
   // it.
@@ -103,6 +106,12 @@ pub fn Book.terms(self, now: Month) -> Terms {
   if now - start < firm_months { :firm } else { :sale_or_return }
 }
 
+// The last month in which the dealer's copies take readers, if they're taking any now.
+pub fn Book.undercut_until(self, now: Month) -> Month? {
+  last = try @remainders.last()?.month + remainder_months - 1
+  if now <= last { last } else { none }
+}
+
 pub fn Book.order_printing(edit self, run: PrintRun, now: Month) {
   @printings.push(Printing { run, ordered_in: now })
 }
@@ -117,6 +126,13 @@ pub fn Book.pulp(edit self, copies: Copies) {
   require copies <= @stock.in_warehouse
 
   @stock.pulp(copies)
+}
+
+pub fn Book.remainder(edit self, copies: Copies, now: Month) {
+  require copies <= @stock.in_warehouse
+
+  @stock.remainder(copies)
+  @remainders.push(Remainder { month: now, copies })
 }
 
 pub fn Book.trade(edit self, rule: PriceRule, now: Month) {
@@ -149,12 +165,11 @@ pub fn Book.copies_due(self, month: Month) -> Copies {
   @printings.sum(printing => if printing.due() == month { printing.run.copies } else { 0 })
 }
 
-// How many readers come into each shop this month, given the price that they go by there.
+// How many readers come into each shop this month, given the price that they go by there, and
+// less any who buy from the dealer.
 fn Book.readers(self, rule: PriceRule, age: Month, now: Month) -> List<Copies> {
   claim result.size == shop_count
-  claim every id in 0..shop_count {
-    @readers_if_known(id, @price_shown(id, rule), age, now) == result[id]
-  }
+  claim every id in 0..shop_count { @is_readership(result[id], id, rule, age, now) }
 
   prices = @stock.accounts.map(account => match rule {
     :on_the_copy => account.oldest_cover() else @price
@@ -164,7 +179,11 @@ fn Book.readers(self, rule: PriceRule, age: Month, now: Month) -> List<Copies> {
   // Most months have only one price in use, and the others aren't worth working out.
   by_price =
     CoverPrice.all.map(price => if prices.has(price) { @readers_at(price, age, now) } else { [] })
-  List.filled_by(shop_count, id => by_price[Int(prices[id])][id])
+  is_undercut = @undercut_until(now) is not none
+  List.filled_by(shop_count, id => {
+    readers = by_price[Int(prices[id])][id]
+    if is_undercut { readers - readers / 4 } else { readers }
+  })
 }
 
 // How many would come into each shop if they all went by `price`.

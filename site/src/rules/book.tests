@@ -119,12 +119,12 @@ fn Book.readers_if_priced(self, price: CoverPrice, shop: Int, month: Month) -> I
 test "readers, sales and refunds match a model that follows each copy" (
   seed: u8,
   rule: PriceRule,
-  plan: [(PrintRun?, CoverPrice, Publicity?, Bool); 12],
+  plan: [(PrintRun?, CoverPrice, Publicity?, Bool, u8?); 12],
 ) {
   var book = Book(manuscripts.first_novel(seed))
   var models = List.filled(20, PencilledShop {})
-  var firm_months_left = 0
-  for month, (printing, price, publicity, sells_firm) in plan {
+  var firm_months_left = 0, dealer_months_left = 0
+  for month, (printing, price, publicity, sells_firm, remainder) in plan {
     if printing is some(run) { book.order_printing(run, month) }
     if publicity is some(kind) and book.campaign is none { book.promote(kind) }
     book.reprice(price)
@@ -133,13 +133,20 @@ test "readers, sales and refunds match a model that follows each copy" (
       firm_months_left = 6
     }
 
+    if remainder is some(copies) and 0 < copies <= book.stock.in_warehouse {
+      book.remainder(copies, month)
+      dealer_months_left = 6
+    }
+
     before = copy book
     book.trade(rule, month)
     is_firm = firm_months_left > 0 and book.stock.printed > 0
     if is_firm { firm_months_left -= 1 }
     for id, shop in Shop.all {
       seen = if rule is :on_the_copy { models[id].oldest_copy()?.cover else price } else { price }
-      expect book.latest[id].readers == before.readers_if_priced(seen, id, month)
+      usual = before.readers_if_priced(seen, id, month)
+      expect book.latest[id].readers
+        == if dealer_months_left > 0 { (3 * usual).ceil_div(4) } else { usual }
       paid = price.pence - price.pence * (shop.discount + if is_firm { 5 } else { 0 }) / 100
       models[id].follow(book.latest[id], book.buyers[id], PencilledCopy {
         paid,
@@ -149,6 +156,7 @@ test "readers, sales and refunds match a model that follows each copy" (
       })
     }
 
+    dealer_months_left -= 1
     expect book.stock.whereabouts().in_shops == models.sum(model => model.shelf.size)
   }
 

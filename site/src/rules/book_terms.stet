@@ -5,12 +5,14 @@ part of book
 pub spec fn Book.has_traded(self, before: Book, rule: PriceRule, now: Month) -> Bool {
   opaque
 
-  // New copies come only from the printings that are due, and none is pulped.
+  // New copies come only from the printings that are due, and none is remaindered or pulped.
   due = before.printings.filter(printing => printing.ordered_in + printing.run.months == now + 1)
   @stock.printed == before.stock.printed + due.sum(printing => printing.run.copies)
+    and @stock.remaindered == before.stock.remaindered
     and @stock.pulped == before.stock.pulped
     and (@manuscript, @printings, @price) == (before.manuscript, before.printings, before.price)
     and @chose_firm_in == before.chose_firm_in
+    and @remainders == before.remainders
     and @stock.paid == before.stock.paid + @latest.sum(shop => shop.takings)
     and @stock.refunded == before.stock.refunded + @latest.sum(shop => shop.refunds)
     and if @stock.printed == 0 {
@@ -40,14 +42,28 @@ spec fn Book.shops_have_traded(self, before: Book, now: Month) -> Bool {
   }
 }
 
-// Each shop gets just the readers that it would if the whole town went by the price that it shows.
 spec fn Book.has_drawn_readers(self, before: Book, rule: PriceRule, now: Month) -> Bool {
   opaque
 
   age = before.age_in(now) else return @latest.all(shop => shop.readers == 0)
   every id in 0..shop_count {
-    before.readers_if_known(id, before.price_shown(id, rule), age, now) == @latest[id].readers
+    before.is_readership(@latest[id].readers, id, rule, age, now)
   }
+}
+
+// A shop gets just the readers that it would if the whole town went by the price that it shows. It
+// loses a quarter of them in the month of the latest remainder and the next five.
+spec fn Book.is_readership(
+  self,
+  readers: Int,
+  id: ShopId,
+  rule: PriceRule,
+  age: Month,
+  now: Month,
+) -> Bool {
+  usual = @readers_if_known(id, @price_shown(id, rule), age, now) else return false
+  has_dealer = @remainders.last() is some(sale) and now <= sale.month + 5
+  usual - readers == if has_dealer { usual / 4 } else { 0 }
 }
 
 // A claim can only use a call that might overflow if its result is optional.
@@ -123,7 +139,7 @@ pub spec fn Book.latest_takings(self) -> Int {
 }
 
 // Whether the two differ at most in what the player decides: the printings, the campaign, the
-// price, the firm sale and the copies that are pulped.
+// price, the firm sale and the copies that are remaindered or pulped.
 pub spec fn Book.has_trade_of(self, other: Book) -> Bool {
   self == Book {
     ..other,
@@ -131,6 +147,7 @@ pub spec fn Book.has_trade_of(self, other: Book) -> Bool {
     campaign: @campaign,
     price: @price,
     chose_firm_in: @chose_firm_in,
+    remainders: @remainders,
     stock: @stock,
   }
     and @stock.printed == other.stock.printed
@@ -140,6 +157,7 @@ pub spec fn Book.has_trade_of(self, other: Book) -> Bool {
 spec fn Book.differs_only_in_shops(self, before: Book) -> Bool {
   identical(self, Book { ..before, stock: @stock, buyers: @buyers, latest: @latest })
     and @stock.printed == before.stock.printed
+    and @stock.remaindered == before.stock.remaindered
     and @stock.pulped == before.stock.pulped
 }
 

@@ -56,3 +56,9 @@ pub table Terms  | extra_discount: Int {
 }
 
 pub const firm_months = 6
+
+// A dealer pays this for each remaindered copy. His cheap copies then take one reader in four.
+pub const remainder_price: Pence = 100
+pub const remainder_months = 6
+
+pub data Remainder { month: Month, copies: Copies }

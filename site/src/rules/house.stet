@@ -1,7 +1,7 @@
 // The publishing house: its books, its money, and the moves that a player can make.
 import ./book { Book }
 import ./calendar { closing_month, opening_month }
-import ./choices { CoverPrice, PriceRule, PrintRun, Publicity }
+import ./choices { CoverPrice, PriceRule, PrintRun, Publicity, remainder_price }
 import ./costs { Cost, Expense }
 import ./manuscripts { Fame, Manuscript, Shuffle }
 import ./outcomes { has_followed, is_allowed, price_of }
@@ -17,6 +17,7 @@ pub type Move =
   | reprice(book: Int, price: CoverPrice)
   | pulp(book: Int, copies: Copies)
   | sell_firm(book: Int)
+  | remainder(book: Int, copies: Copies)
   | sign(fame: Fame)
   | visit(shop: Shop)
   | end_month
@@ -29,6 +30,7 @@ pub table Refusal  | reason: Str {
   already_promoted | "One campaign has to end before the next begins."
   already_firm     | "One firm sale has to end before the next begins."
   not_in_warehouse | "There aren't that many copies in the warehouse."
+  none_to_sell     | "The dealer needs at least one copy."
   not_on_offer     | "That manuscript isn't on offer."
   already_visited  | "You have time for one visit a month."
 }
@@ -53,6 +55,7 @@ pub type House {
   claim @cash
     == founding_cash
       + @books.sum(book => book.stock.paid - book.stock.refunded)
+      + 100 * @books.sum(book => book.stock.remaindered)
       - @expenses.sum(expense => expense.amount)
 
   // No book misses a month's trade, or has it twice.
@@ -94,18 +97,24 @@ pub fn House.refusal(self, move: Move) -> Refusal? {
 
   if @is_over() { return :game_over }
   match move {
-    :print(id, _) | :promote(id, _) | :reprice(id, _) | :pulp(id, _) | :sell_firm(id)
-      if not (0 <= id < @books.size) => :no_such_book
+    :print(id, _)
+        | :promote(id, _)
+        | :reprice(id, _)
+        | :pulp(id, _)
+        | :sell_firm(id)
+        | :remainder(id, _) if not (0 <= id < @books.size) => :no_such_book
     :print(id, _) if @books[id].printings.last()?.ordered_in == @month => :press_booked
     :print(_, run) => @refusal_to_pay(run.cost())
     :promote(id, _) if @books[id].campaign is not none => :already_promoted
     :promote(_, publicity) => @refusal_to_pay(publicity.cost)
-    :pulp(id, copies) if copies > @books[id].stock.in_warehouse => :not_in_warehouse
+    :pulp(id, copies) | :remainder(id, copies) if copies > @books[id].stock.in_warehouse =>
+      :not_in_warehouse
+    :remainder(_, 0) => :none_to_sell
     :sell_firm(id) if @books[id].terms(@month) is :firm => :already_firm
     :sign(fame) if Int(fame) >= @offers.size => :not_on_offer
     :sign(fame) => @refusal_to_pay(@offers[Int(fame)].advance)
     :visit(_) if @visited is not none => :already_visited
-    :reprice(_, _) | :pulp(_, _) | :sell_firm(_) | :visit(_) | :end_month => none
+    :reprice(_, _) | :pulp(_, _) | :sell_firm(_) | :remainder(_, _) | :visit(_) | :end_month => none
   }
 }
 
@@ -157,6 +166,7 @@ pub fn House.play(edit self, move: Move) fails Refusal {
     :reprice(id, price) => @books[id].reprice(price)
     :pulp(id, copies) => @books[id].pulp(copies)
     :sell_firm(id) => @books[id].sell_firm(@month)
+    :remainder(id, copies) => @remainder(id, copies)
     :sign(fame) => @sign(@offers[Int(fame)])
     :visit(shop) => @visited = shop
     :end_month => @end_month()
@@ -176,6 +186,11 @@ fn House.order_printing(edit self, id: Int, run: PrintRun) {
 fn House.promote(edit self, id: Int, publicity: Publicity) {
   @spend(:publicity, publicity.cost)
   @books[id].promote(publicity)
+}
+
+fn House.remainder(edit self, id: Int, copies: Copies) {
+  @cash += copies * remainder_price
+  @books[id].remainder(copies, @month)
 }
 
 // Signing one manuscript sends the others to rival publishers.

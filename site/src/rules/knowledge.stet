@@ -57,6 +57,7 @@ pub data KnownCopies {
   in_transit: Int,
   in_shops_or_sold: Int,
   sold: Int,
+  remaindered: Int,
   pulped: Int,
 }
 
@@ -66,13 +67,15 @@ pub fn known_copies(house: House, book: Book) -> KnownCopies {
       + result.in_transit
       + result.in_shops_or_sold
       + result.sold
+      + result.remaindered
       + result.pulped
 
   // Each is counted where it is, except that the shelves aren't told apart from this year's sales.
   claim result.in_warehouse == book.stock.in_warehouse and result.pulped == book.stock.pulped
+  claim result.remaindered == book.stock.remaindered
   claim result.in_transit == book.stock.accounts.sum(it => it.arriving + it.returning)
 
-  // The copies known to be sold are all those sold in the years that are out, and no others.
+  // The copies known to be sold are just those that readers bought in the years that are out.
   claim result.sold
     == book.history.sum(it => if is_out(it.month, house) { it.figures.sold } else { 0 })
 
@@ -89,6 +92,7 @@ pub fn known_copies(house: House, book: Book) -> KnownCopies {
     in_transit: truth.in_transit,
     in_shops_or_sold: truth.in_shops + truth.sold - sold,
     sold,
+    remaindered: truth.remaindered,
     pulped: truth.pulped,
   }
 }

@@ -1,15 +1,16 @@
 // When each move is allowed, and just what it does. This is only for the proof of House.play.
 import ./book { Book }
-import ./choices { Campaign, PriceRule, Printing }
+import ./choices { Campaign, PriceRule, Printing, Remainder }
 import ./costs
 import ./house { House, Move }
 import ./units { Month }
 
-// The price of a move, by the price lists.
+// The price of a move, by the price lists. A remainder brings money in.
 pub spec fn price_of(move: Move, house: House) -> Int {
   match move {
     :print(_, run) => run.copies * run.unit_cost
     :promote(_, publicity) => publicity.cost
+    :remainder(_, copies) => -100 * copies
     :sign(fame) => house.offers.first_where(offer => offer.fame == fame)?.advance else 0
     else => 0
   }
@@ -25,6 +26,8 @@ pub spec fn is_allowed(move: Move, house: House) -> Bool {
     :reprice(id, _) => 0 <= id < house.books.size
     :pulp(id, copies) => house.books.get(id) is some(book) and copies <= book.stock.in_warehouse
     :sell_firm(id) => house.books.get(id) is some(book) and book.terms_due(house.month) is not :firm
+    :remainder(id, copies) =>
+      house.books.get(id) is some(book) and 1 <= copies <= book.stock.in_warehouse
     :sign(fame) => house.offers.any(offer => offer.fame == fame) and can_pay
     :visit(_) => house.visited is none
     :end_month => true
@@ -59,6 +62,11 @@ pub spec fn has_followed(
       :sell_firm(named) if named == id => some(now)
       else => before.chose_firm_in
     }
+    and book.remainders
+      == before.remainders + match move {
+        :remainder(named, copies) if named == id => [Remainder { month: now, copies }]
+        else => []
+      }
     and book.stock.pulped
       == before.stock.pulped + match move {
         :pulp(named, copies) if named == id => copies

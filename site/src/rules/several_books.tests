@@ -1,5 +1,6 @@
 // A house with several books, beside a plain model that keeps each book by itself and works out the
 // money from the figures on the help sheet. One book's own trade has its model in book.tests.
+import ./annual
 import ./book { Book }
 import ./choices { CoverPrice, PrintRun, Publicity }
 import ./house { House, Move }
@@ -58,6 +59,10 @@ fn Model.follow(edit self, move: Move, house: House) {
     :reprice(id, price) => @books[id].reprice(price)
     :pulp(id, copies) => if copies <= @books[id].stock.in_warehouse { @books[id].pulp(copies) }
     :sell_firm(id) => if @books[id].terms(@month) is not :firm { @books[id].sell_firm(@month) }
+    :remainder(id, copies) => if 0 < copies <= @books[id].stock.in_warehouse {
+      @books[id].remainder(copies, @month)
+      @cash += 100 * copies
+    }
     :sign(fame) => if house.offers.first_where(it => it.fame == fame) is some(offer) {
       if @pay(offer.advance) { @books.push(Book(offer)) }
     }
@@ -75,6 +80,7 @@ type Step =
   | reprice(Pick, CoverPrice)
   | pulp(Pick, u8)
   | sell_firm(Pick)
+  | remainder(Pick, u8)
   | sign(Fame)
 
 fn Step.move(self, book_count: Int) -> Move {
@@ -85,6 +91,7 @@ fn Step.move(self, book_count: Int) -> Move {
     :reprice(pick, price) => :reprice(last - pick % book_count, price)
     :pulp(pick, copies) => :pulp(last - pick % book_count, copies)
     :sell_firm(pick) => :sell_firm(last - pick % book_count)
+    :remainder(pick, copies) => :remainder(last - pick % book_count, copies)
     :sign(fame) => :sign(fame)
   }
 }
@@ -115,6 +122,8 @@ test "a house with several books matches the model, move by move" (months: [[Ste
       expect house.cash == model.cash and house.overdraft_limit() == model.overdraft()
       expect house.books == model.books
     }
+
+    expect annual.accounts(house, 3).last()?.amount == house.cash
   }
 }
 

@@ -10,12 +10,16 @@ pub type Stock {
   pub readonly printed: Copies = 0,
   pub readonly in_warehouse: Copies = 0,
   pub readonly pulped: Copies = 0,
+
+  // These were sold to a dealer, so they're on no shop's account and have no way back.
+  pub readonly remaindered: Copies = 0,
   pub readonly accounts: List<Account>,
   pub readonly paid: Pence = 0,
   pub readonly refunded: Pence = 0,
 }
   claim @accounts.size == shop_count
-  claim @printed == @in_warehouse + @accounts.sum(account => account.copies_out()) + @pulped
+  claim @printed
+    == @in_warehouse + @accounts.sum(account => account.copies_out()) + @remaindered + @pulped
   claim @paid == @accounts.sum(account => account.paid)
   claim @refunded == @accounts.sum(account => account.refunded)
 
@@ -24,6 +28,7 @@ pub type Whereabouts {
   pub in_transit: Int,
   internal in_shops: Int,
   internal sold: Int,
+  pub remaindered: Int,
   pub pulped: Int,
 }
 
@@ -32,12 +37,19 @@ pub fn Stock.new() -> Stock { Stock { accounts: List.filled(shop_count, Account(
 pub spec fn Stock.copies_sold(self) -> Int { @accounts.sum(account => account.sold) }
 
 pub fn Stock.whereabouts(self) -> Whereabouts {
-  // Every printed copy is in the warehouse, in transit, in a shop, sold or pulped.
+  // Every printed copy is in the warehouse, in transit, in a shop, sold or pulped. Those sold to
+  // readers are counted apart from those sold to the dealer.
   claim @printed
-    == result.in_warehouse + result.in_transit + result.in_shops + result.sold + result.pulped
+    == result.in_warehouse
+      + result.in_transit
+      + result.in_shops
+      + result.sold
+      + result.remaindered
+      + result.pulped
 
   // Each is counted where it is. A van is in transit whichever way it's going.
   claim result.in_warehouse == @in_warehouse and result.pulped == @pulped
+  claim result.remaindered == @remaindered
   claim result.in_transit == @accounts.sum(account => account.arriving + account.returning)
   claim result.in_shops == @accounts.sum(account => account.on_shelf)
   claim result.sold == @accounts.sum(account => account.sold)
@@ -51,7 +63,14 @@ pub fn Stock.whereabouts(self) -> Whereabouts {
     sold += account.sold
   }
 
-  Whereabouts { in_warehouse: @in_warehouse, in_transit, in_shops, sold, pulped: @pulped }
+  Whereabouts {
+    in_warehouse: @in_warehouse,
+    in_transit,
+    in_shops,
+    sold,
+    remaindered: @remaindered,
+    pulped: @pulped,
+  }
 }
 
 pub fn Stock.receive_printing(edit self, copies: Copies) {
@@ -71,9 +90,20 @@ pub fn Stock.pulp(edit self, copies: Copies) {
   @pulped += copies
 }
 
-// Whether nothing has been printed or pulped since `before`, and no other shop has been touched.
+pub fn Stock.remainder(edit self, copies: Copies) {
+  require copies <= @in_warehouse
+  claim @remaindered == old @remaindered + copies and @in_warehouse == old @in_warehouse - copies
+  claim @accounts == old @accounts
+
+  @in_warehouse -= copies
+  @remaindered += copies
+}
+
+// Whether nothing has been printed, remaindered or pulped since `before`, and no other shop has
+// been touched.
 pub spec fn Stock.differs_only_at(self, before: Stock, shop: ShopId) -> Bool {
   @printed == before.printed
+    and @remaindered == before.remaindered
     and @pulped == before.pulped
     and every id in 0..shop_count { id == shop or @accounts[id] == before.accounts[id] }
 }

@@ -7,11 +7,18 @@ test "a printing is followed into all five places" {
   expect stock.send_back(3, 9, 3) == 9
   stock.send(4, 15, 600, :standard, :sale_or_return, 3)
   stock.pulp(5)
-  expect stock.whereabouts()
-    == Whereabouts { in_warehouse: 40, in_transit: 24, in_shops: 19, sold: 12, pulped: 5 }
+  stock.remainder(7)
+  expect stock.whereabouts() == Whereabouts {
+    in_warehouse: 33,
+    in_transit: 24,
+    in_shops: 19,
+    sold: 12,
+    remaindered: 7,
+    pulped: 5,
+  }
 
   expect stock.unload(3) == Trade { copies: 9, money: 6300 }
-  expect stock.in_warehouse == 49 and stock.paid == 37_000 and stock.refunded == 6300
+  expect stock.in_warehouse == 42 and stock.paid == 37_000 and stock.refunded == 6300
 }
 
 test "a copy that comes back and goes to another shop is refunded at that shop's price" {

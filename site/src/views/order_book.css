@@ -9,4 +9,5 @@
 .place-1 { background: var(--sent) }
 .place-2 { background: repeating-linear-gradient(135deg, var(--readers) 0 1px, transparent 0 4px) }
 .place-3 { background: var(--readers) }
-.place-4 { background: #8b8680 }
+.place-4 { background: var(--ordered) }
+.place-5 { background: #8b8680 }

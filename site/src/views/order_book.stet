@@ -41,6 +41,7 @@ view Copies(book: Book) {
     ("in transit", @known.in_transit),
     ("in shops or sold", @known.in_shops_or_sold),
     ("known to be sold", @known.sold),
+    ("remaindered", @known.remaindered),
     ("pulped", @known.pulped),
   ]
 
