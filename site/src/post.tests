@@ -1,5 +1,6 @@
 import test_tabs { css }
-import ./playing { echo_seed, end_months, open_game, open_overprinted_echo }
+import ./playing { echo_seed, end_months, hit_seed, open_game, open_overprinted_echo }
+import ./rules/firm_sale { late_firm_sale }
 import ./rules/house { House, Move }
 
 with test_tabs
@@ -80,4 +81,15 @@ test "the carrier warns of a later book's returns too" {
     .has(
       "The carrier: {count.with_commas()} copies of “After Dark” are on their way back. You'll refund £{refund.with_commas()} this month."
     )
+}
+
+test "the partner warns in the last May that selling for good ends with June" {
+  tab = open_game(hit_seed, moves: late_firm_sale(51))
+  for month in ["April", "May", "June"] {
+    expect tab.has_text(css(".post"), "June is our last month to remainder or sell firm")
+      == (month == "May")
+    end_months(tab, 1)
+  }
+
+  expect tab.has_text(css(".post"), "take off every sale-or-return copy left in a shop.")
 }

@@ -1,7 +1,7 @@
 // One title on the publisher's list, and what a month of trade does to it.
 import ./buyer { Buyer }
 import ./choices {
-  Campaign, CoverPrice, PriceRule, PrintRun, Printing, Publicity, Remainder, Terms, firm_months,
+  Campaign, CoverPrice, PriceRule, PrintRun, Printing, Publicity, Remainder, Terms, last_firm_month,
   remainder_months,
 }
 import ./figures { Figures }
@@ -103,7 +103,7 @@ pub fn Book.terms(self, now: Month) -> Terms {
 
   chosen = @chose_firm_in else return :sale_or_return
   start = max(chosen, @published_in else now)
-  if now - start < firm_months { :firm } else { :sale_or_return }
+  if now <= last_firm_month(start) { :firm } else { :sale_or_return }
 }
 
 // The last month in which the dealer's copies take readers, if they're taking any now.

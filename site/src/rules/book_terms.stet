@@ -83,11 +83,12 @@ pub spec fn Book.at_shop(self, id: ShopId) -> ShopMonth {
   ShopMonth { account: @stock.accounts[id], memory: @buyers[id].memory(), figures: @latest[id] }
 }
 
-// A firm sale lasts until the sixth month after it was chosen and after the book came out.
+// A firm sale lasts until the sixth month after it was chosen and after the book came out, but
+// not beyond June of year 5.
 pub spec fn Book.terms_due(self, now: Month) -> Terms {
   is_firm = @chose_firm_in is some(chosen)
     and (now <= chosen + 5 or if @published_in is some(first) { now <= first + 5 })
-  if is_firm { :firm } else { :sale_or_return }
+  if is_firm and now < 4 * 12 + 6 { :firm } else { :sale_or_return }
 }
 
 // A shop pays the cover price of the day, less its own discount, and five points more if it's firm.

@@ -6,6 +6,10 @@ pub const years = 5
 pub const opening_month: Month = 4
 pub const closing_month: Month = years * 12
 
+// From July of the last year, the trade knows that the house is for sale, and buys nothing for
+// good.
+pub const selling_up_month: Month = closing_month - 6
+
 // `trade` is how busy the shops are, as a percentage of an ordinary month.
 pub table MonthOfYear | label: Str  | trade: Int {
   january             | "January"   | 85

@@ -1,4 +1,5 @@
 // The price lists that the player chooses from.
+import ./calendar { selling_up_month }
 import ./units { Copies, Month, Pence }
 
 pub table PrintRun | copies: Copies | unit_cost: Pence | months: Month {
@@ -56,6 +57,9 @@ pub table Terms  | extra_discount: Int {
 }
 
 pub const firm_months = 6
+
+// The last month of a firm sale whose orders begin in `start`.
+pub fn last_firm_month(start: Month) -> Month { min(start + firm_months, selling_up_month) - 1 }
 
 // A dealer pays this for each remaindered copy. His cheap copies then take one reader in four.
 pub const remainder_price: Pence = 100

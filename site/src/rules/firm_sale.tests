@@ -2,7 +2,8 @@
 import json
 import ./book { Book, surplus_at }
 import ./diary { Diary }
-import ./house { House, Move }
+import ./house { House, Move, Refusal }
+import ./knowledge
 import ./prices { months, old_save }
 import ./shops { Shop }
 
@@ -75,3 +76,41 @@ test "shortages in a firm sale alarm the shops, which shows when it's over" {
 }
 
 expect House(1).refusal(:sell_firm(each(-1, 1))) == :no_such_book
+
+// In game 2, a new book is sold firm in January of year 5, and the moves go on until `month`
+// begins.
+pub fn late_firm_sale(month: Int) -> List<Move> {
+  novel = [Move.print(0, :large)] + months(6) + [Move.print(0, :large)] + months(38)
+  novel + [Move.sign(:unknown), Move.sell_firm(1), Move.print(1, :medium)] + months(month - 48)
+}
+
+test "a firm sale ends with the last June, and its copies aren't taken off the valuation" {
+  house = Diary(2, moves: late_firm_sale(60)).replay()
+  book = house.books[1]
+  expect book.title() == "Lemon Summer" and firm_months(book) == [50, 51, 52, 53]
+  july = book.history[4]
+  expect (july.month, july.figures.sent, july.figures.takings) == (54, 21, 15_072)
+
+  parcels = house.books.flat_map(it => it.stock.accounts.flat_map(account => account.parcels))
+  unsold = parcels.map(it => (it.terms, it.arriving + it.on_shelf + it.returning))
+  expect unsold.sum(it => it.1) == 146 and unsold.filter(it => it.0 is :firm).sum(it => it.1) == 95
+  valuation = knowledge.final_valuation(house) else panic("the game isn't over")
+  expect valuation.owed_to_shops == 35_628 and valuation.worth() == 807_265
+}
+
+test "both kinds of sale are allowed in the last June, and refused from July" {
+  month = each(53, 54, 59)
+  house = Diary(2, moves: late_firm_sale(month)).replay()
+  for move in [Move.sell_firm(0), Move.remainder(1, 1)] {
+    expect house.refusal(move) == if month == 53 { none } else { some(Refusal.selling_up) }
+  }
+
+  if month > 53 { expect house.refusal(:remainder(1, 0)) == :selling_up }
+}
+
+test "a firm sale that's still waiting when the last June ends covers no orders" {
+  until_may = late_firm_sale(48)[..46] + months(4)
+  moves = until_may + [Move.sign(:unknown), Move.sell_firm(1), Move.print(1, :medium)] + months(8)
+  book = Diary(2, moves: moves).replay().books[1]
+  expect book.chose_firm_in == 52 and book.published_in == 54 and firm_months(book) == []
+}

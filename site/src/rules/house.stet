@@ -1,6 +1,6 @@
 // The publishing house: its books, its money, and the moves that a player can make.
 import ./book { Book }
-import ./calendar { closing_month, opening_month }
+import ./calendar { closing_month, opening_month, selling_up_month }
 import ./choices { CoverPrice, PriceRule, PrintRun, Publicity, remainder_price }
 import ./costs { Cost, Expense }
 import ./manuscripts { Fame, Manuscript, Shuffle }
@@ -31,6 +31,7 @@ pub table Refusal  | reason: Str {
   already_firm     | "One firm sale has to end before the next begins."
   not_in_warehouse | "There aren't that many copies in the warehouse."
   none_to_sell     | "The dealer needs at least one copy."
+  selling_up       | "The trade knows that you're selling up, and will buy nothing for good."
   not_on_offer     | "That manuscript isn't on offer."
   already_visited  | "You have time for one visit a month."
 }
@@ -107,6 +108,7 @@ pub fn House.refusal(self, move: Move) -> Refusal? {
     :print(_, run) => @refusal_to_pay(run.cost())
     :promote(id, _) if @books[id].campaign is not none => :already_promoted
     :promote(_, publicity) => @refusal_to_pay(publicity.cost)
+    :sell_firm(_) | :remainder(_, _) if @month >= selling_up_month => :selling_up
     :pulp(id, copies) | :remainder(id, copies) if copies > @books[id].stock.in_warehouse =>
       :not_in_warehouse
     :remainder(_, 0) => :none_to_sell

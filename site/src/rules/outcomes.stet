@@ -18,6 +18,7 @@ pub spec fn price_of(move: Move, house: House) -> Int {
 
 pub spec fn is_allowed(move: Move, house: House) -> Bool {
   can_pay = price_of(move, house) <= house.cash + costs.credit(house.books, house.month)
+  is_before_last_july = house.month < 4 * 12 + 6
   house.standing is :trading | :warned and match move {
     :print(id, _) => house.books.get(id) is some(book)
       and book.printings.last()?.ordered_in != house.month
@@ -25,9 +26,12 @@ pub spec fn is_allowed(move: Move, house: House) -> Bool {
     :promote(id, _) => house.books.get(id) is some(book) and book.campaign is none and can_pay
     :reprice(id, _) => 0 <= id < house.books.size
     :pulp(id, copies) => house.books.get(id) is some(book) and copies <= book.stock.in_warehouse
-    :sell_firm(id) => house.books.get(id) is some(book) and book.terms_due(house.month) is not :firm
-    :remainder(id, copies) =>
-      house.books.get(id) is some(book) and 1 <= copies <= book.stock.in_warehouse
+    :sell_firm(id) => house.books.get(id) is some(book)
+      and book.terms_due(house.month) is not :firm
+      and is_before_last_july
+    :remainder(id, copies) => house.books.get(id) is some(book)
+      and 1 <= copies <= book.stock.in_warehouse
+      and is_before_last_july
     :sign(fame) => house.offers.any(offer => offer.fame == fame) and can_pay
     :visit(_) => house.visited is none
     :end_month => true

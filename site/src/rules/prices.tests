@@ -79,6 +79,13 @@ test "an old save of a whole game, with new prices every month, ends as it did t
   expect (opened.books.size, opened.cash, readers) == (14, 15_029_219, 120_668)
 }
 
+test "a whole game that sells nothing for good ends as it did before it could" {
+  house = Diary(2, moves: Player.wary.moves(2)).replay()
+  expect (house.books.size, house.cash) == (14, 13_132_616)
+  expect knowledge.known_totals(house) == knowledge.KnownTotals { readers: 129_969, sold: 104_045 }
+  expect knowledge.final_valuation(house)?.worth() == 16_476_320
+}
+
 test "a number deals the same books under either rule, and at one price they sell the same" {
   moves = Player.wary.moves(2)
   expect Diary(2, moves: moves).replay().books

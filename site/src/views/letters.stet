@@ -1,6 +1,6 @@
 // The month's post, with the most urgent letters first.
 import ../rules/book { Book }
-import ../rules/calendar { closing_month, month_of_year, opening_month }
+import ../rules/calendar { month_of_year, opening_month, selling_up_month }
 import ../rules/costs
 import ../rules/figures
 import ../rules/house { House }
@@ -49,10 +49,17 @@ fn from_bank(house: House) -> Letter? {
 }
 
 fn advice(now: Month) -> Letter? {
-  if now == closing_month - 6 {
+  if now == selling_up_month - 2 {
     return Letter {
       from: "Your partner",
-      text: "We sell up in six months. The buyer will pay for steady readers, and take off every copy left in a shop.",
+      text: "From July the trade will know that we're selling up. June is our last month to remainder or sell firm, and any firm sale ends with it.",
+    }
+  }
+
+  if now == selling_up_month {
+    return Letter {
+      from: "Your partner",
+      text: "We sell up in six months. The buyer will pay for steady readers, and take off every sale-or-return copy left in a shop.",
     }
   }
 
