@@ -12,7 +12,7 @@ limits site
   only site/src/rules/ may use site/src/rules/knowledge.stet except site/src/rules/knowledge.known_months, site/src/rules/knowledge.known_copies, site/src/rules/knowledge.known_totals, site/src/rules/knowledge.final_valuation
   only site/src/rules/ may use site/src/rules/visits.stet except site/src/rules/visits.sightings
   only site/src/rules/ may use site/src/rules/account.stet except site/src/rules/account.Account.refund_due
-  only site/src/rules/ may use site/src/rules/book.stet except site/src/rules/book.Book.title, site/src/rules/book.Book.age_in, site/src/rules/book.Book.at_printer, site/src/rules/book.Book.copies_due, site/src/rules/book.Book.needs_printing, site/src/rules/book.Book.last_month, site/src/rules/book.Book.months_of_stock, site/src/rules/book.Book.net_takings
+  only site/src/rules/ may use site/src/rules/book.stet except site/src/rules/book.Book.title, site/src/rules/book.Book.age_in, site/src/rules/book.Book.at_printer, site/src/rules/book.Book.copies_due, site/src/rules/book.Book.needs_printing, site/src/rules/book.Book.last_month, site/src/rules/book.Book.months_of_stock, site/src/rules/book.Book.net_takings, site/src/rules/book.Book.terms, site/src/rules/book.Book.undercut_until
   only site/src/rules/ may use site/src/rules/costs.stet except site/src/rules/costs.is_backlist
   only site/src/rules/ may use site/src/rules/figures.stet except site/src/rules/figures.total
   only site/src/rules/ may use site/src/rules/house.stet except site/src/rules/house.House.is_over, site/src/rules/house.House.refusal, site/src/rules/house.House.spendable, site/src/rules/house.House.overdraft_limit

@@ -18,6 +18,7 @@
   --sent: light-dark(#3d5476, #8fa9d1);
   --returned: light-dark(#bf2f38, #f0757b);
   --readers: light-dark(#12806f, #45c4ae);
+  --for-good: light-dark(#74479b, #c3a0e2);
 }
 
 h1, h2, h3 { font-family: var(--font-heading) }

@@ -10,6 +10,14 @@ main {
 
 .trade, .book, .office { display: grid; grid-template: auto 1fr / minmax(0, 1fr); gap: 0.75rem; margin: 0; padding: 0 }
 
+.trade, .office { align-self: start }
+
+/* The desk is taller than the street and the chart, so the whole list goes beside it if it fits. */
+@media (min-width: 1280px) {
+  main { grid-template-rows: auto 1fr }
+  .office { grid-row: span 2 }
+}
+
 @media (max-width: 1000px) {
   main { grid-template-columns: minmax(0, 1fr); padding-bottom: 5rem }
 

@@ -24,6 +24,7 @@ p { margin: 0.3rem 0 0; font-size: 0.78rem; line-height: 1.35; color: var(--mute
 .headings { margin: 0; padding-left: 0; font-size: 0.72rem; color: var(--muted-foreground) }
 
 .options { display: grid; grid-template-columns: repeat(3, 1fr); gap: 0.3rem; margin-top: 0.3rem }
+.options.pair { grid-template-columns: 1fr 1fr }
 .options :global(button) { flex-direction: column; gap: 0; height: auto; padding: 0.35rem 0.1rem; font-size: 0.82rem }
 .options small { font-size: 0.72rem; font-weight: 400 }
 
@@ -34,5 +35,12 @@ p { margin: 0.3rem 0 0; font-size: 0.78rem; line-height: 1.35; color: var(--mute
   box-shadow: inset 0 0 0 1.5px var(--primary-text);
 }
 
-.pulping { display: flex; align-items: center; gap: 0.3rem }
-.pulping h3 { margin-right: auto }
+.beside { display: flex; align-items: center; gap: 0.3rem }
+.beside h3 { margin-right: auto }
+
+/* A rule sets off the ways to clear stock from the everyday choices. */
+.ruled { padding-top: 0.8rem; border-top: 1px dotted var(--rule) }
+
+/* These change their words, and keep their room so that the buttons below stay put. */
+#firm-sale { min-height: 3lh }
+#dealer { min-height: 2lh }

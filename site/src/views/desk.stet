@@ -1,9 +1,14 @@
 // The decisions that can be made about one book.
 import ../game
 import ../rules/book { Book }
-import ../rules/calendar { closing_month }
-import ../rules/choices { CoverPrice, PrintRun, Printing, Publicity, campaign_months }
+import ../rules/calendar { closing_month, selling_up_month }
+import ../rules/choices {
+  CoverPrice, PrintRun, Printing, Publicity, Terms, campaign_months, firm_months, last_firm_month,
+  remainder_months, remainder_price,
+}
 import ../rules/costs
+import ../rules/house { Refusal }
+import ../rules/units { Copies, Month }
 import ./format { copies, exact_pounds, month_name, pounds, short_month }
 import ./move_button { MoveButton }
 
@@ -13,6 +18,8 @@ pub view Desk(id: Int, book: Book) {
     <Press id={id} book={book}/>
     <Promotion id={id} book={book}/>
     <Pricing id={id} book={book}/>
+    <FirmSale id={id} book={book}/>
+    <Remainders id={id} book={book}/>
     <Pulping id={id} book={book}/>
   </section>
 }
@@ -88,7 +95,7 @@ view Pricing(id: Int, book: Book) {
       }
     </div>
     <p>
-      "Shops pay 50–65% of it, and a return refunds whatever they paid at the time."
+      "Shops pay 50–65% of it on sale or return, and a return refunds what they paid."
       if game.house.price_rule is :on_the_copy {
         " A new price reaches readers only as the older copies go."
       }
@@ -101,11 +108,93 @@ fn describe_pull(percent: Int) -> Text {
   "{if percent > 100 { "+" } else { "−" }}{(percent - 100).abs()}% readers"
 }
 
+view FirmSale(id: Int, book: Book) {
+  <div role="group" aria-label="Firm sale" class="ruled">
+    <div class="beside">
+      <h3 class="eyebrow">"Firm sale"</h3>
+      <MoveButton
+        move={:sell_firm(id)}
+        class="small"
+        aria-pressed={book.terms(game.house.month) is :firm}
+      >
+        "Sell firm"
+      </MoveButton>
+    </div>
+    <p id="firm-sale">{describe_firm_sale(book, game.house.month)}</p>
+  </div>
+}
+
+fn describe_firm_sale(book: Book, now: Month) -> Text {
+  if now >= selling_up_month { return Refusal.selling_up.reason }
+
+  deal = "order only what they need and return none, for {Terms.firm.extra_discount} more points of discount."
+  chosen = if book.terms(now) is :firm { book.chose_firm_in } else { none }
+  first_orders = book.published_in else book.at_printer(now).first()?.due()
+  start = max(chosen else now, first_orders else now)
+  if start >= selling_up_month {
+    return "Firm sale ends with June, before this book's first orders."
+  }
+
+  // With nothing at the printer, the last month is only known if June would cut it short anyway.
+  last = last_firm_month(start)
+  is_known = first_orders is not none or last + 1 == selling_up_month
+  if chosen is none {
+    span = if is_known {
+      "Until the end of {month_name(last)}"
+    } else {
+      "For {firm_months} months from its first orders"
+    }
+
+    return "{span}, shops {deal} It's free, but can't be stopped."
+  }
+
+  span = if book.published_in is not none {
+    "It ends with {month_name(last)}"
+  } else if is_known {
+    "It starts with the first orders, and ends with {month_name(last)}"
+  } else {
+    "It runs {firm_months} months from the first orders, but not past June of year 5"
+  }
+
+  "{span}. Shops {deal}"
+}
+
+view Remainders(id: Int, book: Book) {
+  live stored = book.stock.in_warehouse
+
+  <div role="group" aria-label="Remainders">
+    <h3 class="eyebrow">"Remainders"</h3>
+    <div class="options pair">
+      <Lot id={id} share="half" count={@stored / 2}/>
+      <Lot id={id} share="all" count={@stored}/>
+    </div>
+    <p id="dealer">{describe_dealer(book, game.house.month)}</p>
+  </div>
+}
+
+view Lot(id: Int, share: Literal, count: Copies) {
+  <MoveButton move={:remainder(id, count)} id="remainder-{share}">
+    <b>"Remainder {share}"</b>
+    <small>"{copies(count)} · {pounds(count * remainder_price)}"</small>
+  </MoveButton>
+}
+
+fn describe_dealer(book: Book, now: Month) -> Text {
+  is_buying = now < selling_up_month
+  if book.undercut_until(now) is some(last) {
+    again = if is_buying { " Selling more restarts the {remainder_months} months." } else { "" }
+    return "The dealer takes a quarter of the readers until the end of {month_name(last)}.{again}"
+  }
+
+  if not is_buying { return "The dealer has stopped buying." }
+  "A dealer pays {pounds(remainder_price)} a copy at once, but takes a quarter of this book's readers for {remainder_months} months."
+}
+
 view Pulping(id: Int, book: Book) {
   live stored = book.stock.in_warehouse
 
   <div role="group" aria-label="Warehouse">
-    <div class="pulping">
+    <div class="beside">
       <h3 class="eyebrow">"Warehouse"</h3>
       <button class="small" disabled={@stored < 2} on.click={game.play(:pulp(id, @stored / 2))}>
         "Pulp half"

@@ -41,6 +41,16 @@ pub fn letters(house: House) -> List<Letter> {
 
 fn from_bank(house: House) -> Letter? {
   if house.standing is not :warned { return none }
+
+  // A remainder can bring the house back within its limit before the month ends.
+  if house.spendable() >= 0 {
+    return Letter {
+      from: "The bank",
+      text: "You are back within your overdraft. If you're beyond it again when {month_name(house.month)} ends, we shall close the account.",
+      is_urgent: true,
+    }
+  }
+
   Letter {
     from: "The bank",
     text: "You are {pounds(-house.spendable())} beyond your overdraft. If you still are when {month_name(house.month)} ends, we shall close the account.",

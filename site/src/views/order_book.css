@@ -1,3 +1,6 @@
+/* A book that has no chart yet takes as much room, so that the whole list stays put. */
+section { min-height: 18.35rem }
+
 .strip { display: flex; height: 0.7rem; margin-top: 2rem; border: 1px solid var(--rule) }
 .strip i { transition: flex-grow 0.5s }
 
@@ -9,5 +12,5 @@
 .place-1 { background: var(--sent) }
 .place-2 { background: repeating-linear-gradient(135deg, var(--readers) 0 1px, transparent 0 4px) }
 .place-3 { background: var(--readers) }
-.place-4 { background: var(--ordered) }
+.place-4 { background: var(--for-good) }
 .place-5 { background: #8b8680 }
