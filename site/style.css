@@ -31,6 +31,8 @@ h1, h2, h3 { font-family: var(--font-heading) }
   border-radius: var(--radius);
 }
 
+.badge.firm { color: var(--for-good); background: color-mix(in srgb, var(--for-good) 13%, transparent) }
+
 .eyebrow {
   font: 600 0.72rem/1.4 var(--font-sans);
   letter-spacing: 0.08em;

@@ -7,7 +7,7 @@ import ./rules/prices { months, old_save }
 
 with test_tabs
 
-const deal = "order only what they need and return none, for 5 more points of discount."
+const deal = "order only what they need and can't return it, for 5 more points of discount."
 const selling_up = "The trade knows that you're selling up, and will buy nothing for good."
 
 fn firm_note(tab: BrowserTab) -> Text { tab.texts(css("#firm-sale")).join("") }
@@ -145,4 +145,44 @@ test "the bank notices when a remainder brings the house back within its overdra
   ]
   tab.click("End March")
   expect tab.texts(css("#today, #cash, #overdraft")) == ["April, year 2", "−£3,357", "£5,000"]
+}
+
+test "a shop's account marks its firm invoices, which have no returns or refunds" {
+  tab = open_game(echo_seed, moves: [Move.sell_firm(0), Move.print(0, :medium)] + months(3))
+  tab.click("Stacks")
+  expect tab.has_text(css("dialog"), "gets 50% off the cover price, or 55% on firm sale.")
+  expect tab.texts(css("#invoices td"))[..12] == [
+    "July, year 1 Firm", "174", "£5.40", "£939.60", "–", "–",
+    "March, year 1", "79", "£6.00", "£474.00", "0", "£0.00",
+  ]
+  expect tab.count(css("#invoices .badge")) == 1
+}
+
+test "the whole list marks the books whose firm sale is running or waiting" {
+  tab = open_game(echo_seed, moves: [:sell_firm(0), :print(0, :medium), :sign(:unknown)])
+  expect tab.texts(css("#stock-list td:has(.firm) .link")) == ["The Salt Orchard"]
+  open_last_book(tab)
+  tab.click("Sell firm")
+  end_months(tab, 5)
+  expect tab.texts(css("#stock-list td:has(.firm) .link")) == ["The Salt Orchard", "After Dark"]
+  end_months(tab, 1)
+  tab.resize(360, 740)
+  expect tab.texts(css("#stock-list td:has(.firm) .link")) == ["After Dark"]
+  expect tab.is_visible(css("#stock-list .firm"))
+}
+
+test "the chart marks each firm month, even one in which nothing was sent" {
+  // In December the chart spans the 15 months from February, and May to October were firm.
+  tab = open_game(echo_seed, moves: [Move.sell_firm(0), Move.print(0, :medium)] + months(7))
+  plot = tab.bounding_box(css(".plot"))
+  month = plot.width / 15.0
+  marks = tab.bounding_boxes(css(".plot .firm"))
+  expect marks.size == 6 and tab.texts(css(".plot .firm span")) == ["Firm"]
+  for i, mark in marks {
+    expect (mark.x - plot.x - F64(i + 3) * month).abs() < 1.0 and (mark.width - month).abs() < 1.0
+  }
+
+  expect tab.texts(css(".when")) == ["November, year 1"]
+  tab.press_in(css(".plot"), "left")
+  expect tab.texts(css(".when")) == ["October, year 1 · Firm sale"]
 }

@@ -1,6 +1,7 @@
 // What the player is allowed to know. Orders and returns are known at once, but readers and sales
 // only when the year's chart comes out.
 import ./book { Book, Record }
+import ./choices { Terms }
 import ./house { House }
 import ./units { Copies, Month }
 import ./valuation { Valuation }
@@ -23,13 +24,14 @@ pub data KnownMonth {
   returned: Copies,
   readers: Copies?,
   was_promoted: Bool,
+  terms: Terms,
 }
 
 pub fn known_months(house: House, book: Book) -> List<KnownMonth> {
   // The true readers are given once their year or the game has ended, and never before.
   claim result.size == book.history.size
   claim every i, record in book.history {
-    Record { month, figures, was_promoted, .. } = record
+    Record { month, figures, was_promoted, terms, .. } = record
     readers = if is_out(month, house) { some(figures.readers) } else { none }
     result[i] == KnownMonth {
       month,
@@ -38,6 +40,7 @@ pub fn known_months(house: House, book: Book) -> List<KnownMonth> {
       returned: figures.returned,
       readers,
       was_promoted,
+      terms,
     }
   }
 
@@ -48,6 +51,7 @@ pub fn known_months(house: House, book: Book) -> List<KnownMonth> {
     returned: record.figures.returned,
     readers: if record.month < revealed_until(house) { record.figures.readers } else { none },
     was_promoted: record.was_promoted,
+    terms: record.terms,
   })
 }
 

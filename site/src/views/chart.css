@@ -29,6 +29,17 @@ polyline { fill: none; stroke: currentColor; stroke-width: 2.5; stroke-linejoin:
   to { clip-path: inset(0) }
 }
 
+.firm {
+  position: absolute;
+  inset-block: 0;
+  color: var(--for-good);
+  background: color-mix(in srgb, currentColor 13%, transparent);
+  border-top: 3px solid;
+}
+
+/* It sits below the publicity's stars. */
+.firm span { position: absolute; top: 0.75rem; left: 0.2rem; z-index: 1; font-size: 0.72rem; font-weight: 600 }
+
 .fog { position: absolute; inset-block: 0; background: var(--hatching) }
 
 .fog span {

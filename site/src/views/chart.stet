@@ -37,6 +37,7 @@ pub view Chart(
       on.keydown.left={step(-1)}
       on.keydown.right={step(1)}
     >
+      <FirmMonths frame={@frame} firm={@months.filter(it => it.terms is :firm).map(it => it.month)}/>
       <Fog frame={@frame} hidden={@months.filter(it => it.readers is none)}/>
       <svg viewBox={@frame.view_box()} preserveAspectRatio="none" aria-hidden="true">
         <Orders frame={@frame} months={@months}/>
@@ -74,6 +75,7 @@ view Readout(known: KnownMonth) {
   <figcaption aria-live="polite">
     <span class="when">
       {date(known.month)}
+      if known.terms is :firm { " · Firm sale" }
       if known.was_promoted { " · ★ Publicity" }
     </span>
     <span class="key ordered">"Ordered " <b>{known.ordered.with_commas()}</b></span>
@@ -114,6 +116,19 @@ view Fog(frame: Frame, hidden: List<KnownMonth>) {
   >
     <span>"Readers unknown until January"</span>
   </div>
+}
+
+// Shops don't exaggerate in these months, so a fall in their orders needn't be a slump.
+view FirmMonths(frame: Frame, firm: List<Month>) {
+  for month in firm {
+    <div
+      class="firm"
+      style.left="{frame.percent_across(F64(month))}%"
+      style.width="{frame.percent_across(F64(frame.from + 1))}%"
+    >
+      if not firm.any(other => other + 1 == month) { <span>"Firm"</span> }
+    </div>
+  }
 }
 
 view Labels(frame: Frame, months: List<KnownMonth>, coming: List<Printing>) {

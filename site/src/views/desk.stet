@@ -127,7 +127,7 @@ view FirmSale(id: Int, book: Book) {
 fn describe_firm_sale(book: Book, now: Month) -> Text {
   if now >= selling_up_month { return Refusal.selling_up.reason }
 
-  deal = "order only what they need and return none, for {Terms.firm.extra_discount} more points of discount."
+  deal = "order only what they need and can't return it, for {Terms.firm.extra_discount} more points of discount."
   chosen = if book.terms(now) is :firm { book.chose_firm_in } else { none }
   first_orders = book.published_in else book.at_printer(now).first()?.due()
   start = max(chosen else now, first_orders else now)

@@ -3,6 +3,7 @@ import fields
 import extra/data_table { column }
 import ../game
 import ../rules/book { Book }
+import ../rules/choices { Terms }
 import ../rules/shops { Shop }
 import ../rules/visits
 import ./buildings { Shopfront }
@@ -15,8 +16,8 @@ pub view ShopSheet(shop: Shop, book: Book) {
       <Shopfront shop={shop}/>
       <div>
         <p>
-          "It has {shop.share}% of the town's trade, and gets {shop.discount}% off the cover price. "
-          "Its best section is " <b>{shop.favourite.label}</b> "."
+          "It has {shop.share}% of the town's trade, and gets {shop.discount}% off the cover price, "
+          "or {shop.discount + Terms.firm.extra_discount}% on firm sale. Its best section is " <b>{shop.favourite.label}</b> "."
         </p>
         match game.house.visited {
           none => {
@@ -62,12 +63,13 @@ view Shelves(shop: Shop) {
   <data_table.Table table={@table} label="On the shelves" id="shelves"/>
 }
 
-data Invoice { month: Int, copies: Int, price: Int, paid: Int, returned: Int, refunded: Int }
+data Invoice { month: Int, is_firm: Bool, copies: Int, price: Int, paid: Int, returned: Int, refunded: Int }
 Invoice is fields.Fields
 
 view Invoices(shop: Shop, book: Book) {
   live rows = book.stock.accounts[shop.id()].parcels.map(it => Invoice {
     month: it.sent_in,
+    is_firm: it.terms is :firm,
     copies: it.copies,
     price: it.price,
     paid: it.paid,
@@ -94,7 +96,11 @@ view Invoices(shop: Shop, book: Book) {
   >
     view cell(row, field) {
       match field {
-        "month" => "{date(row.month)}"
+        "month" => <span>
+          {date(row.month)}
+          if row.is_firm { " " <span class="badge firm">"Firm"</span> }
+        </span>
+        "returned" | "refunded" if row.is_firm => "–"
         "price" => "{exact_pounds(row.price)}"
         "paid" => "{exact_pounds(row.paid)}"
         "refunded" => "{exact_pounds(row.refunded)}"

@@ -12,6 +12,7 @@ data Row {
   id: Int,
   title: Text,
   is_backlist: Bool,
+  is_firm: Bool,
   ordered: Int,
   coming_back: Int,
   in_warehouse: Int,
@@ -27,6 +28,7 @@ fn Row.of(id: Int, book: Book, now: Month) -> Row {
     id,
     title: book.title(),
     is_backlist: costs.is_backlist(book, now),
+    is_firm: book.terms(now) is :firm,
     ordered: book.last_month().ordered,
     coming_back: book.last_month().sent_back,
     in_warehouse: book.stock.in_warehouse,
@@ -71,6 +73,7 @@ pub view StockList() {
           "title" => {
             <button class="link" on.click={show_book(row.id)}>{row.title}</button>
             if row.is_backlist { <span class="badge success wide-only">"Backlist"</span> }
+            if row.is_firm { <span class="badge firm">"Firm"</span> }
           }
           "lasts" => "{how_long(row.lasts)}"
           "takings" => "{pounds(row.takings)}"
