@@ -1,9 +1,11 @@
 // Firm sale and remainders, as the page offers and shows them.
 import test_tabs { BrowserTab, css }
 import ./playing { echo_seed, end_months, hit_seed, open_game, open_overprinted_echo, open_save }
+import ./rules/diary { Diary }
 import ./rules/firm_sale { late_firm_sale }
 import ./rules/house { Move }
 import ./rules/prices { months, old_save }
+import ./rules/secrets { copies_sold }
 
 with test_tabs
 
@@ -185,4 +187,35 @@ test "the chart marks each firm month, even one in which nothing was sent" {
   expect tab.texts(css(".when")) == ["November, year 1"]
   tab.press_in(css(".plot"), "left")
   expect tab.texts(css(".when")) == ["October, year 1 · Firm sale"]
+}
+
+test "the help explains both, and speaks of returns only for copies that aren't firm" {
+  tab = open_game(echo_seed, moves: [:sell_firm(0)])
+  expect tab.has_text(css(".post"), "on sale or return, a shop that goes short")
+  expect tab.has_text(css("#desk"), "Shops pay 50–65% of it on sale or return,")
+  tab.click("How to play")
+  for words in [
+    "less refunds for unsold sale-or-return copies",
+    "Unless it bought them firm, it can send back",
+    "those copies never come back. They get 5 more points of discount, so 40% off becomes 45%.",
+    "A dealer pays £1 a copy",
+    "Any firm sale ends with June.",
+  ] {
+    expect tab.has_text(css("dialog"), words)
+  }
+}
+
+test "the ending takes off only sale-or-return copies, and counts no remainder as bought" {
+  tab = open_game(hit_seed, moves: late_firm_sale(59))
+  tab.click("End December")
+  expect tab.texts(css("#worth > *"))[2..4] == ["Refunds for unsold sale-or-return copies", "−£356"]
+  expect tab.texts(css("#worth .total")) == ["The house is worth", "£8,073"]
+  tab.close()
+
+  moves = [Move.print(0, :large)] + months(4) + [Move.remainder(0, 993)] + months(56)
+  book = Diary(echo_seed, moves: moves).replay().books[0]
+  ended = open_game(echo_seed, moves)
+  ended.click("See how it ended")
+  expect book.stock.remaindered == 993
+  expect ended.has_text(css("#lifetime"), "readers bought {copies_sold(book).with_commas()}.")
 }

@@ -39,7 +39,7 @@ view Worth(valuation: Valuation) {
   <dl id="worth">
     <dt>"Cash"</dt>
     <dd>{pounds(valuation.cash)}</dd>
-    <dt>"Refunds for the copies that shops haven't sold"</dt>
+    <dt>"Refunds for unsold sale-or-return copies"</dt>
     <dd>{pounds(-valuation.owed_to_shops)}</dd>
     <dt>"A backlist with {valuation.steady_readers.with_commas()} steady readers a year"</dt>
     <dd>{pounds(valuation.goodwill())}</dd>

@@ -1,6 +1,7 @@
 import widgets/shortcuts
 import ../commands { commands }
 import ../game
+import ../rules/choices { Terms, remainder_price }
 import ../rules/costs
 import ./format { pounds }
 import ./sheet { Sheet }
@@ -10,7 +11,7 @@ pub view Help() {
     <div class="topics">
       <Topic title="The aim">
         "Last five years, and leave the house worth as much as you can. It's valued at its cash, "
-        "less refunds for whatever the shops haven't sold, plus its books' steady readers."
+        "less refunds for unsold sale-or-return copies, plus its books' steady readers."
       </Topic>
       <Topic title="A month">
         "You decide what to sign, print and promote. Then last month's vans arrive, readers buy "
@@ -21,8 +22,23 @@ pub view Help() {
         "proportion to the orders, so shops learn to ask for up to four times what they need."
       </Topic>
       <Topic title="Sale or return">
-        "A shop pays as you send. After three months it can send back what it won't sell, and you "
-        "refund exactly what it paid. Some of your cash is never really yours."
+        "A shop pays as you send. Unless it bought them firm, it can send back spare copies after "
+        "three months, and you refund exactly what it paid. Some of your cash is never really yours."
+      </Topic>
+      <Topic title="Firm sale">
+        "For six months, shops order only what they need of a book, and those copies never come "
+        "back. They get {Terms.firm.extra_discount} more points of discount, so 40% off becomes "
+        "{40 + Terms.firm.extra_discount}%. You can't stop it early, and shortages still alarm them, "
+        "which shows afterwards. Copies sent on sale or return stay that way."
+      </Topic>
+      <Topic title="Remainders">
+        "A dealer pays {pounds(remainder_price)} a copy from your warehouse, at once and with no "
+        "carriage. The bank won't lend against it. His cheap copies take a quarter of the book's "
+        "readers for six months, which start again if you sell him more."
+      </Topic>
+      <Topic title="Selling up">
+        "From July of year 5, the trade knows that you're selling up, so you can't remainder or "
+        "sell firm. Any firm sale ends with June."
       </Topic>
       <Topic title="Prices">
         match game.house.price_rule {

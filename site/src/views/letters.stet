@@ -84,9 +84,9 @@ fn advice(now: Month) -> Letter? {
 }
 
 table early_advice(months_played: Int) -> Str? {
-  0    => "The warehouse is bare and orders are pouring in! But a shop that goes short asks for more than it needs, and can send back what it doesn't sell. Choose a print run below, then end the month."
+  0    => "The warehouse is bare and orders are pouring in! But on sale or return, a shop that goes short asks for more than it needs, and can send back what it doesn't sell. Choose a print run below, then end the month."
   1    => "One book won't pay the rent for five years. Quiet books that keep selling will."
-  2    => "Watch what follows a big delivery. If the shops order again, there are readers. If they go silent, put the money aside."
+  2    => "Watch what follows a big delivery. If the shops order again, there are readers. If they go silent, put aside what they paid on sale or return."
   else => none
 }
 
