@@ -1,4 +1,4 @@
-import test_tabs { css }
+import test_tabs { BrowserTab, becomes_true, css }
 import ./playing { echo_seed, end_months, hit_seed, open_game, open_overprinted_echo }
 import ./rules/firm_sale { late_firm_sale }
 import ./rules/house { House, Move }
@@ -92,4 +92,48 @@ test "the partner warns in the last May that selling for good ends with June" {
   }
 
   expect tab.has_text(css(".post"), "take off every sale-or-return copy left in a shop.")
+}
+
+// Waits until the post offers more letters just when its last one runs below its edge.
+fn offers_more(tab: BrowserTab) -> Bool {
+  post = tab.bounding_box(css(".post"))
+  expect becomes_true(2s, () => {
+    last = tab.bounding_box(css(".post li:last-child"))
+    tab.is_visible("More letters") == (last.y + last.height > post.y + post.height + 2.0)
+  })
+
+  tab.is_visible("More letters")
+}
+
+test "the post says when it has more letters than it shows, and goes on to them" {
+  opening = [Move.print(0, :small), Move.sign(:unknown), Move.print(1, :small)]
+  tab = open_game(echo_seed, moves: opening + [Move.end_month])
+  tab.resize(1366, 900)
+  expect not offers_more(tab)
+  end_months(tab, 1)
+  expect offers_more(tab)
+
+  // A phone shows them all.
+  tab.resize(360, 740)
+  expect not offers_more(tab)
+  tab.resize(1366, 900)
+  expect offers_more(tab)
+
+  tab.click("More letters")
+  expect not offers_more(tab)
+  tab.scroll_by(css(".post .tray"), 0.0, -500.0)
+  expect becomes_true(2s, () => tab.is_visible("More letters"))
+}
+
+test "the post notices when a move takes a letter away or brings it back" {
+  tab = open_game(
+    echo_seed,
+    moves: [Move.print(0, :large), Move.sign(:unknown)] + List.filled(4, Move.end_month),
+  )
+  tab.resize(1366, 900)
+  expect offers_more(tab)
+  tab.click(css("#print-tiny"))
+  expect not offers_more(tab)
+  tab.click("Undo")
+  expect offers_more(tab)
 }

@@ -37,7 +37,10 @@ pub view Chart(
       on.keydown.left={step(-1)}
       on.keydown.right={step(1)}
     >
-      <FirmMonths frame={@frame} firm={@months.filter(it => it.terms is :firm).map(it => it.month)}/>
+      <FirmMonths
+        frame={@frame}
+        firm={@months.filter(it => it.terms is :firm).map(it => it.month)}
+      />
       <Fog frame={@frame} hidden={@months.filter(it => it.readers is none)}/>
       <svg viewBox={@frame.view_box()} preserveAspectRatio="none" aria-hidden="true">
         <Orders frame={@frame} months={@months}/>

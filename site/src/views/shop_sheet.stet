@@ -17,7 +17,8 @@ pub view ShopSheet(shop: Shop, book: Book) {
       <div>
         <p>
           "It has {shop.share}% of the town's trade, and gets {shop.discount}% off the cover price, "
-          "or {shop.discount + Terms.firm.extra_discount}% on firm sale. Its best section is " <b>{shop.favourite.label}</b> "."
+          "or {shop.discount + Terms.firm.extra_discount}% on firm sale. Its best section is "
+          <b>{shop.favourite.label}</b> "."
         </p>
         match game.house.visited {
           none => {
@@ -63,7 +64,16 @@ view Shelves(shop: Shop) {
   <data_table.Table table={@table} label="On the shelves" id="shelves"/>
 }
 
-data Invoice { month: Int, is_firm: Bool, copies: Int, price: Int, paid: Int, returned: Int, refunded: Int }
+data Invoice {
+  month: Int,
+  is_firm: Bool,
+  copies: Int,
+  price: Int,
+  paid: Int,
+  returned: Int,
+  refunded: Int,
+}
+
 Invoice is fields.Fields
 
 view Invoices(shop: Shop, book: Book) {
