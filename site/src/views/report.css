@@ -32,6 +32,10 @@ dt { font-size: 0.7rem; color: var(--muted-foreground) }
 dd { margin: 0; font-family: var(--font-heading) }
 .accounts > :is(:first-child, :last-child) dd { font-weight: 700 }
 
+@media (min-width: 1001px) {
+  .accounts { grid-template-columns: none; grid-auto-flow: column }
+}
+
 @media (max-width: 720px) {
   .story { grid-template-columns: 3.2rem 1fr }
   .stamp { grid-column: 2; justify-self: start }
