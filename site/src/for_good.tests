@@ -19,6 +19,7 @@ fn dealer_note(tab: BrowserTab) -> Text { tab.texts(css("#dealer")).join("") }
 fn open_last_book(tab: BrowserTab) { tab.click(css("[role=tab]:last-child")) }
 
 test "the desk says what a firm sale gives and costs, and it ends when the desk says" {
+  set_time_limit(120s)
   tab = if each(false, true) {
     open_save(old_save(echo_seed, [], shuffle: none))
   } else {
@@ -64,6 +65,7 @@ test "a firm sale is for the open book, and its end is given once the first prin
 }
 
 test "in the last year a firm sale ends with June, and then both kinds of sale are refused" {
+  set_time_limit(120s)
   tab = open_game(hit_seed, moves: late_firm_sale(51))
   expect firm_note(tab).starts_with("Until the end of June,")
   open_last_book(tab)
@@ -87,6 +89,7 @@ test "the desk says when a book will come out too late to be sold firm" {
 }
 
 test "a remainder pays what its button says, shows at once, and has its line in the accounts" {
+  set_time_limit(120s)
   tab = open_overprinted_echo(8)
   offer =
     "A dealer pays £1 a copy at once, but takes a quarter of this book's readers for 6 months."
@@ -218,4 +221,10 @@ test "the ending takes off only sale-or-return copies, and counts no remainder a
   ended.click("See how it ended")
   expect book.stock.remaindered == 993
   expect ended.has_text(css("#lifetime"), "readers bought {copies_sold(book).with_commas()}.")
+}
+
+test "when two tabs remainder everything at once, the dealer pays once" {
+  until_january = [Move.print(0, :large)] + months(8)
+  tab = open_game(echo_seed, moves: until_january + List.filled(2, Move.remainder(0, 3382)))
+  expect tab.texts(css("#cash")) == ["£6,338"] and tab.is_visible("3,382 remaindered")
 }

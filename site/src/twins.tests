@@ -20,6 +20,14 @@ fn overstocked(price: CoverPrice) -> Text {
   old_save(echo_seed, opening + months(2) + [Move.reprice(0, :standard)])
 }
 
+// The same, with firm copies on those shelves, a firm sale running and a dealer taking readers. In
+// game 17, the shops order the same at either price.
+fn sold_for_good(price: CoverPrice) -> Text {
+  opening = [Move.print(0, :large)] + months(3) + [Move.sell_firm(0), Move.end_month]
+  choices = [Move.sign(:unknown), Move.remainder(0, 500), Move.reprice(0, price)]
+  old_save(17, opening + choices + [Move.end_month, Move.reprice(0, :standard)])
+}
+
 // By either rule, it changes how many readers find the shelves bare.
 fn sold_out(price: CoverPrice) -> Text {
   opening = [Move.sign(:unknown), Move.end_month, Move.reprice(0, price)]
@@ -93,6 +101,17 @@ test "a game looks the same however many readers it has turned away this year" {
   saves = [sold_out(:bargain), sold_out(:premium)]
   books = saves.map(save => json.decode<Diary>(save).replay().books[0])
   expect readers(books[0]) > readers(books[1]) + 100
+
+  seen = saves.map(save => look_round(open_save(save)))
+  expect differences(seen[0], seen[1]) == []
+}
+
+test "a game looks the same however many firm copies are left, and whoever the dealer took" {
+  set_time_limit(120s)
+  saves = [sold_for_good(:standard), sold_for_good(:premium)]
+  books = saves.map(save => json.decode<Diary>(save).replay().books[0])
+  expect copies_sold(books[0]) > copies_sold(books[1]) + 50
+  expect books.all(book => book.terms(9) is :firm and book.stock.remaindered == 500)
 
   seen = saves.map(save => look_round(open_save(save)))
   expect differences(seen[0], seen[1]) == []
