@@ -57,6 +57,7 @@ pub type Book {
 pub fn Book.new(manuscript: Manuscript) -> Book {
   claim result.stock.printed == 0 and result.net_takings() == 0
   claim result.manuscript == manuscript
+  claim result.chose_firm_in is none and result.remainders.is_empty()
 
   // A shop's first guess goes by the author's fame, and not by the book's hidden appeal.
   claim every id, shop in Shop.all {

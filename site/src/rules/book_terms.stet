@@ -83,8 +83,8 @@ pub spec fn Book.at_shop(self, id: ShopId) -> ShopMonth {
   ShopMonth { account: @stock.accounts[id], memory: @buyers[id].memory(), figures: @latest[id] }
 }
 
-// A firm sale lasts until the sixth month after it was chosen and after the book came out, but
-// not beyond June of year 5.
+// A firm sale covers the month in which it was chosen or the book came out, whichever is later, and
+// the next five. None goes beyond June of year 5.
 pub spec fn Book.terms_due(self, now: Month) -> Terms {
   is_firm = @chose_firm_in is some(chosen)
     and (now <= chosen + 5 or if @published_in is some(first) { now <= first + 5 })

@@ -142,6 +142,14 @@ pub fn House.play(edit self, move: Move) fails Refusal {
     @books.last() is some(book)
       and book.manuscript.fame == fame
       and (old @offers).has(book.manuscript)
+      and book.chose_firm_in is none
+      and book.remainders.is_empty()
+  }
+
+  // No move brings back a remaindered copy, and nobody can borrow more by remaindering.
+  claim every id, book in old @books { @books[id].stock.remaindered >= book.stock.remaindered }
+  claim if move is :remainder(_, _) {
+    costs.credit(@books, @month) == old costs.credit(@books, @month)
   }
 
   claim if succeeds and move is :end_month {
