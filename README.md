@@ -5,6 +5,7 @@ they exaggerate their orders whenever you run short. So a flood of orders may be
 expensive echo, and you only learn which when the annual chart comes out.
 
 Each month, choose print runs, publicity and prices, visit one shop for a clue, and press **End**.
+To keep copies from coming back, sell a book firm or remainder it.
 Agents send three manuscripts every four months. Books that are over a year old raise your
 overdraft, which lets you bid for bigger names. Last five years, and leave the house worth as much
 as you can. The **?** button has the details and the keys. The game is saved in your browser, and a
@@ -57,8 +58,9 @@ one book and with several.
 
 **Every printed copy is in the warehouse, in transit, in a shop, sold or pulped.** It's proved that:
 
-- those five add up to the copies printed, and each copy is counted where it is;
-- a month adds just the printings that are due, and only you pulp anything;
+- those five add up to the copies printed, and each copy is counted where it is. Remaindered copies
+  are sold, and are counted apart from those that readers bought;
+- a month adds just the printings that are due, and only you remainder or pulp anything;
 - a parcel reaches its shop's shelf a month after it's sent, and a return reaches the warehouse a
   month after it's sent back;
 - a shop sells to as many of its readers as it has copies for, and the month's figures count just the
@@ -66,31 +68,46 @@ one book and with several.
 
 **A return refunds exactly the price that shop paid for it.** It's proved that:
 
-- a shop is charged the cover price of the day less its own discount, on an invoice that's never
-  rewritten;
+- a shop is charged the cover price of the day less its own discount, and five more points if it
+  buys firm, on an invoice that's never rewritten;
 - each copy is refunded at its own invoice's price, and a sold copy never is;
-- a shop sells and returns its oldest copies first, and returns none in a parcel's first three months;
+- a shop sells its oldest copies first, returns its oldest sale-or-return copies first, and returns
+  none in a parcel's first three months;
 - the takings and refunds in each month's figures are the ones that reached and left your cash, which
-  is the founding money, plus those takings, less those refunds and your expenses.
+  is the founding money, plus those takings and £1 for each remaindered copy, less those refunds and
+  your expenses.
 
 Adding those figures up for the bookkeeper's letter and the year's accounts is only tested.
+
+**A copy that was sold firm or remaindered never comes back, and is never refunded.** It's proved that:
+
+- an invoice keeps its terms, and a firm one never has a copy on its way back, a return or a refund;
+- a month's invoices and its figures for the chart are marked firm exactly when a firm sale covers
+  it, which is for six months from your choice or the first orders, and never after June of year 5;
+- no move lowers the count of remaindered copies, and remaindering leaves the overdraft limit as it was;
+- in the month of a book's latest remainder and the next five, each shop loses a quarter of its
+  readers, with the loss rounded down. In any other month it loses none.
+
+The months that the desk names, and the "Remainders" line in the accounts, are only tested. So is it
+that a game which uses neither ends as it did before.
 
 **Shops order from their own sales and past shortages.** It's proved that:
 
 - a shop's memory is fed only its own sales, shelf and deliveries. A new book has no sales yet, so it
   starts from what an author of that fame usually sells there;
-- what a shop orders and sends back is worked out from that memory and its own stock alone;
+- what a shop orders and sends back is worked out from that memory, its own stock and the terms alone;
 - it's sent no more than it ordered, and no less while the warehouse has copies;
 - a short supply is shared in proportion to the orders, to within a copy;
 - a short delivery alarms a shop, a full one calms it, and its sales do neither;
-- a shop that needs copies asks for more than it needs exactly when it's alarmed, and never for more
-  than four times as many.
+- a shop that needs copies asks for more than it needs exactly when it's alarmed and isn't buying
+  firm, and never for more than four times as many.
 
 **Readers go by the price on the copy.** It's proved that:
 
 - a parcel is marked with the cover price of the day on which it's sent, and the mark never changes;
 - each month, a shop gets just the readers that it would if the whole town went by the price on its
-  oldest copy, or by the price of the day if it has none or the game has the old rule;
+  oldest copy, or by the price of the day if it has none or the game has the old rule, less any
+  that the dealer takes;
 - a game is rebuilt with the rule in its save, and neither a move nor Undo changes that rule.
 
 How many readers a price brings is only tested. So is it that an old save is read as having the old
@@ -106,7 +123,7 @@ The compiler keeps the page from going round those. The fields that hold readers
 book's appeal are `internal` to the rules, and the page may call only the rules that package.stet
 names. So a view that asks for any other doesn't build, whether it's for a text, a tip or a size.
 
-No proof says that the rest of the functions named there give nothing away. Two tests each play a pair
+No proof says that the rest of the functions named there give nothing away. Three tests each play a pair
 of games that differ only in their hidden figures, and compare the words, the tips and the size of
 everything drawn. One searches the page for the true figures over 200, in one game. Another checks
 that nothing shown of one manuscript is a clue to the readers of another. The critic, your reader, a
@@ -121,9 +138,9 @@ These are proved too:
 - The bills and the overdraft are worked out over every book. Their rates are only tested.
 - The bank closes you exactly when two months running end beyond the overdraft. Otherwise the game
   lasts its five years.
-- The valuation takes off a refund for each copy that's in a shop or in transit, and counts every
-  book's steady readers. How many those are, and the final sum, are only tested. Copies in the
-  warehouse count for nothing.
+- The valuation takes off a refund for each sale-or-return copy that's in a shop or in transit, and
+  none for a firm one. It counts every book's steady readers. How many those are, and the final sum,
+  are only tested. Copies in the warehouse count for nothing.
 - A larger printing is cheaper per copy, and takes more months, than any smaller one.
 
 The proofs say nothing about a call that panics. Everything else is only tested: the readership and
@@ -147,4 +164,5 @@ that wariness survives, and that knowing the readers does best.
 The page uses Stet's look, data tables, dialogs, tabs, toasts, tooltips, shortcuts and icons. It
 leaves out extra/undo, which keeps whole copies of a value in memory: here Undo just drops a move
 from the saved list, and so works after a reload and across tabs. There's no part for charts, so
-those are drawn by hand.
+those are drawn by hand. The post measures itself to offer "More letters", so every test that opens
+the page runs in Chromium.
