@@ -4,12 +4,12 @@ A game about running a small publisher. Twenty bookshops can send back whatever 
 they exaggerate their orders whenever you run short. So a flood of orders may be a hit, or an
 expensive echo, and you only learn which when the annual chart comes out.
 
-Each month, choose print runs, publicity and prices, visit one shop for a clue, and press **End**.
-To keep copies from coming back, sell a book firm or remainder it.
-Agents send three manuscripts every four months. Books that are over a year old raise your
-overdraft, which lets you bid for bigger names. Last five years, and leave the house worth as much
-as you can. The **?** button has the details and the keys. The game is saved in your browser, and a
-game's number always deals the same manuscripts and readers, so a friend can try yours.
+Each month, choose print runs, publicity and prices, visit one shop for a clue, and press **End**. To
+keep copies from coming back, sell a book firm or remainder it. Agents send three manuscripts every
+four months. Books that are over a year old raise your overdraft, which lets you bid for bigger names.
+Last five years, and leave the house worth as much as you can. The **?** button has the details and
+the keys. The game is saved in your browser, and a game's number always deals the same manuscripts and
+readers, so a friend can try yours.
 
     stet run --watch                  # serves it at http://127.0.0.1:8080
     stet prove --thorough             # proves the claims
