@@ -177,19 +177,22 @@ test "the whole list marks the books whose firm sale is running or waiting" {
 }
 
 test "the chart marks each firm month, even one in which nothing was sent" {
-  // In December the chart spans the 15 months from February, and May to October were firm.
-  tab = open_game(echo_seed, moves: [Move.sell_firm(0), Move.print(0, :medium)] + months(7))
+  // In February the chart spans 17 months. May to October were firm, and December and January.
+  first = [Move.sell_firm(0), Move.print(0, :medium)] + months(7)
+  tab = open_game(echo_seed, moves: first + [Move.sell_firm(0)] + months(2))
   plot = tab.bounding_box(css(".plot"))
-  month = plot.width / 15.0
+  month = plot.width / 17.0
   marks = tab.bounding_boxes(css(".plot .firm"))
-  expect marks.size == 6 and tab.texts(css(".plot .firm span")) == ["Firm"]
-  for i, mark in marks {
-    expect (mark.x - plot.x - F64(i + 3) * month).abs() < 1.0 and (mark.width - month).abs() < 1.0
+  expect tab.texts(css(".plot .firm")) == ["Firm", "Firm"]
+  for i, (from, width) in [(3.0, 6.0), (10.0, 2.0)] {
+    expect (marks[i].x - plot.x - from * month).abs() < 1.0
+    expect (marks[i].width - width * month).abs() < 1.0
   }
 
-  expect tab.texts(css(".when")) == ["November, year 1"]
-  tab.press_in(css(".plot"), "left")
-  expect tab.texts(css(".when")) == ["October, year 1 · Firm sale"]
+  for when in ["December, year 1 · Firm sale", "November, year 1", "October, year 1 · Firm sale"] {
+    tab.press_in(css(".plot"), "left")
+    expect tab.texts(css(".when")) == [when]
+  }
 }
 
 test "the help explains both, and speaks of returns only for copies that aren't firm" {

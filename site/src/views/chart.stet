@@ -123,13 +123,14 @@ view Fog(frame: Frame, hidden: List<KnownMonth>) {
 
 // Shops don't exaggerate in these months, so a fall in their orders needn't be a slump.
 view FirmMonths(frame: Frame, firm: List<Month>) {
-  for month in firm {
+  for first in firm.filter(month => not firm.any(other => other + 1 == month)) {
+    last = firm.first_where(month => month >= first and not firm.has(month + 1)) else continue
     <div
       class="firm"
-      style.left="{frame.percent_across(F64(month))}%"
-      style.width="{frame.percent_across(F64(frame.from + 1))}%"
+      style.left="{frame.percent_across(F64(first))}%"
+      style.width="{frame.percent_across(F64(frame.from + last + 1 - first))}%"
     >
-      if not firm.any(other => other + 1 == month) { <span>"Firm"</span> }
+      <span>"Firm"</span>
     </div>
   }
 }
