@@ -36,6 +36,20 @@ only been tried in Chromium.
   A remainder's six months run on. Your partner warns you in May.
 - Undo takes either back within its month, and a game that was saved earlier has both.
 
+## What the shops could still ask back
+
+- **Each book that's out has the figure under its copies,** in pounds and pence. The whole list, which
+  appears once you have two books, has their total.
+- **It's for the refunds that the valuation takes off:** sale-or-return copies in shops or in transit
+  either way, however new, each at what its shop paid. It has no carriage, and no firm or remaindered
+  copies.
+- **This year's sales come off only in January,** since the exact sum would give them away. So it's
+  exact each January and once the game is over. In between it rises with each sale-or-return invoice
+  and falls with each refund, and is too high by what the shops paid for the sale-or-return copies that
+  they've sold this year. A visit doesn't change it.
+- It's only there to be read, and changes neither the overdraft nor what you may spend. A game that
+  was saved earlier has it too.
+
 ## Prices, turns and saves
 
 - **Readers go by the price on the copy.** A copy carries the cover price of the day on which it was
