@@ -12,6 +12,7 @@ pub type Account {
   pub readonly returning: Copies = 0,
   pub readonly paid: Pence = 0,
   pub readonly refunded: Pence = 0,
+  internal readonly earned: Pence = 0,
 }
   claim @arriving == @parcels.sum(parcel => parcel.arriving)
   claim @on_shelf == @parcels.sum(parcel => parcel.on_shelf)
@@ -19,6 +20,9 @@ pub type Account {
   claim @returning == @parcels.sum(parcel => parcel.returning)
   claim @paid == @parcels.sum(parcel => parcel.paid)
   claim @refunded == @parcels.sum(parcel => parcel.refunded)
+
+  // Money that was paid on sale or return is earned when a reader buys the copy.
+  claim @earned == @parcels.sum(it => if it.terms is :firm { 0 } else { it.sold * it.price })
 
 // Some copies that changed hands, and the money that went the other way.
 pub data Trade { copies: Copies = 0, money: Pence = 0 }
@@ -74,6 +78,7 @@ pub spec fn Account.has_bought(self, before: Account, copies: Copies) -> Bool {
     and @on_shelf == before.on_shelf
     and @sold == before.sold
     and @refunded == before.refunded
+    and @earned == before.earned
 }
 
 pub fn Account.buy(
@@ -113,6 +118,7 @@ pub fn Account.unload(edit self) -> Trade {
   claim @arriving == 0 and @returning == 0
   claim @on_shelf == old (@on_shelf + @arriving) and @sold == old @sold
   claim @paid == old @paid and @refunded == old @refunded + result.money
+  claim @earned == old @earned
 
   refund = @refund_due()
   for edit parcel in @parcels { parcel.unload() }
@@ -131,18 +137,21 @@ pub fn Account.sell(edit self, readers: Copies) -> Copies {
     parcel.sold == (old @parcels)[at].sold or every older in @parcels[..at] { older.on_shelf == 0 }
   }
 
-  claim @paid == old @paid and @refunded == old @refunded
+  claim @paid == old @paid and @refunded == old @refunded and @earned >= old @earned
 
-  var served: Copies = 0
+  var served: Copies = 0, earned: Pence = 0
   for at, edit parcel in @parcels {
     invariant served == min(readers, (old @parcels)[..at].sum(done => done.on_shelf))
     invariant served == readers or every done in @parcels[..at] { done.on_shelf == 0 }
 
-    served += parcel.sell(readers - served)
+    copies = parcel.sell(readers - served)
+    served += copies
+    if parcel.terms is :sale_or_return { earned += copies * parcel.price }
   }
 
   @on_shelf -= served
   @sold += served
+  @earned += earned
   served
 }
 
@@ -159,7 +168,7 @@ pub fn Account.send_back(edit self, unwanted: Copies, now: Month) -> Copies {
 
   claim @on_shelf == old @on_shelf - result
   claim @arriving == old @arriving and @sold == old @sold
-  claim @paid == old @paid and @refunded == old @refunded
+  claim @paid == old @paid and @refunded == old @refunded and @earned == old @earned
 
   var packed: Copies = 0
   for at, edit parcel in @parcels {

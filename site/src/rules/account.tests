@@ -57,3 +57,13 @@ test "a shop sells its oldest copies whatever their terms, and sends back none t
   expect account.parcels.map(parcel => parcel.on_shelf) == [6, 0, 10, 8]
   expect account.send_back(30, 59) == 8 and account.on_shelf == 16
 }
+
+test "a sale earns what the shop paid for that copy, unless it was bought firm" {
+  var account = two_parcels()
+  account.buy(10, 540, :standard, :firm, 2)
+  account.buy(10, 750, :premium, :sale_or_return, 3)
+  expect account.send_back(4, 3) == 4 and account.unload().money == 4 * 720
+  expect account.earned == 0
+  expect account.sell(8) == 8 and account.earned == 6 * 720 + 2 * 600
+  expect account.sell(19) == 19 and account.earned == 6 * 720 + 10 * 600 + 750
+}

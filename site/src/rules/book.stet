@@ -200,6 +200,7 @@ fn Book.open_shops(edit self, readers: [Copies], now: Month) {
   claim every id in 0..shop_count { @at_shop(id).has_opened(old @at_shop(id), true, now) }
   claim every id in 0..shop_count { @latest[id].readers == readers[id] }
   claim @stock.copies_sold() == old @stock.copies_sold() + @latest.sum(shop => shop.sold)
+  claim @stock.earned() == old @stock.earned() + @latest.sum(shop => shop.earned)
   claim @stock.paid == old @stock.paid
   claim @stock.refunded == old @stock.refunded + @latest.sum(shop => shop.refunds)
 
@@ -209,6 +210,7 @@ fn Book.open_shops(edit self, readers: [Copies], now: Month) {
     invariant @stock.refunded == old @stock.refunded + @latest[..shop].sum(done => done.refunds)
     invariant @stock.copies_sold()
       == old @stock.copies_sold() + @latest[..shop].sum(done => done.sold)
+    invariant @stock.earned() == old @stock.earned() + @latest[..shop].sum(done => done.earned)
     invariant every id in shop..shop_count { @at_shop(id) == old @at_shop(id) }
 
     @open_shop(shop, readers[shop], now)
@@ -224,13 +226,23 @@ fn Book.open_shop(edit self, shop: ShopId, readers: Copies, now: Month) {
   claim @latest[..shop] == (old @latest)[..shop] and @stock.paid == old @stock.paid
   claim @stock.refunded == old @stock.refunded + @latest[shop].refunds
   claim @stock.copies_sold() == old @stock.copies_sold() + @latest[shop].sold
+  claim @stock.earned() == old @stock.earned() + @latest[shop].earned
 
   back = @stock.unload(shop)
+  earned_before = @stock.accounts[shop].earned
   sold = @stock.sell(shop, readers)
+  earned = @stock.accounts[shop].earned - earned_before
   unsold = @stock.accounts[shop].on_shelf
   @buyers[shop].note_sales(sold, unsold)
   sent_back = @stock.send_back(shop, @buyers[shop].surplus(unsold), now)
-  @latest[shop] = Figures { readers, sold, sent_back, returned: back.copies, refunds: back.money }
+  @latest[shop] = Figures {
+    readers,
+    sold,
+    earned,
+    sent_back,
+    returned: back.copies,
+    refunds: back.money,
+  }
 }
 
 // An order that can't be filled lapses, and the shop asks again next month.
@@ -245,6 +257,8 @@ fn Book.fill_orders(edit self, terms: Terms, now: Month) {
   claim @stock.refunded == old @stock.refunded and @stock.copies_sold() == old @stock.copies_sold()
   claim @latest.sum(shop => shop.sold) == old @latest.sum(shop => shop.sold)
   claim @latest.sum(shop => shop.refunds) == old @latest.sum(shop => shop.refunds)
+  claim @latest.sum(shop => shop.earned) == old @latest.sum(shop => shop.earned)
+  claim @stock.earned() == old @stock.earned()
   claim every id in 0..shop_count { @latest[id].readers == old @latest[id].readers }
   claim @has_sent_all_it_can() and @has_shared_fairly()
 
@@ -286,6 +300,8 @@ fn Book.supply_shop(
   claim @latest[shop].ordered == ordered and @latest[shop].sent == sent
   claim @latest.sum(it => it.sold) == old @latest.sum(it => it.sold)
   claim @latest.sum(it => it.refunds) == old @latest.sum(it => it.refunds)
+  claim @latest.sum(it => it.earned) == old @latest.sum(it => it.earned)
+  claim @stock.earned() == old @stock.earned()
   claim @stock.paid == old @stock.paid + @latest[shop].takings
   claim @stock.refunded == old @stock.refunded and @stock.copies_sold() == old @stock.copies_sold()
   claim @stock.in_warehouse == old @stock.in_warehouse - sent

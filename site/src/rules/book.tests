@@ -94,6 +94,7 @@ fn PencilledShop.follow(edit self, month: Figures, buyer: Buyer, sent: Pencilled
   expect month.returned == @returning.size and month.refunds == @returning.sum(it => it.paid)
   @shelf.extend(@arriving)
   expect month.sold == min(month.readers, @shelf.size)
+  expect month.earned == @shelf[..month.sold].filter(it => not it.is_firm).sum(it => it.paid)
   @shelf.remove_range(0, month.sold)
 
   surplus = buyer.surplus(@shelf.size)

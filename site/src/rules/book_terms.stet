@@ -131,6 +131,7 @@ pub spec fn Book.records_agree(self) -> Bool {
   @history.sum(record => record.figures.takings) == @stock.paid
     and @history.sum(record => record.figures.refunds) == @stock.refunded
     and @history.sum(record => record.figures.sold) == @stock.copies_sold()
+    and @history.sum(record => record.figures.earned) == @stock.earned()
     and if @history.last() is some(record) { record.figures.is_total_of(@latest) }
 }
 

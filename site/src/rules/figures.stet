@@ -5,6 +5,10 @@ pub type Figures {
   // The player learns these two only from a visit or the annual chart, so no view can read them.
   internal readers: Copies = 0,
   internal sold: Copies = 0,
+
+  // What the shops had paid for those of the sold copies that were on sale or return. It would give
+  // the sales away, so it's hidden too.
+  internal earned: Pence = 0,
   pub ordered: Copies = 0,
   pub sent: Copies = 0,
 
@@ -20,6 +24,7 @@ pub const no_trade = Figures {}
 pub spec fn Figures.is_total_of(self, parts: [Figures]) -> Bool {
   @readers == parts.sum(part => part.readers)
     and @sold == parts.sum(part => part.sold)
+    and @earned == parts.sum(part => part.earned)
     and @ordered == parts.sum(part => part.ordered)
     and @sent == parts.sum(part => part.sent)
     and @sent_back == parts.sum(part => part.sent_back)
@@ -34,6 +39,7 @@ pub fn total(parts: [Figures]) -> Figures {
   Figures {
     readers: parts.sum(part => part.readers),
     sold: parts.sum(part => part.sold),
+    earned: parts.sum(part => part.earned),
     ordered: parts.sum(part => part.ordered),
     sent: parts.sum(part => part.sent),
     sent_back: parts.sum(part => part.sent_back),

@@ -36,6 +36,8 @@ pub fn Stock.new() -> Stock { Stock { accounts: List.filled(shop_count, Account(
 
 pub spec fn Stock.copies_sold(self) -> Int { @accounts.sum(account => account.sold) }
 
+pub spec fn Stock.earned(self) -> Int { @accounts.sum(account => account.earned) }
+
 pub fn Stock.whereabouts(self) -> Whereabouts {
   // Every printed copy is in the warehouse, in transit, in a shop, sold or pulped. Those sold to
   // readers are counted apart from those sold to the dealer.
