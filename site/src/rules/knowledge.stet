@@ -3,7 +3,7 @@
 import ./book { Book, Record }
 import ./choices { Terms }
 import ./house { House }
-import ./units { Copies, Month }
+import ./units { Copies, Month, Pence }
 import ./valuation { Valuation }
 
 // The rule, for the claims: a month's readers and sales are out once its year or the game has
@@ -131,6 +131,23 @@ pub fn known_totals(house: House) -> KnownTotals {
       0
     })),
   }
+}
+
+// The most that the shops could still ask back for a book. The exact sum would give away this year's
+// sales, so a copy counts until it's refunded or known to be sold.
+pub fn most_to_refund(house: House, book: Book) -> Pence {
+  until = revealed_until(house)
+  unrefunded = book.stock.accounts.sum(account => account.parcels.sum(it => if it.terms is :firm {
+    0
+  } else {
+    it.paid - it.refunded
+  }))
+
+  unrefunded - book.history.sum(it => if it.month < until { it.figures.earned } else { 0 })
+}
+
+pub fn most_to_refund_in_all(house: House) -> Pence {
+  house.books.sum(book => most_to_refund(house, book))
 }
 
 // A valuation counts the shelves and the steady readers, so there's none until the game is over.

@@ -4,6 +4,7 @@ import ./annual
 import ./book { Book }
 import ./choices { CoverPrice, PrintRun, Publicity }
 import ./house { House, Move }
+import ./knowledge
 import ./manuscripts { Fame }
 import ./players { Player }
 import ./valuation { Valuation }
@@ -124,6 +125,32 @@ test "a house with several books matches the model, move by move" (months: [[Ste
     }
 
     expect annual.accounts(house, 3).last()?.amount == house.cash
+  }
+}
+
+// The figure is tightest in January, which is the eighth of these months.
+test "no more is ever refunded for the copies already sent than shops could still ask back" (
+  months: [[Step; 2]; 14],
+) {
+  set_time_limit(120s)
+  var house = copy established, promises = List<(Int, Int, Int)>()
+  for steps in months {
+    for move in steps.map(step => step.move(house.books.size)) + [Move.end_month] {
+      house.play(move) catch _ {}
+    }
+
+    for id, book in house.books {
+      promises.push((id, house.month, book.stock.refunded + knowledge.most_to_refund(house, book)))
+    }
+  }
+
+  for (id, month, most) in promises {
+    accounts = house.books[id].stock.accounts
+    expect accounts.sum(it => it.parcels.sum(sent => if sent.sent_in < month {
+      sent.refunded
+    } else {
+      0
+    })) <= most
   }
 }
 
