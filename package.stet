@@ -9,7 +9,7 @@ limits site
   // claims say when. Leave out nothing else that tells of this year's readers, sales or shelves.
   only site/src/rules/ may use site/src/rules/ except site/src/rules/annual.stet, site/src/rules/knowledge.stet, site/src/rules/visits.stet, site/src/rules/calendar.stet, site/src/rules/choices.stet, site/src/rules/shops.stet, site/src/rules/diary.stet, site/src/rules/account.stet, site/src/rules/book.stet, site/src/rules/costs.stet, site/src/rules/figures.stet, site/src/rules/house.stet, site/src/rules/manuscripts.stet, site/src/rules/valuation.stet
   only site/src/rules/ may use site/src/rules/annual.stet except site/src/rules/annual.years_reported, site/src/rules/annual.ranking, site/src/rules/annual.accounts
-  only site/src/rules/ may use site/src/rules/knowledge.stet except site/src/rules/knowledge.known_months, site/src/rules/knowledge.known_copies, site/src/rules/knowledge.known_totals, site/src/rules/knowledge.final_valuation
+  only site/src/rules/ may use site/src/rules/knowledge.stet except site/src/rules/knowledge.known_months, site/src/rules/knowledge.known_copies, site/src/rules/knowledge.known_totals, site/src/rules/knowledge.most_to_refund, site/src/rules/knowledge.most_to_refund_in_all, site/src/rules/knowledge.final_valuation
   only site/src/rules/ may use site/src/rules/visits.stet except site/src/rules/visits.sightings
   only site/src/rules/ may use site/src/rules/account.stet except site/src/rules/account.Account.refund_due
   only site/src/rules/ may use site/src/rules/book.stet except site/src/rules/book.Book.title, site/src/rules/book.Book.age_in, site/src/rules/book.Book.at_printer, site/src/rules/book.Book.copies_due, site/src/rules/book.Book.needs_printing, site/src/rules/book.Book.last_month, site/src/rules/book.Book.months_of_stock, site/src/rules/book.Book.net_takings, site/src/rules/book.Book.terms, site/src/rules/book.Book.undercut_until

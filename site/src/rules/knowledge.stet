@@ -133,8 +133,8 @@ pub fn known_totals(house: House) -> KnownTotals {
   }
 }
 
-// The most that the shops could still ask back for a book. The exact sum would give away this year's
-// sales, so a copy counts until it's refunded or known to be sold.
+// The most that the shops could still ask back for a book. The exact sum would give away this
+// year's sales, so a copy counts until it's refunded or known to be sold.
 pub fn most_to_refund(house: House, book: Book) -> Pence {
   until = revealed_until(house)
   unrefunded = book.stock.accounts.sum(account => account.parcels.sum(it => if it.terms is :firm {

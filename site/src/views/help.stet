@@ -25,6 +25,11 @@ pub view Help() {
         "A shop pays as you send. Unless it bought them firm, it can send back spare copies after "
         "three months, and you refund exactly what it paid. Some of your cash is never really yours."
       </Topic>
+      <Topic title="What shops could ask back">
+        "The figure under a book's copies is the most that you could have to refund for the "
+        "sale-or-return copies already sent, without carriage. It may err high, because this year's "
+        "sales come off it only in January or when the game ends."
+      </Topic>
       <Topic title="Firm sale">
         "For six months, shops order only what they need of a book, and those copies never come "
         "back. They get {Terms.firm.extra_discount} more points of discount, so 40% off becomes "

@@ -1,5 +1,5 @@
 /* A book that has no chart yet takes as much room, so that the whole list stays put. */
-section { min-height: 18.35rem }
+section { min-height: 20.05rem }
 
 .strip { display: flex; height: 0.7rem; margin-top: 2rem; border: 1px solid var(--rule) }
 .strip i { transition: flex-grow 0.5s }
@@ -14,3 +14,5 @@ section { min-height: 18.35rem }
 .place-3 { background: var(--readers) }
 .place-4 { background: var(--for-good) }
 .place-5 { background: #8b8680 }
+
+#asking-back { margin: 0.4rem 0 0; font-size: 0.85rem }

@@ -3,7 +3,7 @@ import ../game
 import ../rules/book { Book }
 import ../rules/knowledge
 import ./chart { Chart }
-import ./format { copies }
+import ./format { copies, exact_pounds }
 
 // The chart leaves room on the right for the slowest printing.
 const months_ahead = 5
@@ -30,6 +30,7 @@ pub view OrderBook(book: Book) {
         coming={book.at_printer(@now).filter(it => it.due() < @until)}
       />
       <Copies book={book}/>
+      <AskingBack book={book}/>
     }
   </section>
 }
@@ -54,4 +55,16 @@ view Copies(book: Book) {
       <li><i class="place-{i}"></i> "{count.with_commas()} {label}"</li>
     }
   </ul>
+}
+
+view AskingBack(book: Book) {
+  live most = knowledge.most_to_refund(game.house, book)
+
+  <p id="asking-back">
+    if @most == 0 {
+      "Nothing can be asked back."
+    } else {
+      "Shops could still ask back up to " <b>{exact_pounds(@most)}</b> "."
+    }
+  </p>
 }

@@ -1,4 +1,5 @@
 section { grid-column: 1 / -1; min-width: 0; padding: 0.8rem 1rem 0 }
+p { margin: 0.2rem 0 0.5rem; font-size: 0.85rem }
 .link { white-space: nowrap }
 .badge { margin-left: 0.5rem }
 

@@ -4,9 +4,10 @@ import extra/data_table { column }
 import ../game
 import ../rules/book { Book }
 import ../rules/costs
+import ../rules/knowledge
 import ../rules/units { Month }
 import ../screen
-import ./format { grouped, month_name, pounds }
+import ./format { exact_pounds, grouped, month_name, pounds }
 
 data Row {
   id: Int,
@@ -59,6 +60,7 @@ pub view StockList() {
     column("takings", "Taken, less refunds"),
   ]
   live table = data_table.table(@rows, row => row.title, @columns)
+  live most = knowledge.most_to_refund_in_all(game.house)
 
   fn show_book(id: Int) {
     screen.choose(id)
@@ -67,6 +69,13 @@ pub view StockList() {
 
   <section id="stock-list">
     <h2 class="eyebrow">"The whole list"</h2>
+    <p id="asking-back-in-all">
+      if @most == 0 {
+        "Nothing can be asked back on any book."
+      } else {
+        "In all, shops could still ask back up to " <b>{exact_pounds(@most)}</b> "."
+      }
+    </p>
     <data_table.Table table={@table} label="The whole list" cards={false} class="pin-first">
       view cell(row, field) {
         match field {

@@ -1,0 +1,89 @@
+// What the shops could still ask back, as the page shows it.
+import test_tabs { BrowserTab, css }
+import ./playing { echo_seed, end_months, hit_seed, open_game, open_overprinted_echo, open_save }
+import ./rules/firm_sale { late_firm_sale }
+import ./rules/house { Move }
+import ./rules/prices { months, old_save }
+
+with test_tabs
+
+const nothing = "Nothing can be asked back."
+
+fn up_to(sum: Str) -> Text { "Shops could still ask back up to {sum}." }
+
+fn line(tab: BrowserTab) -> Text { tab.texts(css("#asking-back")).join("") }
+
+fn total(tab: BrowserTab) -> Text { tab.texts(css("#stock-list #asking-back-in-all")).join("") }
+
+fn open_last_book(tab: BrowserTab) { tab.click(css("[role=tab]:last-child")) }
+
+test "a saved game shows the figure, and January's moves leave it as it is" {
+  tab = open_save(old_save(echo_seed, [Move.print(0, :large)] + months(8), shuffle: none))
+  expect line(tab) == up_to("£4,397.64")
+  for step in [css("#remainder-half"), css("button", text: "Pulp all"), css("#price-premium")] {
+    tab.click(step)
+  }
+
+  tab.click("Sell firm")
+  expect tab.is_visible("1,691 remaindered") and tab.is_visible("1,691 pulped")
+  expect line(tab) == up_to("£4,397.64")
+}
+
+test "this year's sales come off it in January, and not before, even after a visit" {
+  // By December the shops have paid £36,150.72, and none of it has been refunded.
+  tab = open_overprinted_echo(7)
+  tab.click("Stacks")
+  tab.click("Go in and count the shelves")
+  tab.click("Close")
+  expect line(tab) == up_to("£36,150.72")
+  end_months(tab, 1)
+  tab.click("Close")
+  expect line(tab) == up_to("£4,397.64")
+}
+
+test "each book has its own figure, and the whole list has their total, on a phone too" {
+  opening = [Move.sign(:unknown), Move.print(1, :small), Move.print(0, :medium)]
+  tab = open_game(echo_seed, moves: opening + months(8))
+  tab.resize(each(360, 1400), 740)
+  expect line(tab) == up_to("£3,921.24")
+  open_last_book(tab)
+  expect line(tab) == up_to("£522.72")
+  expect total(tab) == "In all, shops could still ask back up to £4,443.96."
+  expect tab.is_visible(css("#asking-back")) and tab.is_visible(css("#asking-back-in-all"))
+  expect not tab.overflows_horizontally(css("html"))
+}
+
+test "a book has no line until it's out, and keeps the room for one" {
+  tab = open_game(echo_seed, months(8) + [Move.sign(:unknown), :print(1, :small), :end_month])
+  tab.resize(1400, 1000)
+  expect line(tab) == nothing and total(tab) == "Nothing can be asked back on any book."
+  height = tab.bounding_box(css("#order-book")).height
+  open_last_book(tab)
+  expect tab.count(css("#asking-back")) == 0
+  expect (tab.bounding_box(css("#order-book")).height - height).abs() < 1.0
+
+  end_months(tab, 1)
+  expect line(tab) == up_to("£3,437.04")
+  expect total(tab) == "In all, shops could still ask back up to £3,437.04."
+}
+
+test "once the game is over, it agrees with the valuation" {
+  tab = open_game(hit_seed, moves: late_firm_sale(59))
+  tab.click("End December")
+  expect tab.texts(css("#worth dd"))[1] == "−£356"
+  tab.click("Close")
+  expect line(tab) == nothing
+  open_last_book(tab)
+  expect line(tab) == up_to("£356.28")
+  expect total(tab) == "In all, shops could still ask back up to £356.28."
+}
+
+test "the help says what the figure is, and why it may err high" {
+  tab = open_game(echo_seed)
+  tab.click("How to play")
+  expect tab.has_text(
+    css("dialog"),
+    "the most that you could have to refund for the sale-or-return",
+  )
+  expect tab.has_text(css("dialog"), "It may err high, because this year's sales come off it only")
+}
