@@ -152,6 +152,7 @@ pub fn Book.trade(edit self, rule: PriceRule, now: Month) {
   spec midway = self
   @fill_orders(terms, now)
   proof shops_complete_the_month(old self, midway, self, now)
+  prove @stock.earned() == old @stock.earned() + @latest.sum(shop => shop.earned)
   if was_promoted { @count_down_campaign() }
   @history.push(Record {
     month: now,

@@ -4,7 +4,7 @@ import ./book { Book, Record }
 import ./choices { Terms }
 import ./house { House }
 import ./units { Copies, Month, Pence }
-import ./valuation { Valuation }
+import ./valuation { Valuation, unearned }
 
 // The rule, for the claims: a month's readers and sales are out once its year or the game has
 // ended.
@@ -133,9 +133,52 @@ pub fn known_totals(house: House) -> KnownTotals {
   }
 }
 
+// What the valuation would take off for a book today.
+spec fn owed(book: Book) -> Int {
+  book.stock.accounts.sum(account => account.parcels.sum(unearned))
+}
+
+// What the shops have paid for a book on sale or return, less their refunds, which is on the
+// invoices.
+spec fn held(book: Book) -> Int {
+  book.stock.accounts.sum(account => account.parcels.sum(it => if it.terms is :sale_or_return {
+    (it.copies - it.returned) * it.price
+  } else {
+    0
+  }))
+}
+
+// What's held is either owed or earned.
+proof fn held_is_owed_or_earned(book: Book) {
+  claim held(book) == owed(book) + book.stock.earned()
+
+  prove every account in book.stock.accounts {
+    account.parcels.sum(it => if it.terms is :sale_or_return {
+      (it.copies - it.returned) * it.price
+    } else {
+      0
+    }) == account.parcels.sum(unearned) + account.earned
+  }
+}
+
 // The most that the shops could still ask back for a book. The exact sum would give away this
 // year's sales, so a copy counts until it's refunded or known to be sold.
 pub fn most_to_refund(house: House, book: Book) -> Pence {
+  // It goes by the sale-or-return invoices, and the sales of the years that are out, and nothing
+  // else.
+  claim result
+    == held(book)
+      - book.history.sum(it => if is_out(it.month, house) { it.figures.earned } else { 0 })
+
+  // It's never low, and is exact whenever all the sales are out.
+  claim if book.records_agree() { result >= owed(book) }
+  claim if book.records_agree()
+      and book.is_recorded_until(house.month)
+      and (house.is_over() or house.month % 12 == 0) {
+    result == owed(book)
+  }
+
+  proof held_is_owed_or_earned(book)
   until = revealed_until(house)
   unrefunded = book.stock.accounts.sum(account => account.parcels.sum(it => if it.terms is :firm {
     0
@@ -147,6 +190,13 @@ pub fn most_to_refund(house: House, book: Book) -> Pence {
 }
 
 pub fn most_to_refund_in_all(house: House) -> Pence {
+  claim result == house.books.sum(
+    book => held(book)
+      - book.history.sum(it => if is_out(it.month, house) { it.figures.earned } else { 0 })
+  )
+  claim result >= house.books.sum(owed)
+  claim if house.is_over() or house.month % 12 == 0 { result == house.books.sum(owed) }
+
   house.books.sum(book => most_to_refund(house, book))
 }
 

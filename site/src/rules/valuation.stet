@@ -28,7 +28,7 @@ pub fn Valuation.of(house: House) -> Valuation {
   }
 }
 
-spec fn unearned(parcel: Consignment) -> Int {
+pub spec fn unearned(parcel: Consignment) -> Int {
   if parcel.terms is :firm { 0 } else { parcel.paid - parcel.refunded - parcel.sold * parcel.price }
 }
 
