@@ -42,13 +42,15 @@ pub fn Consignment.new(
   Consignment { sent_in, terms, price, cover, copies, arriving: copies, paid: copies * price }
 }
 
-// Whether this is the same invoice as `other`, wherever its copies have got to since.
+// Whether this is the same invoice as `other`, wherever its copies have got to since. Those that
+// were sold are still sold.
 pub spec fn Consignment.has_terms_of(self, other: Consignment) -> Bool {
   @sent_in == other.sent_in
     and @terms == other.terms
     and @price == other.price
     and @cover == other.cover
     and @copies == other.copies
+    and @sold >= other.sold
 }
 
 // The copies on the road reach the end of their journey, and those that came back are refunded.
