@@ -105,6 +105,18 @@ Adding those figures up for the bookkeeper's letter and the year's accounts is o
 The months that the desk names, and the "Remainders" line in the accounts, are only tested. So is it
 that a game which uses neither ends as it did before.
 
+**You never refund more for the copies already sent than the shops could still ask back.** It's proved
+that:
+
+- a book's figure is what the shops paid for it on sale or return, less their refunds, and less what
+  they paid for those of the copies that they sold in the years that are out. So a firm or remaindered
+  copy adds nothing, and this year's sales don't move it;
+- it's never less than what the valuation would take off for that book, and is just that each January
+  and once the game is over. The total is the sum of every book's figure;
+- no move undoes a sale, so whatever you do next, the refunds for those copies stay within it.
+
+The lines that show it on the page are only tested.
+
 **Shops order from their own sales and past shortages.** It's proved that:
 
 - a shop's memory is fed only its own sales, shelf and deliveries. A new book has no sales yet, so it
@@ -128,10 +140,10 @@ How many readers a price brings is only tested. So is it that an old save is rea
 rule, and that a new game gets the new one.
 
 **The readers stay hidden until January.** It's proved that the figures for the monthly chart, the
-annual ranking, the ending and the copies "known to be sold" include a month's readers and sales once
-its year or the game has ended, and never before, and that the final valuation is given only once the
-game is over. It's also proved that a visit shows the sales of no other shop, and that Undo takes back
-neither a visit nor anything from a month that has ended.
+annual ranking, the ending, the copies "known to be sold" and what the shops could ask back go by a
+month's readers and sales once its year or the game has ended, and never before, and that the final
+valuation is given only once the game is over. It's also proved that a visit shows the sales of no
+other shop, and that Undo takes back neither a visit nor anything from a month that has ended.
 
 The compiler keeps the page from going round those. The fields that hold readers, sales, shelves and a
 book's appeal are `internal` to the rules, and the page may call only the rules that package.stet
@@ -167,8 +179,8 @@ that wariness survives, and that knowing the readers does best.
 
 - `site/src/rules/` has the rules, with no vars or views. Read it from the inside out:
   `consignment`, `account`, `stock`, `buyer`, `book` and `house`.
-- `memory`, `shop_month`, `book_terms` and `outcomes`, in the same folder, never run. They state
-  what the proofs hold that code to, so a rule that's changed has to be changed there too.
+- `memory`, `shop_month`, `book_terms`, `outcomes` and `later_refunds`, in the same folder, never run.
+  They state what the proofs hold that code to, so a rule that's changed has to be changed there too.
 - `site/src/game.stet` and `screen.stet` have the state, and `site/src/views/` draws it.
 - A save is a game's number, its shuffle, its price rule and its moves, which are played again to
   rebuild it. So a change of rule needs a field in the save, whose default is the old way. A save that
