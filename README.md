@@ -66,9 +66,12 @@ only been tried in Chromium.
 
 ## The rules that it keeps
 
-The proofs run from a move, through every book on the list, to each shop's account. They stop at the
-page: no claim says what a view draws or which move a button makes, so tests read those back, with
-one book and with several.
+The proofs cover what each move does to every book and to each shop's account. They have three gaps,
+which every rule below shares:
+
+- What the page draws, and which move a button makes, are only tested, with one book and with several.
+- So is rebuilding a game from its saved moves, which is how the page gets the game that it shows.
+- They don't rule out a crash. Most of them say only what's true if the code runs to its end.
 
 **Every printed copy is in the warehouse, in transit, in a shop, sold or pulped.** It's proved that:
 
@@ -82,40 +85,38 @@ one book and with several.
 
 **A return refunds exactly the price that shop paid for it.** It's proved that:
 
-- a shop is charged the cover price of the day less its own discount, and five more points if it
-  buys firm, on an invoice that's never rewritten;
+- a shop is charged the cover price of the day less its own discount, which is five points higher if
+  it buys firm. The invoice is never rewritten;
 - each copy is refunded at its own invoice's price, and a sold copy never is;
 - a shop sells its oldest copies first, returns its oldest sale-or-return copies first, and returns
   none in a parcel's first three months;
-- the takings and refunds in each month's figures are the ones that reached and left your cash, which
-  is the founding money, plus those takings and £1 for each remaindered copy, less those refunds and
-  your expenses.
+- your cash is the founding money, plus each month's takings and £1 for each remaindered copy, less
+  each month's refunds and your expenses.
 
 Adding those figures up for the bookkeeper's letter and the year's accounts is only tested.
 
 **A copy that was sold firm or remaindered never comes back, and is never refunded.** It's proved that:
 
 - an invoice keeps its terms, and a firm one never has a copy on its way back, a return or a refund;
-- a month's invoices and its figures for the chart are marked firm exactly when a firm sale covers
-  it, which is for six months from your choice or the first orders, and never after June of year 5;
+- a month's invoices and chart figures are marked firm exactly when a firm sale covers that month;
+- a firm sale covers six months from your choice or the book's first orders, whichever is later, and
+  none after June of year 5;
 - no move lowers the count of remaindered copies, and remaindering leaves the overdraft limit as it was;
 - in the month of a book's latest remainder and the next five, each shop loses a quarter of its
   readers, with the loss rounded down. In any other month it loses none.
 
-The months that the desk names, and the "Remainders" line in the accounts, are only tested. So is it
-that a game which uses neither ends as it did before.
+The months that the desk names, and the "Remainders" line in the accounts, are only tested. A test
+also checks that a game with no firm sale or remainder ends as it did before those were added.
 
 **You never refund more for the copies already sent than the shops could still ask back.** It's proved
 that:
 
-- a book's figure is what the shops paid for it on sale or return, less their refunds, and less what
-  they paid for those of the copies that they sold in the years that are out. So a firm or remaindered
-  copy adds nothing, and this year's sales don't move it;
-- it's never less than what the valuation would take off for that book, and is just that each January
-  and once the game is over. The total is the sum of every book's figure;
-- no move undoes a sale, so whatever you do next, the refunds for those copies stay within it.
-
-The lines that show it on the page are only tested.
+- a book's figure counts each sale-or-return copy at what its shop paid, until it's refunded or an
+  annual chart counts it as sold. A firm or remaindered copy adds nothing;
+- the figure is never less than the refunds for that book's sale-or-return copies in shops or in
+  transit, and equals them each January and once the game is over. In other months it can be far higher;
+- the total is the sum of every book's figure;
+- whatever you do next, the refunds for the copies already sent stay within the figure.
 
 **Shops order from their own sales and past shortages.** It's proved that:
 
@@ -131,49 +132,57 @@ The lines that show it on the page are only tested.
 **Readers go by the price on the copy.** It's proved that:
 
 - a parcel is marked with the cover price of the day on which it's sent, and the mark never changes;
-- each month, a shop gets just the readers that it would if the whole town went by the price on its
-  oldest copy, or by the price of the day if it has none or the game has the old rule, less any
-  that the dealer takes;
+- each month, the price that sets a shop's readers is the one on its oldest copy. If it has no copies,
+  or the game has the old rule, it's the price of the day;
 - a game is rebuilt with the rule in its save, and neither a move nor Undo changes that rule.
 
-How many readers a price brings is only tested. So is it that an old save is read as having the old
-rule, and that a new game gets the new one.
+How many readers a price brings is only tested. So is giving an old save the old rule, and a new game
+the new one.
 
-**The readers stay hidden until January.** It's proved that the figures for the monthly chart, the
-annual ranking, the ending, the copies "known to be sold" and what the shops could ask back go by a
-month's readers and sales once its year or the game has ended, and never before, and that the final
-valuation is given only once the game is over. It's also proved that a visit shows the sales of no
-other shop, and that Undo takes back neither a visit nor anything from a month that has ended.
+**The readers stay hidden until January.** It's proved that:
 
-The compiler keeps the page from going round those. The fields that hold readers, sales, shelves and a
-book's appeal are `internal` to the rules, and the page may call only the rules that package.stet
-names. So a view that asks for any other doesn't build, whether it's for a text, a tip or a size.
+- a month's readers and sales are counted once its year or the game has ended, and never before. That
+  holds for the monthly chart, the annual ranking, the ending, the copies "known to be sold" and what
+  the shops could ask back;
+- there's no valuation until the game is over;
+- the sales and shelf counts that a visit shows are those of the shop that you visited;
+- Undo never takes back a visit, or anything from a month that has ended.
 
-No proof says that the rest of the functions named there give nothing away. Three tests each play a pair
-of games that differ only in their hidden figures, and compare the words, the tips and the size of
-everything drawn. One searches the page for the true figures over 200, in one game. Another checks
-that nothing shown of one manuscript is a clue to the readers of another. The critic, your reader, a
-bookseller's remark and the annual chart's verdicts are hints by design, and are only tested. A hit
-that's still catching on is never called an echo.
+The page doesn't build if it reads a field that holds readers, sales, shelves or a book's appeal, or
+calls a rule that package.stet doesn't allow it.
+
+That nothing else on the page gives them away is only tested. Three pairs of games in year 1 differ
+only in their hidden figures, and each pair has to look exactly alike. In one other game, the page is
+searched for the hidden figures over 200. Another test checks that nothing shown of one manuscript is
+a clue to the readers of another.
+
+The critic, your reader, a bookseller's remark and the annual chart's verdicts are meant as hints, and
+are only tested. One test is that a hit that's still catching on is never called an echo.
 
 These are proved too:
 
 - A move is accepted exactly when the rules allow it and you can pay for it. It costs what its price
   list says, and changes only the book that it names. One that's refused changes nothing.
-- A month can always be ended until the game is over, and that trades every book exactly once.
+- Ending a month is never refused until the game is over, and it trades every book exactly once.
 - The bills and the overdraft are worked out over every book. Their rates are only tested.
 - The bank closes you exactly when two months running end beyond the overdraft. Otherwise the game
   lasts its five years.
-- The valuation takes off a refund for each sale-or-return copy that's in a shop or in transit, and
-  none for a firm one. It counts every book's steady readers. How many those are, and the final sum,
-  are only tested. Copies in the warehouse count for nothing.
 - A larger printing is cheaper per copy, and takes more months, than any smaller one.
 
-The proofs say nothing about a call that panics. Everything else is only tested: the readership and
-what prices and publicity do to it, how long a campaign runs, the manuscripts, the post, saving and
-the End button. One model follows every copy of a book, and another follows the money of a house with
-several. Simple strategies play whole games, to check that believing the orders is usually ruinous,
-that wariness survives, and that knowing the readers does best.
+**Your final score is your cash, less refunds for unsold copies, plus your books' steady readers.**
+It's proved that:
+
+- those refunds cover each sale-or-return copy that's in a shop or in transit, and no firm one;
+- every book's steady readers are counted.
+
+Putting those together into the score is only tested. So is how many steady readers a book has, and
+that copies in the warehouse count for nothing.
+
+Everything else is only tested too: the readership and what prices and publicity do to it, how long a
+campaign runs, the manuscripts, the post, saving, the End button, and that Undo takes back your last
+decision. One test follows every copy of a book, and another follows the money of a house with several.
+Simple strategies play whole games, to check that believing the orders is usually ruinous, that
+wariness survives, and that knowing the readers does best.
 
 ## The code
 
