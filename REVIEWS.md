@@ -48,3 +48,40 @@ Most of it was on the built page in Chromium, at 1,400px and 360px wide.
 - Saves that were cut short, edited or unreadable four times running, and full storage. Each unreadable
   text was kept, and the page said when it couldn't save.
 - Game numbers that are out of range or oddly written.
+
+## 2027-01-08, a second review, at 50ac76e
+
+I found no new bug. The code hasn't changed since the review above, so its bug and its three questions
+still stand.
+
+### For the owner to decide
+
+1. **Should a first novel that has faded be stamped "Early days"?** In game 1, sell firm and print
+   2,500 in May, as in the ticket's case 3, and read the chart for year 1. The book has been on sale
+   for ten months, and its readers have fallen from 1,210 a month to 244. Without the firm sale, the
+   same readers and sales are stamped "An echo". A hit that's still catching on is stamped "Early days"
+   too, so a player could take it as a reason to reprint. In games 1 to 100, this opening does it to 15
+   of the 52 novels that fade. No other print run does, firm or not.
+2. **Should a refusal cover End and Undo on a phone?** At 390px wide, tap "10,000 copies" in a new
+   game. "That's more than the bank will lend you" lies over both buttons for about five seconds, and
+   a tap on End does nothing until it goes or is closed.
+
+### What I tried
+
+It was on the built page in Chromium, apart from the last two lines, which used the rules alone.
+
+- About 1,300 months of random clicks in 44 games, with signings undone and replaced. At 542 points
+  the page matched a fresh load of its save. The bookkeeper's letter agreed with the cash, no carrier's
+  letter named more than was then refunded, and the bank warned before every early closure. Firm sales
+  and campaigns ran for the months that the desk named.
+- Double clicks and taps on every shop, on Close, on Sign and on the last End, at eight window sizes,
+  and where Sign lies over End or a print run. A second one within half a second never made a move.
+- A tab brought back by the Back button, and a frozen tab, while another played on. Both caught up.
+  With storage blocked, the game plays and says that it can't save.
+- Sorting the whole list by each column, paging a shop's invoices, and a visit with 13 books on sale.
+- Dark mode, 320px wide, a phone on its side and a tablet. With 14 books in year 5, a move takes
+  30ms, or 120ms with the processor slowed six times.
+- Nine ways to misuse prices, firm sale and publicity, over 41 games each. None brings back the old
+  price trick. The best was always charging £15, which takes a wary player's median from £140,000 to
+  £150,000.
+- The annual chart's verdicts in 180 whole games, set against their own figures.
