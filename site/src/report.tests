@@ -1,6 +1,7 @@
 import test_tabs { css }
 import ./playing { echo_seed, end_months, hit_seed, open_game, open_overprinted_echo }
 import ./rules/house { Move }
+import ./rules/prices { months }
 
 with test_tabs
 
@@ -33,6 +34,15 @@ test "the same opening can turn out to be a hit" {
   tab = open_game(hit_seed, moves: [:print(0, :large)])
   end_months(tab, 8)
   expect tab.texts(css(".stamp")) == ["A real hit"]
+}
+
+test "a book that few readers could buy is out of print, though a few returns were sent out again" {
+  tab = open_game(22, moves: [Move.print(0, :small)] + months(20))
+  tab.click("Annual chart")
+  expect tab.has_text(css("#story"), "The readers numbered 790, and 715 of them found none to buy.")
+  expect tab.texts(css(".stamp")) == ["Out of print"]
+  tab.click("Year 1")
+  expect tab.texts(css(".stamp")) == ["An echo"]
 }
 
 test "any book and any past year can be looked up" {

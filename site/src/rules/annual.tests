@@ -1,4 +1,16 @@
+import ./diary { Diary, Seed }
+import ./house { Move }
 import ./players { Player }
+
+// Makes each move at the start of its month, and plays to the end of year 2.
+fn two_years(seed: Seed, plan: [(Int, Move)]) -> House {
+  var moves = List<Move>()
+  for month in 4..24 {
+    moves.extend(plan.filter(step => step.0 == month).map(step => step.1) + [Move.end_month])
+  }
+
+  Diary(seed, moves: moves).replay()
+}
 
 fn outcomes_of_first_novel(house: House) -> List<Outcome> {
   [1, 2, 3, 4].filter_map(year => ranking(house, year).first_where(it => it.id == 0)?.outcome)
@@ -13,6 +25,26 @@ test "a book that's never reprinted goes out of print" {
   var house = House(1)
   while not house.is_over() { house.play(:end_month) }
   expect outcomes_of_first_novel(house) == [:echo, :out_of_print]
+}
+
+test "a book is out of print if most readers found none, even if a printing arrived" {
+  (reprint, turned_away, outcome) = each<(Int?, Int, Outcome)>(
+    (none, 2677, Outcome.out_of_print),
+    (some(18), 2055, Outcome.out_of_print),
+    (some(17), 1887, Outcome.steady),
+  )
+
+  var plan: List<(Int, Move)> = [(4, :print(0, :small)), (8, :print(0, :medium))]
+  if reprint is some(month) { plan.push((month, :print(0, :small))) }
+  house = two_years(4, plan)
+  expect ranking(house, 2).map(it => (it.readers, it.readers - it.sold)) == [(3806, turned_away)]
+  expect outcomes_of_first_novel(house) == [:hit, outcome]
+}
+
+test "a book is still a steady seller if exactly half of its readers found none" {
+  book = Player.wary.play_game(1).books[0]
+  (readers, outcome) = each((1000, Outcome.steady), (1001, Outcome.out_of_print))
+  expect judge(book, book.history[24..36], Figures { readers, sold: 500, sent: 500 }) == outcome
 }
 
 test "the most read book comes first" {
