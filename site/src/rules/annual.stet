@@ -51,11 +51,22 @@ spec fn Entry.is_true_of(self, house: House, year: Int) -> Bool {
     and @in_shops == last.copies.in_shops
 }
 
+// No stamp contradicts the count of readers who found none, which is shown beside it.
+spec fn Entry.is_fair_to_readers(self) -> Bool {
+  most_found_none = 2 * (@readers - @sold) > @readers
+  match @outcome {
+    :steady => not most_found_none
+    :out_of_print => most_found_none
+    else => true
+  }
+}
+
 // Returns the books that traded in a year, with the most read first.
 pub fn ranking(house: House, year: Int) -> List<Entry> {
   // There's nothing for a year until it or the game has ended, and then no book is left out.
   claim if not house.is_over() and year > house.month / 12 { result.is_empty() }
   claim every entry in result { entry.is_true_of(house, year) }
+  claim every entry in result { entry.is_fair_to_readers() }
   claim every id, book in house.books {
     shown(book, year, house).is_empty() or any entry in result { entry.id == id }
   }
