@@ -50,6 +50,12 @@ only been tried in Chromium.
 - It's only there to be read, and changes neither the overdraft nor what you may spend. A game that
   was saved earlier has it too.
 
+## The annual chart
+
+- **A stamp judges one year,** so a real hit may be "An echo" in a later year of heavy returns.
+- **No book is "A steady seller" if more than half of the year's readers found none to buy.** It's
+  "Out of print" instead, even if a printing arrived. With exactly half, it's still steady.
+
 ## Prices, turns and saves
 
 - **Readers go by the price on the copy.** A copy carries the cover price of the day on which it was

@@ -111,8 +111,9 @@ fn entry_for(house: House, id: Int, year: Int) -> Entry? {
 
 fn judge(book: Book, records: [Record], total: Figures) -> Outcome {
   ages = records.filter_map(record => book.age_in(record.month))
+  most_found_none = total.sold * 2 < total.readers
   if ages.any(age => book.manuscript.appeal.is_riding_high(age)) { return :hit }
-  if total.sent == 0 and total.sold * 2 < total.readers { return :out_of_print }
+  if total.sent == 0 and most_found_none { return :out_of_print }
 
   // A shop orders two months ahead, so a new book's orders are bound to outrun its readers.
   if ages.all(age => age < 2) { return :young }
@@ -120,7 +121,10 @@ fn judge(book: Book, records: [Record], total: Figures) -> Outcome {
   // However far the orders ran ahead, they were no echo if the readers are still on their way.
   if ages.all(age => book.manuscript.appeal.is_catching_on(age)) { return :young }
   if total.returned * 2 > total.readers { return :echo }
-  if ages.any(age => age >= costs.backlist_age) { return :steady }
+  if ages.any(age => age >= costs.backlist_age) {
+    return if most_found_none { :out_of_print } else { :steady }
+  }
+
   if total.ordered > 2 * total.readers { :echo } else { :young }
 }
 
