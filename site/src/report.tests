@@ -45,6 +45,12 @@ test "a book that few readers could buy is out of print, though a few returns we
   expect tab.texts(css(".stamp")) == ["An echo"]
 }
 
+test "a book that has faded isn't given the stamp of a hit that's catching on" {
+  tab = open_game(echo_seed, moves: [Move.sell_firm(0), Move.print(0, :medium)] + months(7))
+  tab.click("End December")
+  expect tab.texts(css(".stamp")) == ["Settling down"]
+}
+
 test "any book and any past year can be looked up" {
   opening = [Move.print(0, :small), Move.sign(:unknown), Move.print(1, :small)]
   tab = open_game(echo_seed, moves: opening + List.filled(20, Move.end_month))

@@ -74,6 +74,32 @@ test "a hit that comes out late in the year isn't called an echo" {
   expect outcomes == [:young, :hit]
 }
 
+fn stamp(house: House, year: Int, title: Str) -> Text {
+  ranking(house, year).first_where(it => it.title == title)?.outcome.label else panic("not ranked")
+}
+
+test "a novel that has faded is settling down if it was sold firm, and an echo if it wasn't" {
+  firm = two_years(1, [(4, :sell_firm(0)), (4, :print(0, :medium))])
+  expect stamp(firm, 1, "The Salt Orchard") == "Settling down"
+  expect stamp(firm, 2, "The Salt Orchard") == "A steady seller"
+  expect stamp(two_years(1, [(4, :print(0, :medium))]), 1, "The Salt Orchard") == "An echo"
+}
+
+test "the early days end with a third month in the shops, unless it's a hit that's catching on" {
+  (seed, title, printed_in, label) = each(
+    (6, "Toast", 7, "Settling down"),
+    (6, "Toast", 8, "Early days"),
+    (2, "Dragon on Loan", 7, "Early days"),
+  )
+
+  plan: List<(Int, Move)> = [
+    (4, :print(0, :medium)),
+    (4, :sign(:unknown)),
+    (printed_in, :print(1, :small)),
+  ]
+  expect stamp(two_years(seed, plan), 1, title) == label
+}
+
 // The bank can close a house in any month, so this is the book's verdict if each were the last.
 fn verdicts_by_month(book: Book) -> List<Outcome> {
   book.history.map(last => {
