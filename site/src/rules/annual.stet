@@ -61,12 +61,39 @@ spec fn Entry.is_fair_to_readers(self) -> Bool {
   }
 }
 
+// Whether a book ends these months with at most two in the shops, or as a hit whose word of mouth
+// has yet to peak. It's in the shops from the month after it's published.
+spec fn is_early(book: Book, records: [Record]) -> Bool {
+  published = book.published_in else return true
+  appeal = book.manuscript.appeal
+  months = if appeal.swell > 0 { max(2, appeal.crest) } else { 2 }
+  every record in records { record.month - published <= months }
+}
+
+// "Early days" tells the player to reprint, so it's kept for a book whose readers may yet come.
+// Nor is such a book written off.
+spec fn Outcome.is_fair_to_age(self, book: Book, records: [Record]) -> Bool {
+  match self {
+    :young => is_early(book, records)
+    :hit | :out_of_print => true
+    else => not is_early(book, records)
+  }
+}
+
+spec fn Entry.is_fair_to_age(self, house: House, year: Int) -> Bool {
+  opaque
+
+  book = house.books.get(@id) else return false
+  @outcome.is_fair_to_age(book, shown(book, year, house))
+}
+
 // Returns the books that traded in a year, with the most read first.
 pub fn ranking(house: House, year: Int) -> List<Entry> {
   // There's nothing for a year until it or the game has ended, and then no book is left out.
   claim if not house.is_over() and year > house.month / 12 { result.is_empty() }
   claim every entry in result { entry.is_true_of(house, year) }
   claim every entry in result { entry.is_fair_to_readers() }
+  claim every entry in result { entry.is_fair_to_age(house, year) }
   claim every id, book in house.books {
     shown(book, year, house).is_empty() or any entry in result { entry.id == id }
   }
@@ -89,6 +116,7 @@ fn entry_for(house: House, id: Int, year: Int) -> Entry? {
   require 0 <= id < house.books.size
   claim (result is none) == shown(house.books[id], year, house).is_empty()
   claim if result is some(entry) { entry.id == id and entry.is_true_of(house, year) }
+  claim if result is some(entry) { entry.is_fair_to_age(house, year) }
 
   book = house.books[id]
   until = revealed_until(house)
@@ -110,6 +138,8 @@ fn entry_for(house: House, id: Int, year: Int) -> Entry? {
 }
 
 fn judge(book: Book, records: [Record], total: Figures) -> Outcome {
+  claim result.is_fair_to_age(book, records)
+
   ages = records.filter_map(record => book.age_in(record.month))
   most_found_none = total.sold * 2 < total.readers
   if ages.any(age => book.manuscript.appeal.is_riding_high(age)) { return :hit }
