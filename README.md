@@ -55,6 +55,9 @@ only been tried in Chromium.
 - **A stamp judges one year,** so a real hit may be "An echo" in a later year of heavy returns.
 - **No book is "A steady seller" if more than half of the year's readers found none to buy.** It's
   "Out of print" instead, even if a printing arrived. With exactly half, it's still steady.
+- **"Early days" is only for a book with two months or fewer in the shops** when the year or the game
+  ends, or for a hit that's still catching on. Any other book under a year old that no other stamp fits
+  is "Settling down".
 
 ## Prices, turns and saves
 

@@ -22,6 +22,7 @@ pub table Outcome | label: Str {
   out_of_print    | "Out of print"
   steady          | "A steady seller"
   young           | "Early days"
+  settling        | "Settling down"
 }
 
 // A view can't read the readers and sales in `figures`, so they're given out beside it.
@@ -155,7 +156,7 @@ fn judge(book: Book, records: [Record], total: Figures) -> Outcome {
     return if most_found_none { :out_of_print } else { :steady }
   }
 
-  if total.ordered > 2 * total.readers { :echo } else { :young }
+  if total.ordered > 2 * total.readers { :echo } else { :settling }
 }
 
 pub data Line { label: Text, amount: Int }

@@ -127,11 +127,11 @@ test "a two-year-old book isn't in its early days because the bank closed you in
   expect house.month == 26 and ranking(house, 3).map(entry => entry.outcome) == [:steady]
 }
 
-test "a book on the backlist is never in its early days, and only such a book is a steady seller" {
+test "a book on the backlist is never early or settling, and only such a book is a steady seller" {
   for book in Player.all[each(0..3)].play_game(each(0..8)).books {
     for at, verdict in verdicts_by_month(book) {
       is_old = costs.is_backlist(book, book.history[at].month)
-      expect verdict != if is_old { :young } else { :steady }
+      expect if is_old { verdict is not :young | :settling } else { verdict is not :steady }
     }
   }
 }
