@@ -1,6 +1,7 @@
 import widgets/shortcuts
 import ../commands { commands }
 import ../game
+import ../rules/annual { Outcome }
 import ../rules/choices { Terms, remainder_price }
 import ../rules/costs
 import ./format { pounds }
@@ -68,8 +69,25 @@ pub view Help() {
         "overdraft. End two months running beyond it, and you're closed."
       </Topic>
       <shortcuts.Sheet commands={commands} class="wide-only keys"/>
+      <div class="stamps">
+        <Topic title="The chart's stamps">
+          "Each judges one year of a book."
+          for outcome in Outcome.all {
+            <span class="meaning"><b>"{outcome.label}: "</b> {meaning(outcome)}</span>
+          }
+        </Topic>
+      </div>
     </div>
   </Sheet>
+}
+
+table meaning(outcome: Outcome) -> Str {
+  :hit => "Word of mouth brought it a crowd of readers."
+  :echo => "Its orders far outran its readers, or many copies came back."
+  :out_of_print => "Most of its readers found none to buy."
+  :steady => "It's over a year old, and at least half its readers found a copy."
+  :young => "It's had two months or fewer in the shops, or is a hit that's still catching on."
+  :settling => "It's past its launch, and isn't catching on."
 }
 
 view Topic(title: Str, children: view()) {
