@@ -40,6 +40,19 @@ h1, h2, h3 { font-family: var(--font-heading) }
   color: var(--muted-foreground);
 }
 
+/* A refusal goes above the notice that a save has failed, if that's showing. */
+#notices { bottom: calc(var(--foot, 0rem) + 1rem) }
+.toasts { --toasts-inset: auto 1rem calc(var(--foot, 0rem) + 1rem) auto }
+:root:has(#notices > *) .toasts { margin-bottom: 4.75rem }
+
+/* A refusal has a button only so that the next one can replace it. Its × does the same job. */
+.toast > :is(button:not(.toast-dismiss), kbd) { display: none }
+
+/* End and Undo are along the foot of a narrow window, and messages have to keep above them. */
+@media (max-width: 1000px) {
+  :root { --foot: 4rem }
+}
+
 @media (prefers-reduced-motion: reduce) {
   * { animation-duration: 0s !important; animation-delay: 0s !important; transition: none !important }
 }

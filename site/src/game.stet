@@ -2,7 +2,7 @@
 import storage
 import widgets/toasts
 import ./rules/diary { Diary, Seed }
-import ./rules/house { Move }
+import ./rules/house { Move, Refusal }
 
 var first_seed = random_seed()
 live saved = storage.slot("sale-or-return", Diary(@first_seed))
@@ -25,9 +25,17 @@ pub fn start(seed: Seed) { @saved.set(Diary(seed)) }
 
 pub fn play(move: Move) {
   match @house.refusal(move) {
-    some(refusal) => toasts.show(refusal.reason, kind: :warning)
+    some(refusal) => explain(refusal)
     none => @saved.change(it => it.moves.push(move))
   }
+}
+
+// Each refusal replaces the last, or they would pile up over the page. Only a toast with a button
+// goes when its action is restarted.
+action explain(refusal: Refusal) {
+  restart if running
+
+  _ = await toasts.show_with_button(refusal.reason, "OK", kind: :warning, duration: 5s)
 }
 
 pub fn undo() { @saved.change(it => it.undo()) }
