@@ -2,6 +2,7 @@ import test_tabs { BrowserTab, becomes_true, css }
 import ./playing { echo_seed, end_months, hit_seed, open_game, open_overprinted_echo }
 import ./rules/firm_sale { late_firm_sale }
 import ./rules/house { House, Move }
+import ./rules/prices { months }
 
 with test_tabs
 
@@ -20,6 +21,28 @@ test "the refund that the carrier warns of is the one that's paid" {
 test "the bookkeeper's bills leave out what the player chose to spend" {
   expect open_overprinted_echo(1).texts(css(".post li")).last()
     == "The bookkeeper: In May we took £0, refunded £0 and paid £800 in bills."
+}
+
+fn bookkeeper(tab: BrowserTab) -> Text { tab.texts(css(".post li:last-child")).join("") }
+
+test "the bookkeeper tells of remainders once their month has ended, and only then" {
+  tab = open_overprinted_echo(8)
+  december = bookkeeper(tab)
+  tab.click(css("#remainder-half"))
+  expect bookkeeper(tab) == december
+  end_months(tab, 1)
+  expect bookkeeper(tab)
+    == "The bookkeeper: In January we took £0, refunded £8 and paid £885 in bills. Remainders brought in £1,691."
+  end_months(tab, 1)
+  expect bookkeeper(tab)
+    == "The bookkeeper: In February we took £15, refunded £108 and paid £891 in bills."
+}
+
+test "the bookkeeper gives one sum for every book's remainders" {
+  may: List<Move> = [:sign(:unknown), :sell_firm(1), :print(0, :medium), :print(1, :medium)]
+  january: List<Move> = [:remainder(0, 653), :remainder(1, 1288), :end_month]
+  expect bookkeeper(open_game(echo_seed, moves: may + months(8) + january))
+    == "The bookkeeper: In January we took £0, refunded £0 and paid £800 in bills. Remainders brought in £1,941."
 }
 
 test "a delivery is announced with the month's takings" {
