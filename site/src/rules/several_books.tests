@@ -73,9 +73,9 @@ fn Model.follow(edit self, move: Move, house: House) {
 }
 
 // Books are picked from the end of the list, so that every pick names one.
-type Pick = Int where 0 <= it <= 5
+pub type Pick = Int where 0 <= it <= 5
 
-type Step =
+pub type Step =
   | print(Pick, PrintRun)
   | promote(Pick, Publicity)
   | reprice(Pick, CoverPrice)
@@ -84,7 +84,7 @@ type Step =
   | remainder(Pick, u8)
   | sign(Fame)
 
-fn Step.move(self, book_count: Int) -> Move {
+pub fn Step.move(self, book_count: Int) -> Move {
   last = book_count - 1
   match self {
     :print(pick, run) => :print(last - pick % book_count, run)
@@ -104,7 +104,7 @@ fn established_house() -> House {
   house
 }
 
-const established = established_house()
+pub const established = established_house()
 
 test "the house that these tests start from has several books in stock and on the backlist" {
   expect established.books.count(book => book.stock.in_warehouse > 255) >= 3

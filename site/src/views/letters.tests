@@ -1,4 +1,5 @@
 import ../rules/secrets { is_hit }
+import ../rules/several_books { Step, established }
 
 test "the critic is right more often than not, but far from always" {
   right = List.filled_by(100, seed => seed).count(seed => {
@@ -8,4 +9,31 @@ test "the critic is right more often than not, but far from always" {
   })
 
   expect 55 <= right <= 85
+}
+
+fn pence_in(text: Str) -> List<Int> {
+  sums = text.words().list().filter_map(word => word.strip_prefix("£"))
+  sums.map(sum => 100 * (sum.replace(",", "").replace(".", "").to_int() else panic("not a sum")))
+}
+
+test "the bookkeeper accounts for all of a month's cash, but for what the player chose to spend" (
+  months: [[Step; 4]; 6],
+) {
+  var house = copy established
+  for steps in months {
+    var unexplained = -house.cash
+    for move in steps.map(step => step.move(house.books.size)) {
+      before = house.cash
+      house.play(move) catch _ {}
+      unexplained += max(0, before - house.cash)
+    }
+
+    house.play(:end_month)
+    if house.is_over() { return }
+    sums = pence_in(from_bookkeeper(house).text)
+    unexplained += house.cash - (sums[0] - sums[1] - sums[2] + sums[3..].sum())
+
+    // The takings, the refunds and the bills are each rounded to the pound.
+    expect unexplained.abs() <= 150 and not sums[3..].has(0)
+  }
 }
