@@ -28,7 +28,8 @@ only been tried in Chromium.
   shelf, but sends back only sale-or-return copies. The valuation takes nothing off for firm ones.
 - **Remainders** are warehouse copies that a dealer buys for £1 each. He pays at once, even beyond the
   overdraft, and there's no carriage. Remaindering none is refused. The copies are sold, but never
-  count as bought by readers. The money has its own line in the accounts, and isn't lent against.
+  count as bought by readers. The money has its own line in the accounts, and isn't lent against. The
+  bookkeeper's next letter gives one sum for all your books.
 - **His copies take readers.** For that month and the next five, each shop loses a quarter of the book's
   readers, with the loss rounded down. Remaindering again restarts the six months, and takes no more.
   The steady readers in the valuation are untouched.
