@@ -70,7 +70,7 @@ test "a book has no line until it's out, and keeps the room for one" {
 test "once the game is over, it agrees with the valuation" {
   tab = open_game(hit_seed, moves: late_firm_sale(59))
   tab.click("End December")
-  expect tab.texts(css("#worth dd"))[1] == "−£356"
+  expect tab.texts(css("#worth dd"))[1] == "−£356.28"
   tab.click("Close")
   expect line(tab) == nothing
   open_last_book(tab)

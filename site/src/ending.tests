@@ -1,6 +1,8 @@
 import test_tabs { css }
-import ./playing { echo_seed, end_months, hit_seed, open_game, read_pounds }
+import ./playing { echo_seed, end_months, hit_seed, open_game, read_pence }
+import ./rules/house { Move }
 import ./rules/players { Player }
+import ./rules/prices { months }
 import ./rules/secrets { copies_sold }
 import ./rules/valuation { Valuation }
 
@@ -31,11 +33,11 @@ test "five years end with a valuation that adds up, and another game can begin" 
   expect tab.has_text(css("#print-tiny"), "too late")
   tab.click("End December")
   [cash, refunds, backlist, worth] =
-    tab.texts(css("#worth dd")).map(read_pounds) else panic("no valuation")
-  expect [cash] == tab.texts(css("#cash")).map(read_pounds) and refunds < 0 < backlist
+    tab.texts(css("#worth dd")).map(read_pence) else panic("no valuation")
+  expect cash + refunds + backlist == worth and refunds < 0 < backlist
 
-  // Each line is rounded to the pound.
-  expect (cash + refunds + backlist - worth).abs() <= 1
+  // The cash at the top of the page is rounded to the pound.
+  expect tab.texts(css("#cash")).map(read_pence) == [(cash + 50) / 100 * 100]
 
   tab.reload()
   tab.click("See how it ended")
@@ -43,6 +45,18 @@ test "five years end with a valuation that adds up, and another game can begin" 
   tab.type(css("dialog input"), "1")
   tab.click("Start")
   expect tab.texts(css("#today, #cash")) == ["May, year 1", "£10,223"]
+}
+
+test "the valuation is in pounds and pence, even for a house that's in debt" {
+  (seed, lines) = each<(Int, List<Text>)>(
+    (12, ["£2,088.42", "−£935.76", "£1,584.00", "£2,736.66"]),
+    (11, ["−£1,414.77", "−£930.48", "£1,620.00", "−£725.25"]),
+  )
+
+  moves = [Move.print(0, :large)] + months(6) + [Move.print(0, :large)] + months(50)
+  tab = open_game(seed, moves)
+  tab.click("See how it ended")
+  expect tab.texts(css("#worth dd")) == lines
 }
 
 test "the ending speaks for every book" {
@@ -54,8 +68,8 @@ test "the ending speaks for every book" {
   readers = valuation.steady_readers
   expect tab.texts(css("#worth dt"))[2]
     == "A backlist with {readers.with_commas()} steady readers a year"
-  expect tab.texts(css("#worth dd"))[1..3].map(read_pounds)
-    == [-((valuation.owed_to_shops + 50) / 100), 3 * readers]
+  expect tab.texts(css("#worth dd"))[1..3].map(read_pence)
+    == [-valuation.owed_to_shops, 300 * readers]
 
   // In this game, the cash alone would earn a lesser name.
   expect house.cash < 20_000_000 <= valuation.worth() < 40_000_000

@@ -122,8 +122,8 @@ test "a remainder pays what its button says, shows at once, and has its line in 
   expect dealer_note(tab) == offer
   end_months(tab, 6)
   expect tab.texts(css("#ranking td"))[1..3] == ["1,082", "1,082"]
-  expect tab.texts(css(".accounts > :nth-child(4) > *")) == ["Remainders", "£1,691"]
-  expect tab.texts(css(".accounts dd")).last() == "−£1,589"
+  expect tab.texts(css(".accounts > :nth-child(4) > *")) == ["Remainders", "£1,691.00"]
+  expect tab.texts(css(".accounts dd")).last() == "−£1,588.69"
 }
 
 test "a remainder is of the open book, with half rounded down, and of no copies is refused" {
@@ -214,8 +214,9 @@ test "the help explains both, and speaks of returns only for copies that aren't 
 test "the ending takes off only sale-or-return copies, and counts no remainder as bought" {
   tab = open_game(hit_seed, moves: late_firm_sale(59))
   tab.click("End December")
-  expect tab.texts(css("#worth > *"))[2..4] == ["Refunds for unsold sale-or-return copies", "−£356"]
-  expect tab.texts(css("#worth .total")) == ["The house is worth", "£8,073"]
+  expect tab.texts(css("#worth > *"))[2..4]
+    == ["Refunds for unsold sale-or-return copies", "−£356.28"]
+  expect tab.texts(css("#worth .total")) == ["The house is worth", "£8,072.65"]
   tab.close()
 
   moves = [Move.print(0, :large)] + months(4) + [Move.remainder(0, 993)] + months(56)

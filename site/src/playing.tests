@@ -33,6 +33,11 @@ pub fn open_overprinted_echo(months_played: Int) -> BrowserTab {
   open_game(echo_seed, [Move.print(0, :large)] + List.filled(months_played, Move.end_month))
 }
 
+// Reads a sum as it's shown, whether or not that's with its pence.
+pub fn read_pence(text: Text) -> Int {
+  if text.contains(".") { read_pounds(text.replace(".", "")) } else { 100 * read_pounds(text) }
+}
+
 pub fn read_pounds(text: Text) -> Int {
   text.replace("−", "-").replace("£", "").replace(",", "").to_int() else panic("not a sum")
 }

@@ -24,8 +24,8 @@ test "December ends with the chart, which uncovers an echo and balances the book
 
   // Printing is £3,000 + £1,560 + £9,500, and carriage is 30p on 5,413 + 2,395 copies.
   expect tab.texts(css(".accounts dd")) == [
-    "£9,000", "£36,192", "−£15,815", "£0", "£0", "−£14,060", "£0", "−£2,342", "−£392", "−£9,600",
-    "−£26", "£2,956",
+    "£9,000.00", "£36,192.00", "−£15,815.16", "£0.00", "£0.00", "−£14,060.00", "£0.00",
+    "−£2,342.40", "−£392.20", "−£9,600.00", "−£26.41", "£2,955.83",
   ]
   expect tab.texts(css("#cash")) == ["£2,956"]
 }
@@ -87,7 +87,8 @@ test "each year has its own ranking and accounts, with each cost on its own line
 
   // The printing is the novel's £3,000 and £1,560, and £3,000 for the new book.
   expect tab.texts(css(".accounts dt"))[4..7] == ["Advances", "Printing", "Publicity"]
-  expect first[4..7] == ["−£1,500", "−£7,560", "−£400"] and second[4..7] == ["£0", "£0", "£0"]
-  expect first[0] == "£9,000" and first.last() == second[0]
+  expect first[4..7] == ["−£1,500.00", "−£7,560.00", "−£400.00"]
+  expect second[4..7] == ["£0.00", "£0.00", "£0.00"]
+  expect first[0] == "£9,000.00" and first.last() == second[0]
   expect tab.texts(css("#ranking td")) != ranked
 }
