@@ -58,7 +58,9 @@ only been tried in Chromium.
   "Out of print" instead, even if a printing arrived. With exactly half, it's still steady.
 - **"Early days" is only for a book with two months or fewer in the shops** when the year or the game
   ends, or for a hit that's still catching on. Any other book under a year old that no other stamp fits
-  is "Settling down".
+  is "Settling down". The help says what each stamp means.
+- **The year's accounts are in pounds and pence,** and so is the final valuation, so that they add up as
+  they're shown.
 
 ## Prices, turns and saves
 

@@ -35,3 +35,22 @@ test "every year's accounts and the valuation add up as they're shown, and end o
     _ = checked_total(tab, "#worth dd")
   }
 }
+
+// Each amount has to fit its place, and be clear of every label and every other amount.
+fn expect_legible(tab: BrowserTab, list: Str) {
+  expect tab.texts(css("{list} dd")).any(amount => read_pence(amount).abs() >= 10_000_000)
+  expect not tab.overflows_horizontally(css("dialog, {list}, {list} *"))
+  boxes = tab.bounding_boxes(css("{list} dt, {list} dd"))
+  for at, box in boxes { expect not boxes[..at].any(other => other.overlaps(box)) }
+}
+
+test "six figures of pounds fit the accounts and the valuation, on a phone too" {
+  set_time_limit(120s)
+  tab = open_game(17, moves: Player.wary.moves(17))
+  tab.resize(each(320, 390, 721, 1280), 800)
+  tab.click("Annual chart")
+  expect_legible(tab, ".accounts")
+  tab.click("Close")
+  tab.click("See how it ended")
+  expect_legible(tab, "#worth")
+}

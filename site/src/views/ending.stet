@@ -6,7 +6,7 @@ import ../rules/knowledge
 import ../rules/valuation { Valuation, reputation }
 import ../screen
 import ./cover { Cover }
-import ./format { copies, date, pounds }
+import ./format { copies, date, exact_pounds, pounds }
 import ./sheet { Sheet }
 
 pub view Ending() {
@@ -38,13 +38,13 @@ view Worth(valuation: Valuation) {
   <h3>{reputation(valuation.worth())}</h3>
   <dl id="worth">
     <dt>"Cash"</dt>
-    <dd>{pounds(valuation.cash)}</dd>
+    <dd>{exact_pounds(valuation.cash)}</dd>
     <dt>"Refunds for unsold sale-or-return copies"</dt>
-    <dd>{pounds(-valuation.owed_to_shops)}</dd>
+    <dd>{exact_pounds(-valuation.owed_to_shops)}</dd>
     <dt>"A backlist with {valuation.steady_readers.with_commas()} steady readers a year"</dt>
-    <dd>{pounds(valuation.goodwill())}</dd>
+    <dd>{exact_pounds(valuation.goodwill())}</dd>
     <dt class="total">"The house is worth"</dt>
-    <dd class="total">{pounds(valuation.worth())}</dd>
+    <dd class="total">{exact_pounds(valuation.worth())}</dd>
   </dl>
 }
 

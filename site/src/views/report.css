@@ -27,16 +27,18 @@ h3 { margin: 0; font-size: 1.35rem }
 .link { white-space: nowrap }
 .link[aria-current="true"] { font-weight: 700; color: var(--foreground); text-decoration: none }
 
-.accounts { display: grid; grid-template-columns: repeat(auto-fit, minmax(4.7rem, 1fr)); gap: 0.5rem 0.2rem; margin: 0; padding: 0.6rem 0.8rem; background: var(--background) }
+.accounts { display: grid; grid-template-columns: repeat(6, 1fr); gap: 0.5rem 0.2rem; margin: 0; padding: 0.6rem 0.8rem; background: var(--background) }
 dt { font-size: 0.7rem; color: var(--muted-foreground) }
-dd { margin: 0; font-family: var(--font-heading) }
+dd { margin: 0; font-family: var(--font-heading); font-variant-numeric: lining-nums tabular-nums; white-space: nowrap }
 .accounts > :is(:first-child, :last-child) dd { font-weight: 700 }
-
-@media (min-width: 1001px) {
-  .accounts { grid-template-columns: none; grid-auto-flow: column }
-}
 
 @media (max-width: 720px) {
   .story { grid-template-columns: 3.2rem 1fr }
   .stamp { grid-column: 2; justify-self: start }
+
+  /* A phone has the accounts in one column, with the pence in line. */
+  .accounts { grid-template-columns: 1fr; gap: 0.2rem }
+  .accounts > div { display: flex; align-items: baseline; justify-content: space-between; gap: 1rem }
+  .accounts > :last-child { padding-top: 0.3rem; border-top: 1px solid }
+  dt { font-size: 0.85rem }
 }

@@ -7,7 +7,7 @@ import ../rules/annual { Entry }
 import ../rules/knowledge
 import ./chart { Chart }
 import ./cover { Cover }
-import ./format { copies, grouped, pounds }
+import ./format { copies, exact_pounds, grouped }
 import ./sheet { Sheet }
 
 pub view Report() {
@@ -46,7 +46,7 @@ view Year(year: Int) {
   }
   <dl class="accounts" aria-label="The year's accounts">
     for line in annual.accounts(game.house, year) key line.label {
-      <div><dt>{line.label}</dt><dd>{pounds(line.amount)}</dd></div>
+      <div><dt>{line.label}</dt><dd>{exact_pounds(line.amount)}</dd></div>
     }
   </dl>
 }
