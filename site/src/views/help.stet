@@ -82,12 +82,12 @@ pub view Help() {
 }
 
 table meaning(outcome: Outcome) -> Str {
-  :hit => "Word of mouth brought it a crowd of readers."
-  :echo => "Its orders far outran its readers, or many copies came back."
+  :hit          => "Word of mouth brought it a crowd of readers."
+  :echo         => "Its orders far outran its readers, or many copies came back."
   :out_of_print => "Most of its readers found none to buy."
-  :steady => "It's over a year old, and at least half its readers found a copy."
-  :young => "It's had two months or fewer in the shops, or is a hit that's still catching on."
-  :settling => "It's past its launch, and isn't catching on."
+  :steady       => "It's over a year old, and at least half its readers found a copy."
+  :young        => "It's had two months or fewer in the shops, or is a hit that's still catching on."
+  :settling     => "It's past its launch, and isn't catching on."
 }
 
 view Topic(title: Str, children: view()) {
