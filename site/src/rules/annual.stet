@@ -180,6 +180,10 @@ fn cash_flow(house: House, from: Month, until: Month) -> List<Line> {
 }
 
 pub fn accounts(house: House, year: Int) -> List<Line> {
+  // The last line is the sum of those above it.
+  claim result.last() is some(last)
+    and last.amount == result[..result.size - 1].sum(it => it.amount)
+
   opening = founding_cash + cash_flow(house, 0, (year - 1) * 12).sum(line => line.amount)
   flow = cash_flow(house, (year - 1) * 12, year * 12)
   closing = opening + flow.sum(line => line.amount)
