@@ -107,7 +107,9 @@ which every rule below shares:
 - your cash is the founding money, plus each month's takings and £1 for each remaindered copy, less
   each month's refunds and your expenses.
 
-Adding those figures up for the bookkeeper's letter and the year's accounts is only tested.
+Adding those figures up for the bookkeeper's letter and the year's accounts is only tested. It's proved
+that the accounts' closing cash is the sum of their other lines. That it's your true cash, and that the
+accounts and the valuation add up as they're shown, is only tested.
 
 **A copy that was sold firm or remaindered never comes back, and is never refunded.** It's proved that:
 
@@ -170,8 +172,16 @@ only in their hidden figures, and each pair has to look exactly alike. In one ot
 searched for the hidden figures over 200. Another test checks that nothing shown of one manuscript is
 a clue to the readers of another.
 
-The critic, your reader, a bookseller's remark and the annual chart's verdicts are meant as hints, and
-are only tested. One test is that a hit that's still catching on is never called an echo.
+The critic, your reader and a bookseller's remark are meant as hints, and are only tested.
+
+**The annual chart's stamps fit a book's sales and its age.** It's proved that:
+
+- no book is "A steady seller" in a year when more than half of its readers found none to buy, and it's
+  only in such a year that a book is "Out of print";
+- "Early days" goes only to a book with two months or fewer in the shops, or to a hit whose word of mouth
+  has yet to peak. Such a book is never "An echo", "A steady seller" or "Settling down".
+
+Which stamp a book gets within those limits is only tested.
 
 These are proved too:
 
@@ -193,8 +203,9 @@ Putting those together into the score is only tested. So is how many steady read
 that copies in the warehouse count for nothing.
 
 Everything else is only tested too: the readership and what prices and publicity do to it, how long a
-campaign runs, the manuscripts, the post, saving, the End button, and that Undo takes back your last
-decision. One test follows every copy of a book, and another follows the money of a house with several.
+campaign runs, the manuscripts, the post, saving, the End button, where messages appear, and that Undo
+takes back your last decision. One test follows every copy of a book, and another follows the money of a
+house with several.
 Simple strategies play whole games, to check that believing the orders is usually ruinous, that
 wariness survives, and that knowing the readers does best.
 
