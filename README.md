@@ -73,8 +73,8 @@ only been tried in Chromium.
   price of the day. Every new game has the new rule, and its number deals the same books as before.
 - **A double click on End plays one month.** A click or a tap is ignored if it comes less than half a
   second after one that played a month. Each press of a key plays a month, however quick.
-- **No message lies over End or Undo,** at any width from 320 pixels. A refusal shows for five seconds,
-  or until the next one replaces it.
+- **A refusal never lies over End or Undo,** at any width from 320 pixels, and nor does the notice that a
+  save has failed. It shows for five seconds, or until the next refusal replaces it.
 - **The page says when a save can't be read,** until you make a move or start another game. The old text
   stays in the browser, and is under `sale-or-return.unread` from then on.
 
