@@ -87,3 +87,19 @@ test "the help says what the figure is, and why it may err high" {
   )
   expect tab.has_text(css("dialog"), "It may err high, because this year's sales come off it only")
 }
+
+test "the total is over all three books, however small a book's figure" {
+  may: List<Move> = [:sign(:unknown), :print(1, :small), :print(0, :medium)]
+  september: List<Move> = [:sign(:unknown), :print(2, :tiny)]
+  tab = open_game(echo_seed, moves: may + months(4) + september + months(4))
+  for (title, sum) in [
+    ("The Salt Orchard", "£3,921.24"),
+    ("After Dark", "£522.72"),
+    ("No, Badger", "£7.20"),
+  ] {
+    tab.click(css("#stock-list .link", text: title))
+    expect line(tab) == up_to(sum)
+  }
+
+  expect total(tab) == "In all, shops could still ask back up to £4,451.16."
+}

@@ -1,6 +1,7 @@
 import test_tabs { css }
-import ./playing { echo_seed, end_months, open_game, open_overprinted_echo }
+import ./playing { echo_seed, end_months, hit_seed, open_game, open_overprinted_echo }
 import ./rules/house { Move }
+import ./rules/prices { months }
 
 with test_tabs
 
@@ -75,4 +76,28 @@ test "the desk's decisions are for the open book, and leave the other alone" {
 
   tab.click(css("[role=tab]:first-child"))
   expect tab.texts(css("#desk [aria-pressed=true] b")) == ["£12"] and tab.is_visible("0 pulped")
+}
+
+test "a campaign for a book that isn't out waits for it, and then runs its three months" {
+  tab = open_game(echo_seed, moves: [:sign(:unknown), :print(1, :small)])
+  tab.click(css("[role=tab]:last-child"))
+  tab.click(css("#promote-reviews"))
+  expect tab.texts(css("#campaign")) == ["It starts when the book goes on sale."]
+  for month in ["July", "September"] {
+    end_months(tab, 2)
+    expect tab.texts(css("#today, #campaign"))
+      == ["{month}, year 1", "It runs to the end of September."]
+  }
+
+  end_months(tab, 1)
+  expect tab.texts(css("#campaign")) == ["Brings that many more readers for 3 months."]
+}
+
+test "the dealer stops buying in the last July" {
+  moves = [Move.print(0, :large)] + months(6) + [Move.print(0, :large)] + months(43)
+  tab = open_game(hit_seed, moves)
+  expect tab.texts(css("#today")) == ["June, year 5"]
+  expect tab.has_text(css("#dealer"), "A dealer pays £1 a copy")
+  end_months(tab, 1)
+  expect tab.texts(css("#dealer")) == ["The dealer has stopped buying."]
 }

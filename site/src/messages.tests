@@ -71,3 +71,17 @@ test "in any window, every message can be read and leaves End and Undo clear, ho
   expect_all_in_sight(tab, width, height)
   refuse_three_moves(tab, width, height)
 }
+
+test "a refusal's × takes it away, and then the keys still work" {
+  too_dear = "That's more than the bank will lend you."
+  tab = open_game(echo_seed)
+  tab.tap(css("#print-huge"))
+  expect tab.is_visible(too_dear)
+  tab.tap(css(".toast-dismiss"))
+  wait(1s)
+  expect not tab.is_visible(too_dear) and tab.texts(css("#cash")) == ["£10,223"]
+
+  tab.press("a")
+  expect tab.is_visible("The annual chart")
+  expect tab.is_visible("The first chart comes out when December ends. Until then, nobody knows.")
+}

@@ -1,5 +1,7 @@
 import test_tabs { css, role }
-import ./playing { echo_seed, end_months, open_game }
+import ./playing { echo_seed, end_months, hit_seed, open_game }
+import ./rules/house { Move }
+import ./rules/prices { months }
 
 with test_tabs
 
@@ -45,4 +47,12 @@ test "more manuscripts come when the tray says" {
   end_months(tab, 1)
   tab.click("Read manuscripts")
   expect tab.count(css("dialog article")) == 3
+}
+
+test "after the last August, the shelf neither offers manuscripts nor promises more" {
+  moves = [Move.print(0, :large)] + months(6) + [Move.print(0, :large)] + months(45)
+  tab = open_game(hit_seed, moves)
+  expect tab.texts(css("#today, .shelf .tray")) == ["August, year 5", "Read manuscripts"]
+  end_months(tab, 1)
+  expect tab.texts(css("#today, .shelf .tray")) == ["September, year 5"]
 }

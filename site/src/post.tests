@@ -160,3 +160,43 @@ test "the post notices when a move takes a letter away or brings it back" {
   tab.click("Undo")
   expect offers_more(tab)
 }
+
+fn letters_from(tab: BrowserTab, sender: Str) -> List<Text> {
+  tab.texts(css(".post li")).filter_map(letter => copy letter.strip_prefix("{sender}: "))
+}
+
+test "the critic reviews the first novel in May, kindly or not" {
+  (seed, remark) = each(
+    (1, "is being passed from hand to hand, and no wonder."),
+    (3, "is much discussed, chiefly by its publisher."),
+  )
+  expect letters_from(open_game(seed), "The Sunday critic") == ["“The Salt Orchard” {remark}"]
+}
+
+test "the critic reviews a later book in its third month on sale" {
+  may: List<Move> = [:sign(:unknown), :print(1, :small), :promote(1, :reviews)]
+  expect letters_from(open_game(echo_seed, moves: may + months(4)), "The Sunday critic")
+    == ["“After Dark” passes the time, though so does the time."]
+}
+
+test "your partner has advice in the first months and in October, and none in November" {
+  (months_played, opening) = each<(Int, Str?)>(
+    (1, "One book won't pay the rent for five years."),
+    (2, "Watch what follows a big delivery."),
+    (5, "December brings half as many readers again,"),
+    (6, none),
+  )
+
+  advice = letters_from(open_overprinted_echo(months_played), "Your partner")
+  match opening {
+    some(words) => expect advice.size == 1 and advice[0].starts_with(words)
+    none => expect advice == []
+  }
+}
+
+test "once the bank has closed you, the post has one last letter" {
+  tab = open_game(echo_seed, moves: [:print(0, :large), :promote(0, :posters)])
+  end_months(tab, 2)
+  expect tab.texts(css(".post li"))
+    == ["Your partner: The office is shut. Every chart now shows its readers."]
+}

@@ -1,5 +1,5 @@
 import test_tabs { BrowserTab, css }
-import ./playing { echo_seed, open_game, open_overprinted_echo }
+import ./playing { echo_seed, end_months, open_game, open_overprinted_echo }
 
 with test_tabs
 
@@ -29,4 +29,25 @@ test "a printing goes from the printer to the shops, and comes back in crates" {
   returning = open_overprinted_echo(7)
   expect returning.texts(css(".van text")) == ["2,395 unsold"]
   expect add_up(returning, ".crate text") == 2395
+}
+
+test "the street follows a new book from its signing to its first orders" {
+  tab = open_game(echo_seed, moves: [:sign(:unknown)])
+  tab.click(css("[role=tab]:last-child"))
+  expect tab.has_text(css("#book-title"), "After Dark")
+  expect tab.texts(css("#summary")) == ["It's signed. Now choose a first printing."]
+  expect tab.texts(css("#order-book"))
+    == ["The shops will start ordering when the first copies come from the printer."]
+  tab.click("Stacks")
+  expect tab.is_visible("You haven't sent it any yet.")
+  tab.click("Close")
+
+  tab.click(css("#print-small"))
+  expect tab.texts(css("#summary")) == ["The first printing is on the press."]
+  end_months(tab, 2)
+  expect tab.texts(css("#summary")) == ["Shops ordered 510 copies in June. You sent every one."]
+}
+
+test "the street says when no shop ordered" {
+  expect open_overprinted_echo(5).texts(css("#summary")) == ["No shop ordered it in September."]
 }
