@@ -1,7 +1,8 @@
 import test_tabs { css, open_blank_tab, open_tab }
-import ./playing { echo_seed, end_months, hit_seed, open_game }
+import ./playing { end_months, open_game }
+import ./rules/helpers/games { echo_seed, hit_seed, months }
+import ./rules/helpers/players { Player }
 import ./rules/house { House, Move }
-import ./rules/players { Player }
 
 with test_tabs
 
@@ -100,7 +101,7 @@ test "the keys do what the help says, but not while held or under a dialog" {
 
 test "every tip is on something that the keyboard can reach" {
   moves: List<Move> = [:sign(:unknown), :print(1, :small), :promote(0, :reviews)]
-  tab = open_game(echo_seed, moves: moves + List.filled(8, Move.end_month))
+  tab = open_game(echo_seed, moves: moves + months(8))
   for sheet in ["Annual chart", "Stacks", "Read manuscripts", "How to play"] {
     tab.click(sheet)
     expect tab.count(css("[data-tip]")) > 20

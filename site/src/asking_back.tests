@@ -1,9 +1,8 @@
 // What the shops could still ask back, as the page shows it.
 import test_tabs { BrowserTab, css }
-import ./playing { echo_seed, end_months, hit_seed, open_game, open_overprinted_echo, open_save }
-import ./rules/firm_sale { late_firm_sale }
+import ./playing { end_months, open_game, open_overprinted_echo, open_save }
+import ./rules/helpers/games { echo_seed, hit_seed, late_firm_sale, months, old_save, overprinted }
 import ./rules/house { Move }
-import ./rules/prices { months, old_save }
 
 with test_tabs
 
@@ -18,7 +17,7 @@ fn total(tab: BrowserTab) -> Text { tab.texts(css("#stock-list #asking-back-in-a
 fn open_last_book(tab: BrowserTab) { tab.click(css("[role=tab]:last-child")) }
 
 test "a saved game shows the figure, and January's moves leave it as it is" {
-  tab = open_save(old_save(echo_seed, [Move.print(0, :large)] + months(8), shuffle: none))
+  tab = open_save(old_save(echo_seed, overprinted(8), shuffle: none))
   expect line(tab) == up_to("£4,397.64")
   for step in [css("#remainder-half"), css("button", text: "Pulp all"), css("#price-premium")] {
     tab.click(step)

@@ -1,7 +1,7 @@
 import test_tabs { css }
-import ./playing { echo_seed, end_months, hit_seed, open_game, open_overprinted_echo }
+import ./playing { end_months, open_game, open_overprinted_echo }
+import ./rules/helpers/games { echo_seed, hit_seed, months, printed_twice }
 import ./rules/house { Move }
-import ./rules/prices { months }
 
 with test_tabs
 
@@ -64,7 +64,7 @@ test "pulping moves copies out of the warehouse, and cuts the storage bill" {
 
 test "the desk's decisions are for the open book, and leave the other alone" {
   opening = [Move.sign(:unknown), Move.print(1, :small)]
-  tab = open_game(echo_seed, moves: opening + List.filled(2, Move.end_month))
+  tab = open_game(echo_seed, moves: opening + months(2))
   tab.click(css("[role=tab]:last-child"))
   for choice in ["#print-tiny", "#promote-reviews", "#price-premium"] { tab.click(css(choice)) }
 
@@ -94,7 +94,7 @@ test "a campaign for a book that isn't out waits for it, and then runs its three
 }
 
 test "the dealer stops buying in the last July" {
-  moves = [Move.print(0, :large)] + months(6) + [Move.print(0, :large)] + months(43)
+  moves = printed_twice(53)
   tab = open_game(hit_seed, moves)
   expect tab.texts(css("#today")) == ["June, year 5"]
   expect tab.has_text(css("#dealer"), "A dealer pays £1 a copy")

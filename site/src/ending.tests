@@ -1,9 +1,8 @@
 import test_tabs { css }
-import ./playing { echo_seed, end_months, hit_seed, open_game, read_pence }
-import ./rules/house { Move }
-import ./rules/players { Player }
-import ./rules/prices { months }
-import ./rules/secrets { copies_sold }
+import ./playing { end_months, open_game, read_pence }
+import ./rules/helpers/games { echo_seed, hit_seed, printed_twice }
+import ./rules/helpers/players { Player }
+import ./rules/helpers/secrets { copies_sold }
 import ./rules/valuation { Valuation }
 
 with test_tabs
@@ -53,7 +52,7 @@ test "the valuation is in pounds and pence, even for a house that's in debt" {
     (11, ["−£1,414.77", "−£930.48", "£1,620.00", "−£725.25"]),
   )
 
-  moves = [Move.print(0, :large)] + months(6) + [Move.print(0, :large)] + months(50)
+  moves = printed_twice(60)
   tab = open_game(seed, moves)
   tab.click("See how it ended")
   expect tab.texts(css("#worth dd")) == lines

@@ -1,11 +1,12 @@
 // Firm sale and remainders, as the page offers and shows them.
 import test_tabs { BrowserTab, css }
-import ./playing { echo_seed, end_months, hit_seed, open_game, open_overprinted_echo, open_save }
-import ./rules/diary { Diary }
-import ./rules/firm_sale { late_firm_sale }
+import ./playing { end_months, open_game, open_overprinted_echo, open_save }
+import ./rules/helpers/games {
+  echo_seed, hit_seed, late_firm_sale, months, old_save, overdrawn, overprinted, play,
+  printed_twice,
+}
+import ./rules/helpers/secrets { copies_sold }
 import ./rules/house { Move }
-import ./rules/prices { months, old_save }
-import ./rules/secrets { copies_sold }
 
 with test_tabs
 
@@ -81,7 +82,7 @@ test "in the last year a firm sale ends with June, and then both kinds of sale a
 }
 
 test "the desk says when a book will come out too late to be sold firm" {
-  tab = open_game(hit_seed, moves: late_firm_sale(48)[..46] + months(4) + [Move.sign(:unknown)])
+  tab = open_game(hit_seed, moves: printed_twice(52) + [Move.sign(:unknown)])
   open_last_book(tab)
   expect firm_note(tab).starts_with("Until the end of June,")
   tab.click(css("#print-medium"))
@@ -139,10 +140,7 @@ test "a remainder is of the open book, with half rounded down, and of no copies 
 }
 
 test "the bank notices when a remainder brings the house back within its overdraft" {
-  tab = open_game(
-    echo_seed,
-    moves: [Move.print(0, :large)] + months(4) + [Move.print(0, :medium)] + months(6),
-  )
+  tab = open_game(echo_seed, moves: overdrawn())
   expect tab.has_text(css(".post"), "beyond your overdraft. If you still are when March ends")
   tab.click(css("#remainder-half"))
   expect tab.texts(css(".urgent")) == [
@@ -219,8 +217,8 @@ test "the ending takes off only sale-or-return copies, and counts no remainder a
   expect tab.texts(css("#worth .total")) == ["The house is worth", "£8,072.65"]
   tab.close()
 
-  moves = [Move.print(0, :large)] + months(4) + [Move.remainder(0, 993)] + months(56)
-  book = Diary(echo_seed, moves: moves).replay().books[0]
+  moves = overprinted(4) + [Move.remainder(0, 993)] + months(56)
+  book = play(echo_seed, moves).books[0]
   ended = open_game(echo_seed, moves)
   ended.click("See how it ended")
   expect book.stock.remaindered == 993
@@ -228,7 +226,7 @@ test "the ending takes off only sale-or-return copies, and counts no remainder a
 }
 
 test "when two tabs remainder everything at once, the dealer pays once" {
-  until_january = [Move.print(0, :large)] + months(8)
+  until_january = overprinted(8)
   tab = open_game(echo_seed, moves: until_january + List.filled(2, Move.remainder(0, 3382)))
   expect tab.texts(css("#cash")) == ["£6,338"] and tab.is_visible("3,382 remaindered")
 }

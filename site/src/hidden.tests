@@ -1,23 +1,16 @@
 // No claim says what a view draws, so this looks through the page for the figures that are secret.
 import test_tabs { BrowserTab, css }
-import ./playing { echo_seed, hit_seed, open_game }
+import ./playing { open_game }
 import ./rules/book { Book }
-import ./rules/diary { Diary }
+import ./rules/helpers/games { echo_seed, hit_seed, months, play }
+import ./rules/helpers/players { Player }
+import ./rules/helpers/secrets { copies_on_shelves, copies_sold, secrets_of_year_2 }
 import ./rules/house { House, Move }
-import ./rules/players { Player }
-import ./rules/secrets { copies_on_shelves, copies_sold, secrets_of_year_2 }
 import ./rules/shops { Shop }
 import ./rules/valuation { Valuation }
 import ./views/format { date }
 
 with test_tabs
-
-// The wary player's moves, as far as the start of `month`.
-fn moves_until(month: Int) -> List<Move> {
-  var house = House(hit_seed), moves = List<Move>()
-  while house.month < month { moves.append(Player.wary.take_turn(edit house)) }
-  moves
-}
 
 // Sums of money are left out.
 fn numbers_in(text: Str) -> List<Int> {
@@ -68,8 +61,8 @@ fn numbers_on_show(tab: BrowserTab, house: House) -> List<Int> {
 
 test "this year's readers and sales are nowhere on the page until January" {
   set_time_limit(120s)
-  moves = moves_until(each(20, 24))
-  house = Diary(hit_seed, moves: moves).replay()
+  moves = Player.wary.moves(hit_seed, until_month: each(20, 24))
+  house = play(hit_seed, moves)
   shown = numbers_on_show(open_game(hit_seed, moves), house)
   leaked = secrets_of_year_2(house).filter(secret => shown.has(secret))
   expect house.books.size >= 3 and secrets_of_year_2(house).size > 30
@@ -98,9 +91,8 @@ test "the opening page says neither what the shops hold nor what they paid for i
 }
 
 test "the tip of a shop that ordered none says just that" {
-  moves = [Move.print(0, :medium)] + List.filled(4, Move.end_month)
-  (july, august) =
-    (Diary(echo_seed, moves: moves[..4]).replay(), Diary(echo_seed, moves: moves).replay())
+  moves = [Move.print(0, :medium)] + months(4)
+  (july, august) = (play(echo_seed, moves[..4]), play(echo_seed, moves))
   expect copies_sold(august.books[0]) - copies_sold(july.books[0]) == 299
 
   tab = open_game(echo_seed, moves)

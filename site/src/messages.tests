@@ -1,6 +1,7 @@
 // The messages that float over the page, and the two buttons that they have to keep clear of.
 import test_tabs { BrowserTab, css, wait }
-import ./playing { echo_seed, open_game }
+import ./playing { open_game }
+import ./rules/helpers/games { echo_seed }
 
 with test_tabs
 

@@ -1,7 +1,6 @@
 import test_tabs { css, role }
-import ./playing { echo_seed, end_months, hit_seed, open_game }
-import ./rules/house { Move }
-import ./rules/prices { months }
+import ./playing { end_months, open_game }
+import ./rules/helpers/games { echo_seed, hit_seed, printed_twice }
 
 with test_tabs
 
@@ -50,7 +49,7 @@ test "more manuscripts come when the tray says" {
 }
 
 test "after the last August, the shelf neither offers manuscripts nor promises more" {
-  moves = [Move.print(0, :large)] + months(6) + [Move.print(0, :large)] + months(45)
+  moves = printed_twice(55)
   tab = open_game(hit_seed, moves)
   expect tab.texts(css("#today, .shelf .tray")) == ["August, year 5", "Read manuscripts"]
   end_months(tab, 1)

@@ -2,11 +2,8 @@
 import json
 import test_tabs { BrowserTab, css, open_blank_tab, wait }
 import ./rules/diary { Diary, Seed }
+import ./rules/helpers/games { echo_seed, overprinted }
 import ./rules/house { Move }
-
-// The first novel fades away in one of these games, and catches on in the other.
-pub const echo_seed: Seed = 1
-pub const hit_seed: Seed = 2
 
 pub fn open_save(text: Str) -> BrowserTab {
   tab = open_blank_tab()
@@ -27,10 +24,8 @@ pub fn end_months(tab: BrowserTab, count: Int) {
   }
 }
 
-// The classic mistake: 5,000 copies of a novel that's already fading. They reach the shops in
-// August, and 2,395 are sent back in November.
 pub fn open_overprinted_echo(months_played: Int) -> BrowserTab {
-  open_game(echo_seed, [Move.print(0, :large)] + List.filled(months_played, Move.end_month))
+  open_game(echo_seed, overprinted(months_played))
 }
 
 // Reads a sum as it's shown, whether or not that's with its pence.

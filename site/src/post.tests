@@ -1,8 +1,7 @@
 import test_tabs { BrowserTab, becomes_true, css }
-import ./playing { echo_seed, end_months, hit_seed, open_game, open_overprinted_echo }
-import ./rules/firm_sale { late_firm_sale }
+import ./playing { end_months, open_game, open_overprinted_echo }
+import ./rules/helpers/games { echo_seed, hit_seed, late_firm_sale, months }
 import ./rules/house { House, Move }
-import ./rules/prices { months }
 
 with test_tabs
 
@@ -75,7 +74,7 @@ test "an author asks after a book until it goes to the printer" {
 
 test "the post has news of every book, and the bookkeeper adds them up" {
   opening = [Move.print(0, :small), Move.sign(:unknown), Move.print(1, :small)]
-  tab = open_game(echo_seed, moves: opening + List.filled(2, Move.end_month))
+  tab = open_game(echo_seed, moves: opening + months(2))
 
   // The books took £6,669 and £3,437. The bills are £800, carriage on 1,510 and storage of 490.
   expect tab.texts(css(".post li"))[1..] == [
@@ -149,10 +148,7 @@ test "the post says when it has more letters than it shows, and goes on to them"
 }
 
 test "the post notices when a move takes a letter away or brings it back" {
-  tab = open_game(
-    echo_seed,
-    moves: [Move.print(0, :large), Move.sign(:unknown)] + List.filled(4, Move.end_month),
-  )
+  tab = open_game(echo_seed, moves: [Move.print(0, :large), Move.sign(:unknown)] + months(4))
   tab.resize(1366, 900)
   expect offers_more(tab)
   tab.click(css("#print-tiny"))

@@ -1,6 +1,6 @@
 import test_tabs { BrowserTab, css }
-import ./playing { echo_seed, end_months, open_game, open_save }
-import ./rules/prices { dear_july, old_save }
+import ./playing { end_months, open_game, open_save }
+import ./rules/helpers/games { dear_july, echo_seed, old_save }
 
 with test_tabs
 

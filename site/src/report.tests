@@ -1,7 +1,7 @@
 import test_tabs { css }
-import ./playing { echo_seed, end_months, hit_seed, open_game, open_overprinted_echo }
+import ./playing { end_months, open_game, open_overprinted_echo }
+import ./rules/helpers/games { echo_seed, hit_seed, months }
 import ./rules/house { Move }
-import ./rules/prices { months }
 
 with test_tabs
 
@@ -66,7 +66,7 @@ test "the help says what each stamp means" {
 
 test "any book and any past year can be looked up" {
   opening = [Move.print(0, :small), Move.sign(:unknown), Move.print(1, :small)]
-  tab = open_game(echo_seed, moves: opening + List.filled(20, Move.end_month))
+  tab = open_game(echo_seed, moves: opening + months(20))
   tab.click("Annual chart")
   expect tab.texts(css("dialog .when")) == ["December, year 2"]
   tab.click("Year 1")
@@ -78,7 +78,7 @@ test "any book and any past year can be looked up" {
 
 test "each year has its own ranking and accounts, with each cost on its own line" {
   opening = [Move.sign(:unknown), Move.print(1, :small), Move.promote(1, :reviews)]
-  tab = open_game(echo_seed, moves: opening + List.filled(20, Move.end_month))
+  tab = open_game(echo_seed, moves: opening + months(20))
   tab.click("Annual chart")
   second = tab.texts(css(".accounts dd"))
   ranked = tab.texts(css("#ranking td"))

@@ -1,6 +1,6 @@
 import test_tabs { css }
-import ./playing { end_months, hit_seed, open_game, open_overprinted_echo, read_pounds }
-import ./rules/house { Move }
+import ./playing { end_months, open_game, open_overprinted_echo, read_pounds }
+import ./rules/helpers/games { hit_seed, overprinted }
 
 with test_tabs
 
@@ -18,7 +18,7 @@ test "the list has each book's figures, and opens the one that's picked" {
 }
 
 test "a year-old book joins the backlist, and half of what it takes from then on can be borrowed" {
-  tab = open_game(hit_seed, moves: [Move.print(0, :large)] + List.filled(9, Move.end_month))
+  tab = open_game(hit_seed, moves: overprinted(9))
   tab.click("Read manuscripts")
   tab.click(css("#offer-unknown button"))
   expect tab.count(css("#stock-list .badge")) == 0

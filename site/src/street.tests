@@ -1,5 +1,6 @@
 import test_tabs { BrowserTab, css }
-import ./playing { echo_seed, end_months, open_game, open_overprinted_echo }
+import ./playing { end_months, open_game, open_overprinted_echo }
+import ./rules/helpers/games { echo_seed }
 
 with test_tabs
 

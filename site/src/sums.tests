@@ -2,7 +2,7 @@
 import test_tabs { BrowserTab, css }
 import ./playing { open_game, read_pence }
 import ./rules/annual
-import ./rules/players { Player }
+import ./rules/helpers/players { Player }
 
 with test_tabs
 

@@ -1,5 +1,6 @@
 import test_tabs { BrowserTab, css, wait }
-import ./playing { echo_seed, open_game, open_overprinted_echo }
+import ./playing { open_game, open_overprinted_echo }
+import ./rules/helpers/games { echo_seed }
 
 with test_tabs
 

@@ -5,25 +5,25 @@
 // back.
 import json
 import test_tabs { BrowserTab, css }
-import ./playing { echo_seed, open_save }
+import ./playing { open_save }
 import ./rules/choices { CoverPrice }
 import ./rules/diary { Diary }
+import ./rules/helpers/games { echo_seed, months, old_save, overprinted, play_save }
+import ./rules/helpers/secrets { copies_sold, readers }
 import ./rules/house { Move }
-import ./rules/prices { months, old_save }
-import ./rules/secrets { copies_sold, readers }
 
 with test_tabs
 
 // By the old rule, the price changes what overstocked shops sell, and they still order none.
 fn overstocked(price: CoverPrice) -> Text {
-  opening = [Move.print(0, :large)] + months(4) + [Move.sign(:unknown), Move.reprice(0, price)]
+  opening = overprinted(4) + [Move.sign(:unknown), Move.reprice(0, price)]
   old_save(echo_seed, opening + months(2) + [Move.reprice(0, :standard)])
 }
 
 // The same, with firm copies on those shelves, a firm sale running and a dealer taking readers. In
 // game 17, the shops order the same at either price.
 fn sold_for_good(price: CoverPrice) -> Text {
-  opening = [Move.print(0, :large)] + months(3) + [Move.sell_firm(0), Move.end_month]
+  opening = overprinted(3) + [Move.sell_firm(0), Move.end_month]
   choices = [Move.sign(:unknown), Move.remainder(0, 500), Move.reprice(0, price)]
   old_save(17, opening + choices + [Move.end_month, Move.reprice(0, :standard)])
 }
@@ -79,7 +79,7 @@ fn differences(first: [Text], second: [Text]) -> List<(Text?, Text?)> {
 test "a game looks the same whatever its shops have sold this year, until one is visited" {
   set_time_limit(120s)
   saves = [overstocked(:standard), overstocked(:premium)]
-  books = saves.map(save => json.decode<Diary>(save).replay().books[0])
+  books = saves.map(save => play_save(save).books[0])
   expect copies_sold(books[0]) > copies_sold(books[1]) + 100
 
   var before = List<List<Text>>(), after = List<List<Text>>()
@@ -99,7 +99,7 @@ test "a game looks the same whatever its shops have sold this year, until one is
 test "a game looks the same however many readers it has turned away this year" {
   set_time_limit(120s)
   saves = [sold_out(:bargain), sold_out(:premium)]
-  books = saves.map(save => json.decode<Diary>(save).replay().books[0])
+  books = saves.map(save => play_save(save).books[0])
   expect readers(books[0]) > readers(books[1]) + 100
 
   seen = saves.map(save => look_round(open_save(save)))
@@ -109,7 +109,7 @@ test "a game looks the same however many readers it has turned away this year" {
 test "a game looks the same however many firm copies are left, and whoever the dealer took" {
   set_time_limit(120s)
   saves = [sold_for_good(:standard), sold_for_good(:premium)]
-  books = saves.map(save => json.decode<Diary>(save).replay().books[0])
+  books = saves.map(save => play_save(save).books[0])
   expect copies_sold(books[0]) > copies_sold(books[1]) + 50
   expect books.all(book => book.terms(9) is :firm and book.stock.remaindered == 500)
 

@@ -1,5 +1,6 @@
 import test_tabs { BrowserTab, css, open_tab }
-import ./playing { echo_seed, open_game, open_save }
+import ./playing { open_game, open_save }
+import ./rules/helpers/games { echo_seed }
 
 with test_tabs
 

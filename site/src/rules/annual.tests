@@ -1,6 +1,7 @@
-import ./diary { Diary, Seed }
+import ./diary { Seed }
+import ./helpers/games { play }
+import ./helpers/players { Player }
 import ./house { Move }
-import ./players { Player }
 
 // Makes each move at the start of its month, and plays to the end of year 2.
 fn two_years(seed: Seed, plan: [(Int, Move)]) -> House {
@@ -9,7 +10,7 @@ fn two_years(seed: Seed, plan: [(Int, Move)]) -> House {
     moves.extend(plan.filter(step => step.0 == month).map(step => step.1) + [Move.end_month])
   }
 
-  Diary(seed, moves: moves).replay()
+  play(seed, moves)
 }
 
 fn outcomes_of_first_novel(house: House) -> List<Outcome> {

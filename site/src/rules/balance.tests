@@ -1,8 +1,8 @@
 // Whole games, to check that the game rewards what it says it does.
 import ./annual
 import ./costs
+import ./helpers/players { Player }
 import ./house { House }
-import ./players { Player }
 
 fn play_games(player: Player) -> List<House> { List.filled_by(8, seed => player.play_game(seed)) }
 

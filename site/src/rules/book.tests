@@ -164,7 +164,8 @@ test "readers, sales and refunds match a model that follows each copy" (
   expect book.net_takings() == book.lifetime().takings - book.lifetime().refunds
 }
 
-// What a shop found to be spare last month, whether or not it could send that back.
+// What a shop found to be spare last month, whether or not it could send that back. It's here
+// and not in helpers/, because only this module can read a book's buyers.
 pub fn surplus_at(book: Book, shop: ShopId) -> Int {
   book.buyers[shop].surplus(book.stock.accounts[shop].on_shelf + book.latest[shop].sent_back)
 }

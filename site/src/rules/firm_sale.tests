@@ -1,13 +1,11 @@
 // Whole games in which a book is sold firm.
-import json
 import ./book { Book, surplus_at }
-import ./diary { Diary }
+import ./helpers/games {
+  echo_seed, hit_seed, late_firm_sale, months, old_save, play, play_save, printed_twice,
+}
 import ./house { House, Move, Refusal }
 import ./knowledge
-import ./prices { months, old_save }
 import ./shops { Shop }
-
-fn play(moves: [Move]) -> House { Diary(1, moves: moves).replay() }
 
 fn firm_months(book: Book) -> List<Int> {
   book.history.filter(record => record.terms is :firm).map(record => Int(record.month))
@@ -20,13 +18,13 @@ fn orders_from_may_to_july(house: House) -> List<Int> {
 test "for six months, shops order what they need at five more points off, and keep it all" {
   moves = [Move.sell_firm(0), Move.print(0, :medium)] + months(8)
   house = if each(false, true) {
-    json.decode<Diary>(old_save(1, moves, shuffle: none)).replay()
+    play_save(old_save(echo_seed, moves, shuffle: none))
   } else {
-    play(moves)
+    play(echo_seed, moves)
   }
 
   expect orders_from_may_to_july(house) == [1731, 1560, 1404]
-  expect orders_from_may_to_july(play(moves[1..])) == [3879, 4845, 4445]
+  expect orders_from_may_to_july(play(echo_seed, moves[1..])) == [3879, 4845, 4445]
 
   book = house.books[0]
   july = book.stock.accounts[Shop.stacks.id()].parcels.first_where(it => it.sent_in == 6)
@@ -38,7 +36,7 @@ test "for six months, shops order what they need at five more points off, and ke
 
 test "a shop with a mixed shelf sends back only the sale-or-return copies that are old enough" {
   opening = [Move.sell_firm(0), Move.print(0, :large)] + months(5)
-  var house = play(opening + [Move.promote(0, :posters)] + months(5))
+  var house = play(echo_seed, opening + [Move.promote(0, :posters)] + months(5))
   stacks = Shop.stacks.id()
   unsold =
     house.books[0].stock.accounts[stacks].parcels.filter(it => it.on_shelf + it.returning > 0)
@@ -52,7 +50,7 @@ test "a shop with a mixed shelf sends back only the sale-or-return copies that a
 }
 
 test "a firm sale waits for a book's first orders, and can't be chosen again until it's over" {
-  var house = play([:sign(:unknown), :sell_firm(1), :print(1, :medium)])
+  var house = play(echo_seed, [:sign(:unknown), :sell_firm(1), :print(1, :medium)])
   expect house.books[1].title() == "After Dark"
   while house.month < 12 {
     expect house.refusal(:sell_firm(1)) == :already_firm
@@ -67,7 +65,8 @@ test "a firm sale waits for a book's first orders, and can't be chosen again unt
 }
 
 test "shortages in a firm sale alarm the shops, which shows when it's over" {
-  var house = play([Move.sign(:unknown), Move.sell_firm(1), Move.print(1, :tiny)] + months(6))
+  var house =
+    play(echo_seed, [Move.sign(:unknown), Move.sell_firm(1), Move.print(1, :tiny)] + months(6))
   var renewed = copy house
   renewed.play(:sell_firm(1))
   renewed.play(:end_month)
@@ -77,15 +76,8 @@ test "shortages in a firm sale alarm the shops, which shows when it's over" {
 
 expect House(1).refusal(:sell_firm(each(-1, 1))) == :no_such_book
 
-// In game 2, a new book is sold firm in January of year 5, and the moves go on until `month`
-// begins.
-pub fn late_firm_sale(month: Int) -> List<Move> {
-  novel = [Move.print(0, :large)] + months(6) + [Move.print(0, :large)] + months(38)
-  novel + [Move.sign(:unknown), Move.sell_firm(1), Move.print(1, :medium)] + months(month - 48)
-}
-
 test "a firm sale ends with the last June, and its copies aren't taken off the valuation" {
-  house = Diary(2, moves: late_firm_sale(60)).replay()
+  house = play(hit_seed, late_firm_sale(60))
   book = house.books[1]
   expect book.title() == "Lemon Summer" and firm_months(book) == [50, 51, 52, 53]
   july = book.history[4]
@@ -100,7 +92,7 @@ test "a firm sale ends with the last June, and its copies aren't taken off the v
 
 test "both kinds of sale are allowed in the last June, and refused from July" {
   month = each(53, 54, 59)
-  house = Diary(2, moves: late_firm_sale(month)).replay()
+  house = play(hit_seed, late_firm_sale(month))
   for move in [Move.sell_firm(0), Move.remainder(1, 1)] {
     expect house.refusal(move) == if month == 53 { none } else { some(Refusal.selling_up) }
   }
@@ -109,8 +101,8 @@ test "both kinds of sale are allowed in the last June, and refused from July" {
 }
 
 test "a firm sale that's still waiting when the last June ends covers no orders" {
-  until_may = late_firm_sale(48)[..46] + months(4)
+  until_may = printed_twice(52)
   moves = until_may + [Move.sign(:unknown), Move.sell_firm(1), Move.print(1, :medium)] + months(8)
-  book = Diary(2, moves: moves).replay().books[1]
+  book = play(hit_seed, moves).books[1]
   expect book.chose_firm_in == 52 and book.published_in == 54 and firm_months(book) == []
 }

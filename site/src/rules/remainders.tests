@@ -1,18 +1,13 @@
 // Whole games in which a book is remaindered.
 import ./annual
 import ./diary { Diary }
+import ./helpers/games { echo_seed, months, overdrawn, overprinted, play }
+import ./helpers/players { established }
 import ./house { House, Move }
 import ./knowledge { KnownCopies }
-import ./players { Player }
-import ./prices { months }
 import ./valuation { Valuation }
 
-fn play(moves: [Move]) -> House { Diary(1, moves: moves).replay() }
-
-// Prints 5,000 in May, which leaves 3,382 in the warehouse in January.
-fn until_january() -> List<Move> { [Move.print(0, :large)] + months(8) }
-
-fn half_in_january() -> List<Move> { until_january() + [Move.remainder(0, 1691)] }
+fn half_in_january() -> List<Move> { overprinted(8) + [Move.remainder(0, 1691)] }
 
 fn readers_of_year_2(house: House) -> List<Int> {
   known = knowledge.known_months(house, house.books[0]).filter(it => it.month >= 12)
@@ -24,8 +19,8 @@ fn remainders_line(house: House, year: Int) -> Int? {
 }
 
 test "the dealer pays at once, and his copies are shown at once" {
-  house = play(half_in_january())
-  expect play(until_january()).cash == 295_583 and house.cash == 464_683
+  house = play(echo_seed, half_in_january())
+  expect play(echo_seed, overprinted(8)).cash == 295_583 and house.cash == 464_683
   expect knowledge.known_copies(house, house.books[0]) == KnownCopies {
     in_warehouse: 1691,
     in_transit: 7,
@@ -37,9 +32,9 @@ test "the dealer pays at once, and his copies are shown at once" {
 }
 
 test "his copies take readers for six months, and aren't counted as bought by readers" {
-  house = play(half_in_january() + months(12))
+  house = play(echo_seed, half_in_january() + months(12))
   expect readers_of_year_2(house)[..7] == [99, 103, 89, 86, 76, 76, 92]
-  expect readers_of_year_2(play(until_january() + months(12)))[..7]
+  expect readers_of_year_2(play(echo_seed, overprinted(20)))[..7]
     == [123, 127, 110, 102, 91, 90, 92]
   expect annual.ranking(house, 2).map(entry => (entry.readers, entry.sold)) == [(1082, 1082)]
   expect knowledge.known_totals(house).sold == 2369 + 1082
@@ -49,29 +44,27 @@ test "his copies take readers for six months, and aren't counted as bought by re
 
 test "a second remainder restarts the six months and takes no more readers, unless it's undone" {
   until_april = half_in_january() + months(3)
-  expect play(until_april).books[0].stock.in_warehouse == 1718
-  var diary = Diary(1, moves: until_april + [Move.remainder(0, 1718)])
-  expect readers_of_year_2(play(diary.moves + months(9)))[3..10] == [86, 76, 76, 77, 65, 68, 86]
+  expect play(echo_seed, until_april).books[0].stock.in_warehouse == 1718
+  var diary = Diary(echo_seed, moves: until_april + [Move.remainder(0, 1718)])
+  expect readers_of_year_2(play(echo_seed, diary.moves + months(9)))[3..10]
+    == [86, 76, 76, 77, 65, 68, 86]
 
   diary.undo()
-  expect play(diary.moves + months(9)) == play(half_in_january() + months(12))
+  expect play(echo_seed, diary.moves + months(9)) == play(echo_seed, half_in_january() + months(12))
 }
 
 test "a remainder can save a house that's beyond its overdraft" {
-  until_march = [Move.print(0, :large)] + months(4) + [Move.print(0, :medium)] + months(6)
-  warned = play(until_march)
+  warned = play(echo_seed, overdrawn())
   expect warned.standing == :warned and warned.books[0].stock.in_warehouse / 2 == 2930
-  expect play(until_march + months(1)).standing == :bankrupt
+  expect play(echo_seed, overdrawn() + months(1)).standing == :bankrupt
 
-  house = play(until_march + [Move.remainder(0, 2930), Move.end_month])
+  house = play(echo_seed, overdrawn() + [Move.remainder(0, 2930), Move.end_month])
   expect house.cash == -335_742 and house.overdraft_limit() == 500_000
   expect house.standing == :trading
 }
 
 test "a backlist book's remainder isn't lent against, and leaves its steady readers and reprints" {
-  var house = House(2)
-  while house.month < 28 { _ = Player.wary.take_turn(edit house) }
-  var pulped = copy house
+  var house = copy established, pulped = copy established
   stored = house.books[0].stock.in_warehouse
   house.play(:remainder(0, stored))
   pulped.play(:pulp(0, stored))
@@ -82,6 +75,6 @@ test "a backlist book's remainder isn't lent against, and leaves its steady read
   expect Valuation.of(house).steady_readers == Valuation.of(pulped).steady_readers
 }
 
-expect play(until_january()).refusal(:remainder(0, 0)) == :none_to_sell
-expect play(until_january()).refusal(:remainder(0, 3383)) == :not_in_warehouse
+expect play(echo_seed, overprinted(8)).refusal(:remainder(0, 0)) == :none_to_sell
+expect play(echo_seed, overprinted(8)).refusal(:remainder(0, 3383)) == :not_in_warehouse
 expect House(1).refusal(:remainder(each(-1, 1), 1)) == :no_such_book

@@ -2,11 +2,10 @@
 // money from the figures on the help sheet. One book's own trade has its model in book.tests.
 import ./annual
 import ./book { Book }
-import ./choices { CoverPrice, PrintRun, Publicity }
+import ./helpers/players { Player, established }
+import ./helpers/steps { Step }
 import ./house { House, Move }
 import ./knowledge
-import ./manuscripts { Fame }
-import ./players { Player }
 import ./valuation { Valuation }
 
 data Model { books: List<Book>, cash: Int, month: Int }
@@ -71,40 +70,6 @@ fn Model.follow(edit self, move: Move, house: House) {
     :end_month => @end_month()
   }
 }
-
-// Books are picked from the end of the list, so that every pick names one.
-pub type Pick = Int where 0 <= it <= 5
-
-pub type Step =
-  | print(Pick, PrintRun)
-  | promote(Pick, Publicity)
-  | reprice(Pick, CoverPrice)
-  | pulp(Pick, u8)
-  | sell_firm(Pick)
-  | remainder(Pick, u8)
-  | sign(Fame)
-
-pub fn Step.move(self, book_count: Int) -> Move {
-  last = book_count - 1
-  match self {
-    :print(pick, run) => :print(last - pick % book_count, run)
-    :promote(pick, publicity) => :promote(last - pick % book_count, publicity)
-    :reprice(pick, price) => :reprice(last - pick % book_count, price)
-    :pulp(pick, copies) => :pulp(last - pick % book_count, copies)
-    :sell_firm(pick) => :sell_firm(last - pick % book_count)
-    :remainder(pick, copies) => :remainder(last - pick % book_count, copies)
-    :sign(fame) => :sign(fame)
-  }
-}
-
-// In May of year 3 there are old books, new ones, and manuscripts on offer.
-fn established_house() -> House {
-  var house = House(2)
-  while house.month < 28 { _ = Player.wary.take_turn(edit house) }
-  house
-}
-
-pub const established = established_house()
 
 test "the house that these tests start from has several books in stock and on the backlist" {
   expect established.books.count(book => book.stock.in_warehouse > 255) >= 3

@@ -1,5 +1,6 @@
-import ../rules/secrets { is_hit }
-import ../rules/several_books { Step, established }
+import ../rules/helpers/players { established }
+import ../rules/helpers/secrets { is_hit }
+import ../rules/helpers/steps { Step }
 
 test "the critic is right more often than not, but far from always" {
   right = List.filled_by(100, seed => seed).count(seed => {

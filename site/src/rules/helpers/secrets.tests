@@ -1,7 +1,7 @@
 // Only this folder can read the hidden figures, so the page's tests get them from here.
-import ./book { Book }
-import ./figures
-import ./house { House }
+import ../book { Book }
+import ../figures
+import ../house { House }
 
 pub fn is_hit(book: Book) -> Bool { book.manuscript.appeal.swell > 0 }
 

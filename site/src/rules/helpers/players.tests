@@ -1,9 +1,11 @@
 // Simple strategies that play whole games, for the tests.
-import ./book { Book }
-import ./choices { PrintRun }
-import ./costs { office_rent }
-import ./house { House, Move }
-import ./manuscripts { Shuffle }
+import ../book { Book }
+import ../calendar { closing_month }
+import ../choices { PrintRun }
+import ../costs { office_rent }
+import ../house { House, Move }
+import ../manuscripts { Shuffle }
+import ./games { hit_seed }
 
 // A credulous player prints what's ordered. A wary one discounts a flood, and waits to see what
 // follows each delivery. A clairvoyant one can see the readers coming.
@@ -52,14 +54,28 @@ fn Player.choose_run(self, house: House, book: Book) -> PrintRun? {
   })
 }
 
-pub fn Player.moves(self, seed: Int) -> List<Move> {
-  var house = House(seed), made = List<Move>()
-  while not house.is_over() { made.append(@take_turn(edit house)) }
+// Plays until `month` begins or the game is over, and returns the moves that were made.
+fn Player.play_until(self, edit house: House, month: Int) -> List<Move> {
+  var made = List<Move>()
+  while house.month < month and not house.is_over() { made.append(@take_turn(edit house)) }
   made
 }
 
-pub fn Player.play_game(self, seed: Int, shuffle: Shuffle = :fair) -> House {
+pub fn Player.moves(self, seed: Int, until_month: Int = closing_month) -> List<Move> {
+  var house = House(seed)
+  @play_until(edit house, until_month)
+}
+
+pub fn Player.play_game(
+  self,
+  seed: Int,
+  until_month: Int = closing_month,
+  shuffle: Shuffle = :fair,
+) -> House {
   var house = House(seed, shuffle: shuffle)
-  while not house.is_over() { _ = @take_turn(edit house) }
+  _ = @play_until(edit house, until_month)
   house
 }
+
+// In May of year 3 there are old books, new ones, and manuscripts on offer.
+pub const established = Player.wary.play_game(hit_seed, until_month: 28)
