@@ -1,8 +1,8 @@
 import test_tabs { css, open_blank_tab, open_tab }
-import ./playing { end_months, open_game }
 import ./rules/helpers/games { echo_seed, hit_seed, months }
 import ./rules/helpers/players { Player }
 import ./rules/house { House, Move }
+import ./views/helpers/page { end_months, open_game }
 
 with test_tabs
 

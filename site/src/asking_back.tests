@@ -1,8 +1,10 @@
 // What the shops could still ask back, as the page shows it.
 import test_tabs { BrowserTab, css }
-import ./playing { end_months, open_game, open_overprinted_echo, open_save }
 import ./rules/helpers/games { echo_seed, hit_seed, late_firm_sale, months, old_save, overprinted }
 import ./rules/house { Move }
+import ./views/helpers/page {
+  end_months, open_game, open_last_book, open_overprinted_echo, open_save,
+}
 
 with test_tabs
 
@@ -13,8 +15,6 @@ fn up_to(sum: Str) -> Text { "Shops could still ask back up to {sum}." }
 fn line(tab: BrowserTab) -> Text { tab.texts(css("#asking-back")).join("") }
 
 fn total(tab: BrowserTab) -> Text { tab.texts(css("#stock-list #asking-back-in-all")).join("") }
-
-fn open_last_book(tab: BrowserTab) { tab.click(css("[role=tab]:last-child")) }
 
 test "a saved game shows the figure, and January's moves leave it as it is" {
   tab = open_save(old_save(echo_seed, overprinted(8), shuffle: none))

@@ -1,7 +1,9 @@
 import test_tabs { css }
-import ./playing { end_months, open_game, open_overprinted_echo }
 import ./rules/helpers/games { echo_seed, hit_seed, months, printed_twice }
 import ./rules/house { Move }
+import ./views/helpers/page {
+  end_months, open_first_book, open_game, open_last_book, open_overprinted_echo,
+}
 
 with test_tabs
 
@@ -65,7 +67,7 @@ test "pulping moves copies out of the warehouse, and cuts the storage bill" {
 test "the desk's decisions are for the open book, and leave the other alone" {
   opening = [Move.sign(:unknown), Move.print(1, :small)]
   tab = open_game(echo_seed, moves: opening + months(2))
-  tab.click(css("[role=tab]:last-child"))
+  open_last_book(tab)
   for choice in ["#print-tiny", "#promote-reviews", "#price-premium"] { tab.click(css(choice)) }
 
   tab.click("Pulp half")
@@ -74,13 +76,13 @@ test "the desk's decisions are for the open book, and leave the other alone" {
   expect tab.is_visible("490 pulped")
   expect tab.texts(css("#desk [aria-pressed=true] b")) == ["400 copies", "Reviews", "£15"]
 
-  tab.click(css("[role=tab]:first-child"))
+  open_first_book(tab)
   expect tab.texts(css("#desk [aria-pressed=true] b")) == ["£12"] and tab.is_visible("0 pulped")
 }
 
 test "a campaign for a book that isn't out waits for it, and then runs its three months" {
   tab = open_game(echo_seed, moves: [:sign(:unknown), :print(1, :small)])
-  tab.click(css("[role=tab]:last-child"))
+  open_last_book(tab)
   tab.click(css("#promote-reviews"))
   expect tab.texts(css("#campaign")) == ["It starts when the book goes on sale."]
   for month in ["July", "September"] {

@@ -1,9 +1,10 @@
 import test_tabs { css }
-import ./playing { end_months, open_game, read_pence }
 import ./rules/helpers/games { echo_seed, hit_seed, printed_twice }
 import ./rules/helpers/players { Player }
 import ./rules/helpers/secrets { copies_sold }
 import ./rules/valuation { Valuation }
+import ./views/helpers/money { read_pence }
+import ./views/helpers/page { end_months, open_game }
 
 with test_tabs
 

@@ -1,12 +1,14 @@
 // Firm sale and remainders, as the page offers and shows them.
 import test_tabs { BrowserTab, css }
-import ./playing { end_months, open_game, open_overprinted_echo, open_save }
 import ./rules/helpers/games {
   echo_seed, hit_seed, late_firm_sale, months, old_save, overdrawn, overprinted, play,
   printed_twice,
 }
 import ./rules/helpers/secrets { copies_sold }
 import ./rules/house { Move }
+import ./views/helpers/page {
+  end_months, open_first_book, open_game, open_last_book, open_overprinted_echo, open_save,
+}
 
 with test_tabs
 
@@ -16,8 +18,6 @@ const selling_up = "The trade knows that you're selling up, and will buy nothing
 fn firm_note(tab: BrowserTab) -> Text { tab.texts(css("#firm-sale")).join("") }
 
 fn dealer_note(tab: BrowserTab) -> Text { tab.texts(css("#dealer")).join("") }
-
-fn open_last_book(tab: BrowserTab) { tab.click(css("[role=tab]:last-child")) }
 
 test "the desk says what a firm sale gives and costs, and it ends when the desk says" {
   set_time_limit(120s)
@@ -61,7 +61,7 @@ test "a firm sale is for the open book, and its end is given once the first prin
   end_months(tab, 4)
   expect firm_note(tab).starts_with("It ends with December.")
 
-  tab.click(css("[role=tab]:first-child"))
+  open_first_book(tab)
   expect firm_note(tab).starts_with("Until the end of February,")
 }
 

@@ -1,6 +1,5 @@
 // No claim says what a view draws, so this looks through the page for the figures that are secret.
 import test_tabs { BrowserTab, css }
-import ./playing { open_game }
 import ./rules/book { Book }
 import ./rules/helpers/games { echo_seed, hit_seed, months, play }
 import ./rules/helpers/players { Player }
@@ -9,6 +8,7 @@ import ./rules/house { House, Move }
 import ./rules/shops { Shop }
 import ./rules/valuation { Valuation }
 import ./views/format { date }
+import ./views/helpers/page { open_game }
 
 with test_tabs
 

@@ -1,7 +1,7 @@
 // The messages that float over the page, and the two buttons that they have to keep clear of.
 import test_tabs { BrowserTab, css, wait }
-import ./playing { open_game }
 import ./rules/helpers/games { echo_seed }
+import ./views/helpers/page { open_game }
 
 with test_tabs
 

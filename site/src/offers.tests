@@ -1,6 +1,6 @@
 import test_tabs { css, role }
-import ./playing { end_months, open_game }
 import ./rules/helpers/games { echo_seed, hit_seed, printed_twice }
+import ./views/helpers/page { end_months, open_first_book, open_game }
 
 with test_tabs
 
@@ -26,7 +26,7 @@ test "a manuscript is signed, printed, and ordered as the offer said" {
 
   // Albion was sent 19 of its 25, on a slip that's 52 wide.
   expect tab.attribute(css("#shop-albion .filled"), "width") == "39"
-  tab.click(css("[role=tab]:first-child"))
+  open_first_book(tab)
   expect tab.texts(css("#summary")) == ["Shops ordered 3,879 copies in May. You sent none."]
 }
 

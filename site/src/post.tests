@@ -1,7 +1,7 @@
 import test_tabs { BrowserTab, becomes_true, css }
-import ./playing { end_months, open_game, open_overprinted_echo }
 import ./rules/helpers/games { echo_seed, hit_seed, late_firm_sale, months }
 import ./rules/house { House, Move }
+import ./views/helpers/page { end_months, open_game, open_last_book, open_overprinted_echo }
 
 with test_tabs
 
@@ -67,7 +67,7 @@ test "the bank warns of an overdraft that's been passed" {
 test "an author asks after a book until it goes to the printer" {
   tab = open_game(echo_seed, moves: [:sign(:unknown)])
   expect tab.has_text(css(".post"), "Colm Reyes: When will you print “After Dark”?")
-  tab.click(css("[role=tab]:last-child"))
+  open_last_book(tab)
   tab.click(css("#print-small"))
   expect not tab.has_text(css(".post"), "Colm Reyes")
 }

@@ -1,6 +1,6 @@
 import test_tabs { BrowserTab, css }
-import ./playing { end_months, open_game, open_save }
 import ./rules/helpers/games { dear_july, echo_seed, old_save }
+import ./views/helpers/page { end_months, open_game, open_save }
 
 with test_tabs
 

@@ -1,7 +1,7 @@
 import test_tabs { css }
-import ./playing { open_game, open_overprinted_echo }
 import ./rules/helpers/games { echo_seed, months }
 import ./rules/house { Move }
+import ./views/helpers/page { open_game, open_last_book, open_overprinted_echo }
 
 with test_tabs
 
@@ -41,7 +41,7 @@ test "a shop's account refunds its returns at the price on their invoice" {
 test "a shop's account is for the open book, and a visit shows each book that was on sale" {
   opening = [Move.sign(:unknown), Move.print(1, :tiny), Move.reprice(1, :premium)]
   tab = open_game(echo_seed, moves: opening + months(2))
-  tab.click(css("[role=tab]:last-child"))
+  open_last_book(tab)
   tab.click("Albion")
   tab.click("Go in and count the shelves")
 

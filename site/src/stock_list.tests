@@ -1,6 +1,7 @@
 import test_tabs { css }
-import ./playing { end_months, open_game, open_overprinted_echo, read_pounds }
 import ./rules/helpers/games { hit_seed, overprinted }
+import ./views/helpers/money { read_pence }
+import ./views/helpers/page { end_months, open_first_book, open_game, open_overprinted_echo }
 
 with test_tabs
 
@@ -27,13 +28,14 @@ test "a year-old book joins the backlist, and half of what it takes from then on
   expect tab.has_text(css(".post"), "“The Salt Orchard” is a year old")
   expect tab.texts(css("#overdraft")) == ["£5,000"]
 
-  tab.click(css("[role=tab]:first-child"))
+  open_first_book(tab)
   tab.click(css("#print-tiny"))
-  before = read_pounds(tab.texts(css("#stock-list td"))[6])
+  before = read_pence(tab.texts(css("#stock-list td"))[6])
   end_months(tab, 1)
-  taken = read_pounds(tab.texts(css("#stock-list td"))[6]) - before
-  expect 400 * 6 <= taken <= 400 * 8
-  expect (read_pounds(tab.texts(css("#overdraft"))[0]) - 5000 - taken / 2).abs() <= 1
+  taken = read_pence(tab.texts(css("#stock-list td"))[6]) - before
+  expect 400 * 600 <= taken <= 400 * 800
+  raised = read_pence(tab.texts(css("#overdraft"))[0]) - 500_000
+  expect (raised / 100 - taken / 200).abs() <= 1
 }
 
 test "returns leave enough in the warehouse for years" {

@@ -1,6 +1,6 @@
 import test_tabs { BrowserTab, css }
-import ./playing { end_months, open_game, open_overprinted_echo }
 import ./rules/helpers/games { echo_seed }
+import ./views/helpers/page { end_months, open_game, open_last_book, open_overprinted_echo }
 
 with test_tabs
 
@@ -34,7 +34,7 @@ test "a printing goes from the printer to the shops, and comes back in crates" {
 
 test "the street follows a new book from its signing to its first orders" {
   tab = open_game(echo_seed, moves: [:sign(:unknown)])
-  tab.click(css("[role=tab]:last-child"))
+  open_last_book(tab)
   expect tab.has_text(css("#book-title"), "After Dark")
   expect tab.texts(css("#summary")) == ["It's signed. Now choose a first printing."]
   expect tab.texts(css("#order-book"))

@@ -1,8 +1,9 @@
 // The year's accounts and the final valuation, added up from what the page shows.
 import test_tabs { BrowserTab, css }
-import ./playing { open_game, read_pence }
 import ./rules/annual
 import ./rules/helpers/players { Player }
+import ./views/helpers/money { read_pence }
+import ./views/helpers/page { open_game }
 
 with test_tabs
 

@@ -5,12 +5,12 @@
 // back.
 import json
 import test_tabs { BrowserTab, css }
-import ./playing { open_save }
 import ./rules/choices { CoverPrice }
 import ./rules/diary { Diary }
 import ./rules/helpers/games { echo_seed, months, old_save, overprinted, play_save }
 import ./rules/helpers/secrets { copies_sold, readers }
 import ./rules/house { Move }
+import ./views/helpers/page { open_save }
 
 with test_tabs
 

@@ -1,6 +1,6 @@
 import test_tabs { BrowserTab, css, open_tab }
-import ./playing { open_game, open_save }
 import ./rules/helpers/games { echo_seed }
+import ./views/helpers/page { open_game, open_save }
 
 with test_tabs
 

@@ -1,6 +1,7 @@
 import ../rules/helpers/players { established }
 import ../rules/helpers/secrets { is_hit }
 import ../rules/helpers/steps { Step }
+import ./helpers/money { read_pence }
 
 test "the critic is right more often than not, but far from always" {
   right = List.filled_by(100, seed => seed).count(seed => {
@@ -10,11 +11,6 @@ test "the critic is right more often than not, but far from always" {
   })
 
   expect 55 <= right <= 85
-}
-
-fn pence_in(text: Str) -> List<Int> {
-  sums = text.words().list().filter_map(word => word.strip_prefix("£"))
-  sums.map(sum => 100 * (sum.replace(",", "").replace(".", "").to_int() else panic("not a sum")))
 }
 
 test "the bookkeeper accounts for all of a month's cash, but for what the player chose to spend" (
@@ -31,7 +27,8 @@ test "the bookkeeper accounts for all of a month's cash, but for what the player
 
     house.play(:end_month)
     if house.is_over() { return }
-    sums = pence_in(from_bookkeeper(house).text)
+    letter = from_bookkeeper(house).text
+    sums = letter.words().list().filter(word => word.starts_with("£")).map(sum => read_pence(sum))
     unexplained += house.cash - (sums[0] - sums[1] - sums[2] + sums[3..].sum())
 
     // The takings, the refunds and the bills are each rounded to the pound.
