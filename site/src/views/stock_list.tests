@@ -1,7 +1,7 @@
 import test_tabs { css }
-import ./rules/helpers/games { hit_seed, overprinted }
-import ./views/helpers/money { read_pence }
-import ./views/helpers/page { end_months, open_first_book, open_game, open_overprinted_echo }
+import ../rules/helpers/games { hit_seed, overprinted }
+import ./helpers/money { read_pence }
+import ./helpers/page { end_months, open_first_book, open_game, open_overprinted_echo }
 
 with test_tabs
 

@@ -1,6 +1,6 @@
 import test_tabs { BrowserTab, css, wait }
-import ./rules/helpers/games { echo_seed }
-import ./views/helpers/page { open_game, open_overprinted_echo }
+import ../rules/helpers/games { echo_seed }
+import ./helpers/page { open_game, open_overprinted_echo }
 
 with test_tabs
 

@@ -1,6 +1,6 @@
 import test_tabs { css, role }
-import ./rules/helpers/games { echo_seed, hit_seed, printed_twice }
-import ./views/helpers/page { end_months, open_first_book, open_game }
+import ../rules/helpers/games { echo_seed, hit_seed, printed_twice }
+import ./helpers/page { end_months, open_first_book, open_game }
 
 with test_tabs
 

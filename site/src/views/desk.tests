@@ -1,7 +1,7 @@
 import test_tabs { css }
-import ./rules/helpers/games { echo_seed, hit_seed, months, printed_twice }
-import ./rules/house { Move }
-import ./views/helpers/page {
+import ../rules/helpers/games { echo_seed, hit_seed, months, printed_twice }
+import ../rules/house { Move }
+import ./helpers/page {
   end_months, open_first_book, open_game, open_last_book, open_overprinted_echo,
 }
 

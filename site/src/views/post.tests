@@ -1,7 +1,7 @@
 import test_tabs { BrowserTab, becomes_true, css }
-import ./rules/helpers/games { echo_seed, hit_seed, late_firm_sale, months }
-import ./rules/house { House, Move }
-import ./views/helpers/page { end_months, open_game, open_last_book, open_overprinted_echo }
+import ../rules/helpers/games { echo_seed, hit_seed, late_firm_sale, months }
+import ../rules/house { House, Move }
+import ./helpers/page { end_months, open_game, open_last_book, open_overprinted_echo }
 
 with test_tabs
 

@@ -1,10 +1,9 @@
 import test_tabs { css }
-import ./rules/helpers/games { echo_seed, hit_seed, printed_twice }
-import ./rules/helpers/players { Player }
-import ./rules/helpers/secrets { copies_sold }
-import ./rules/valuation { Valuation }
-import ./views/helpers/money { read_pence }
-import ./views/helpers/page { end_months, open_game }
+import ../rules/helpers/games { echo_seed, hit_seed, printed_twice }
+import ../rules/helpers/players { Player }
+import ../rules/helpers/secrets { copies_sold }
+import ./helpers/money { read_pence }
+import ./helpers/page { end_months, open_game }
 
 with test_tabs
 

@@ -1,6 +1,6 @@
 import test_tabs { BrowserTab, css }
-import ./rules/helpers/games { echo_seed }
-import ./views/helpers/page { end_months, open_game, open_last_book, open_overprinted_echo }
+import ../rules/helpers/games { echo_seed }
+import ./helpers/page { end_months, open_game, open_last_book, open_overprinted_echo }
 
 with test_tabs
 

@@ -1,7 +1,7 @@
 import test_tabs { css }
-import ./rules/helpers/games { echo_seed, hit_seed, months }
-import ./rules/house { Move }
-import ./views/helpers/page { end_months, open_game, open_overprinted_echo }
+import ../rules/helpers/games { echo_seed, hit_seed, months }
+import ../rules/house { Move }
+import ./helpers/page { end_months, open_game, open_overprinted_echo }
 
 with test_tabs
 

@@ -1,7 +1,7 @@
 import test_tabs { css }
-import ./rules/helpers/games { echo_seed, months }
-import ./rules/house { Move }
-import ./views/helpers/page { open_game, open_last_book, open_overprinted_echo }
+import ../rules/helpers/games { echo_seed, months }
+import ../rules/house { Move }
+import ./helpers/page { open_game, open_last_book, open_overprinted_echo }
 
 with test_tabs
 
