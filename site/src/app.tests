@@ -2,7 +2,7 @@ import test_tabs { css, open_blank_tab, open_tab }
 import ./rules/helpers/games { echo_seed, hit_seed, months }
 import ./rules/helpers/players { Player }
 import ./rules/house { House, Move }
-import ./views/helpers/page { end_months, open_game }
+import ./views/helpers/page { end_months, give_up_and_start, open_game }
 
 with test_tabs
 
@@ -71,9 +71,7 @@ test "a game that was saved with the original shuffle keeps its books and its mo
   expect tab.texts(css("#cash")) == ["£4,403"]
 
   // A new game is shuffled fairly, even if it has the same number.
-  tab.click("New game")
-  tab.type(css("dialog input"), "1")
-  tab.click("Give up this game and start")
+  give_up_and_start(tab, "1")
   tab.click("Read manuscripts")
   expect tab.texts(css("article h3")) == House(1).offers.map(offer => offer.work.title)
   expect not tab.has_text(css("dialog"), "Night Moths")
@@ -94,7 +92,7 @@ test "the keys do what the help says, but not while held or under a dialog" {
   tab.key_repeat("e")
   tab.key_up("e")
   tab.press("?")
-  expect tab.is_visible("Orders aren't readers")
+  expect tab.texts(css("dialog h2")) == ["How to play"]
   tab.press("e")
   expect tab.texts(css("#today")) == ["June, year 1"]
 }

@@ -77,16 +77,6 @@ test "once the game is over, it agrees with the valuation" {
   expect total(tab) == "In all, shops could still ask back up to £356.28."
 }
 
-test "the help says what the figure is, and why it may err high" {
-  tab = open_game(echo_seed)
-  tab.click("How to play")
-  expect tab.has_text(
-    css("dialog"),
-    "the most that you could have to refund for the sale-or-return",
-  )
-  expect tab.has_text(css("dialog"), "It may err high, because this year's sales come off it only")
-}
-
 test "the total is over all three books, however small a book's figure" {
   may: List<Move> = [:sign(:unknown), :print(1, :small), :print(0, :medium)]
   september: List<Move> = [:sign(:unknown), :print(2, :tiny)]

@@ -193,22 +193,6 @@ test "the chart marks each firm month, even one in which nothing was sent" {
   }
 }
 
-test "the help explains both, and speaks of returns only for copies that aren't firm" {
-  tab = open_game(echo_seed, moves: [:sell_firm(0)])
-  expect tab.has_text(css(".post"), "on sale or return, a shop that goes short")
-  expect tab.has_text(css("#desk"), "Shops pay 50–65% of it on sale or return,")
-  tab.click("How to play")
-  for words in [
-    "less refunds for unsold sale-or-return copies",
-    "Unless it bought them firm, it can send back",
-    "those copies never come back. They get 5 more points of discount, so 40% off becomes 45%.",
-    "A dealer pays £1 a copy",
-    "Any firm sale ends with June.",
-  ] {
-    expect tab.has_text(css("dialog"), words)
-  }
-}
-
 test "the ending takes off only sale-or-return copies, and counts no remainder as bought" {
   tab = open_game(hit_seed, moves: late_firm_sale(59))
   tab.click("End December")

@@ -1,8 +1,9 @@
-import test_tabs { css }
-import ../rules/helpers/games { echo_seed, hit_seed, months, printed_twice }
+import test_tabs { BrowserTab, css }
+import ../rules/helpers/games { dear_july, echo_seed, hit_seed, months, old_save, printed_twice }
 import ../rules/house { Move }
 import ./helpers/page {
-  end_months, open_first_book, open_game, open_last_book, open_overprinted_echo,
+  end_months, give_up_and_start, open_first_book, open_game, open_last_book, open_overprinted_echo,
+  open_save,
 }
 
 with test_tabs
@@ -102,4 +103,56 @@ test "the dealer stops buying in the last July" {
   expect tab.has_text(css("#dealer"), "A dealer pays £1 a copy")
   end_months(tab, 1)
   expect tab.texts(css("#dealer")) == ["The dealer has stopped buying."]
+}
+
+test "the desk gives the shops' share of the price for sale or return, even during a firm sale" {
+  tab = open_game(echo_seed, moves: [:sell_firm(0)])
+  expect tab.has_text(css("#desk"), "Shops pay 50–65% of it on sale or return,")
+}
+
+fn tells_of_older_copies(tab: BrowserTab) -> Bool {
+  tab.has_text(css("#desk"), "new price reaches readers only as the older copies go.")
+}
+
+// Plays from May to January, printing 2,500 and charging £15 in July only.
+fn play_dear_july(tab: BrowserTab) {
+  tab.click(css("#print-medium"))
+  end_months(tab, 2)
+  tab.click(css("#price-premium"))
+  end_months(tab, 1)
+  tab.click(css("#price-bargain"))
+  tab.click("Undo")
+  tab.reload()
+  tab.click(css("#price-standard"))
+  end_months(tab, 5)
+}
+
+fn readers_line(tab: BrowserTab) -> Text {
+  tab.attribute(css("#order-book g.readers polyline"), "points") else panic("no chart")
+}
+
+test "a new game's readers go by the price on the copy, and the desk says so" {
+  tab = open_game(echo_seed)
+  expect tells_of_older_copies(tab)
+  play_dear_july(tab)
+  expect readers_line(tab).contains(" 6.5,-253 7.5,-187 8.5,-168 9.5,-137 10.5,-139 11.5,-148 ")
+  expect tab.texts(css("#cash")) == ["£6,675"]
+}
+
+test "an old save keeps the old rule through Undo and a reload, and isn't told of the new one" {
+  tab = open_save(old_save(echo_seed, [], shuffle: none))
+  play_dear_july(tab)
+  expect readers_line(tab).contains(" 6.5,-253 7.5,-299 8.5,-274 9.5,-227 10.5,-224 11.5,-244 ")
+  expect tab.texts(css("#cash")) == ["£12,180"]
+  tab.click("Close")
+  expect not tells_of_older_copies(tab)
+}
+
+test "the game after an old one has the new rule, even with the same number" {
+  tab = open_save(old_save(echo_seed, dear_july()))
+  expect tab.texts(css("#cash")) == ["£12,180"]
+  give_up_and_start(tab, "1")
+  expect tells_of_older_copies(tab)
+  play_dear_july(tab)
+  expect tab.texts(css("#cash")) == ["£6,675"]
 }

@@ -3,7 +3,7 @@ import ../rules/helpers/games { echo_seed, hit_seed, printed_twice }
 import ../rules/helpers/players { Player }
 import ../rules/helpers/secrets { copies_sold }
 import ./helpers/money { read_pence }
-import ./helpers/page { end_months, open_game }
+import ./helpers/page { end_months, give_up_and_start, open_game }
 
 with test_tabs
 
@@ -85,9 +85,7 @@ test "the ending speaks for every book" {
 
 test "a new game that's abandoned, or has a bad number, leaves the old one alone" {
   tab = open_game(echo_seed, moves: [:end_month])
-  tab.click("New game")
-  tab.type(css("dialog input"), each("", "0", "100000", "x"))
-  tab.click("Give up this game and start")
+  give_up_and_start(tab, each("", "0", "100000", "x"))
   tab.click("Close")
   expect tab.texts(css("#today")) == ["June, year 1"]
 }

@@ -196,3 +196,8 @@ test "once the bank has closed you, the post has one last letter" {
   expect tab.texts(css(".post li"))
     == ["Your partner: The office is shut. Every chart now shows its readers."]
 }
+
+test "your partner's first letter speaks of returns only for sale or return" {
+  tab = open_game(echo_seed, moves: [:sell_firm(0)])
+  expect tab.has_text(css(".post"), "on sale or return, a shop that goes short")
+}

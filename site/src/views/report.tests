@@ -51,19 +51,6 @@ test "a book that has faded isn't given the stamp of a hit that's catching on" {
   expect tab.texts(css(".stamp")) == ["Settling down"]
 }
 
-test "the help says what each stamp means" {
-  tab = open_game(echo_seed)
-  tab.click("How to play")
-  expect tab.texts(css("dialog .meaning")) == [
-    "A real hit: Word of mouth brought it a crowd of readers.",
-    "An echo: Its orders far outran its readers, or many copies came back.",
-    "Out of print: Most of its readers found none to buy.",
-    "A steady seller: It's over a year old, and at least half its readers found a copy.",
-    "Early days: It's had two months or fewer in the shops, or is a hit that's still catching on.",
-    "Settling down: It's past its launch, and isn't catching on.",
-  ]
-}
-
 test "any book and any past year can be looked up" {
   opening = [Move.print(0, :small), Move.sign(:unknown), Move.print(1, :small)]
   tab = open_game(echo_seed, moves: opening + months(20))

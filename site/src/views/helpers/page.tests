@@ -31,3 +31,9 @@ pub fn end_months(tab: BrowserTab, count: Int) {
 pub fn open_first_book(tab: BrowserTab) { tab.click(css("[role=tab]:first-child")) }
 
 pub fn open_last_book(tab: BrowserTab) { tab.click(css("[role=tab]:last-child")) }
+
+pub fn give_up_and_start(tab: BrowserTab, game_number: Str) {
+  tab.click("New game")
+  tab.type(css("dialog input"), game_number)
+  tab.click("Give up this game and start")
+}
