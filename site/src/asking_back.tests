@@ -1,6 +1,6 @@
 // What the shops could still ask back, as the page shows it.
 import test_tabs { BrowserTab, css }
-import ./rules/helpers/games { echo_seed, hit_seed, late_firm_sale, months, old_save, overprinted }
+import ./rules/helpers/games { echo_seed, months, old_save, overprinted }
 import ./rules/house { Move }
 import ./views/helpers/page {
   end_months, open_game, open_last_book, open_overprinted_echo, open_save,
@@ -64,17 +64,6 @@ test "a book has no line until it's out, and keeps the room for one" {
   end_months(tab, 1)
   expect line(tab) == up_to("£3,437.04")
   expect total(tab) == "In all, shops could still ask back up to £3,437.04."
-}
-
-test "once the game is over, it agrees with the valuation" {
-  tab = open_game(hit_seed, moves: late_firm_sale(59))
-  tab.click("End December")
-  expect tab.texts(css("#worth dd"))[1] == "−£356.28"
-  tab.click("Close")
-  expect line(tab) == nothing
-  open_last_book(tab)
-  expect line(tab) == up_to("£356.28")
-  expect total(tab) == "In all, shops could still ask back up to £356.28."
 }
 
 test "the total is over all three books, however small a book's figure" {

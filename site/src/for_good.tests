@@ -1,10 +1,8 @@
 // Firm sale and remainders, as the page offers and shows them.
 import test_tabs { BrowserTab, css }
 import ./rules/helpers/games {
-  echo_seed, hit_seed, late_firm_sale, months, old_save, overdrawn, overprinted, play,
-  printed_twice,
+  echo_seed, hit_seed, late_firm_sale, months, old_save, overdrawn, overprinted, printed_twice,
 }
-import ./rules/helpers/secrets { copies_sold }
 import ./rules/house { Move }
 import ./views/helpers/page {
   end_months, open_first_book, open_game, open_last_book, open_overprinted_echo, open_save,
@@ -191,22 +189,6 @@ test "the chart marks each firm month, even one in which nothing was sent" {
     tab.press_in(css(".plot"), "left")
     expect tab.texts(css(".when")) == [when]
   }
-}
-
-test "the ending takes off only sale-or-return copies, and counts no remainder as bought" {
-  tab = open_game(hit_seed, moves: late_firm_sale(59))
-  tab.click("End December")
-  expect tab.texts(css("#worth > *"))[2..4]
-    == ["Refunds for unsold sale-or-return copies", "−£356.28"]
-  expect tab.texts(css("#worth .total")) == ["The house is worth", "£8,072.65"]
-  tab.close()
-
-  moves = overprinted(4) + [Move.remainder(0, 993)] + months(56)
-  book = play(echo_seed, moves).books[0]
-  ended = open_game(echo_seed, moves)
-  ended.click("See how it ended")
-  expect book.stock.remaindered == 993
-  expect ended.has_text(css("#lifetime"), "readers bought {copies_sold(book).with_commas()}.")
 }
 
 test "when two tabs remainder everything at once, the dealer pays once" {

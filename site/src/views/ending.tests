@@ -1,9 +1,12 @@
 import test_tabs { css }
-import ../rules/helpers/games { echo_seed, hit_seed, printed_twice }
+import ../rules/helpers/games {
+  echo_seed, hit_seed, late_firm_sale, months, overprinted, play, printed_twice,
+}
 import ../rules/helpers/players { Player }
 import ../rules/helpers/secrets { copies_sold }
-import ./helpers/money { read_pence }
-import ./helpers/page { end_months, give_up_and_start, open_game }
+import ../rules/house { Move }
+import ./helpers/money { checked_total, expect_legible, read_pence }
+import ./helpers/page { end_months, give_up_and_start, open_game, open_last_book }
 
 with test_tabs
 
@@ -81,6 +84,50 @@ test "the ending speaks for every book" {
     css("#lifetime"),
     "You printed {printed.with_commas()} copies, and readers bought {sold.with_commas()}.",
   )
+}
+
+test "the valuation adds up as it's shown, and starts from the true cash" {
+  set_time_limit(120s)
+  (player, seed) = (Player.all[each(0..3)], each(3, 17))
+  house = player.play_game(seed)
+  if house.standing is not :retired { return }
+  tab = open_game(seed, moves: player.moves(seed))
+  tab.click("See how it ended")
+  expect read_pence(tab.texts(css("#worth dd"))[0]) == house.cash
+  _ = checked_total(tab, "#worth dd")
+}
+
+test "six figures of pounds fit the valuation, on a phone too" {
+  set_time_limit(120s)
+  tab = open_game(17, moves: Player.wary.moves(17))
+  tab.resize(each(320, 390, 721, 1280), 800)
+  tab.click("See how it ended")
+  expect_legible(tab, "#worth")
+}
+
+test "the valuation takes off only sale-or-return copies, just as shops could still ask back" {
+  tab = open_game(hit_seed, moves: late_firm_sale(59))
+  tab.click("End December")
+  expect tab.texts(css("#worth > *"))[2..4]
+    == ["Refunds for unsold sale-or-return copies", "−£356.28"]
+  expect tab.texts(css("#worth .total")) == ["The house is worth", "£8,072.65"]
+
+  tab.click("Close")
+  expect tab.texts(css("#asking-back")) == ["Nothing can be asked back."]
+  open_last_book(tab)
+  expect tab.texts(css("#asking-back, #stock-list #asking-back-in-all")) == [
+    "Shops could still ask back up to £356.28.",
+    "In all, shops could still ask back up to £356.28.",
+  ]
+}
+
+test "the ending counts no remainder as bought" {
+  moves = overprinted(4) + [Move.remainder(0, 993)] + months(56)
+  book = play(echo_seed, moves).books[0]
+  tab = open_game(echo_seed, moves)
+  tab.click("See how it ended")
+  expect book.stock.remaindered == 993
+  expect tab.has_text(css("#lifetime"), "readers bought {copies_sold(book).with_commas()}.")
 }
 
 test "a new game that's abandoned, or has a bad number, leaves the old one alone" {

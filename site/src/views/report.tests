@@ -1,6 +1,8 @@
 import test_tabs { css }
 import ../rules/helpers/games { echo_seed, hit_seed, months }
+import ../rules/helpers/players { Player }
 import ../rules/house { Move }
+import ./helpers/money { checked_total, expect_legible, read_pence }
 import ./helpers/page { end_months, open_game, open_overprinted_echo }
 
 with test_tabs
@@ -78,4 +80,28 @@ test "each year has its own ranking and accounts, with each cost on its own line
   expect second[4..7] == ["£0.00", "£0.00", "£0.00"]
   expect first[0] == "£9,000.00" and first.last() == second[0]
   expect tab.texts(css("#ranking td")) != ranked
+}
+
+test "every year's accounts add up as they're shown, and end on the true cash" {
+  set_time_limit(120s)
+  (player, seed) = (Player.all[each(0..3)], each(3, 17))
+  house = player.play_game(seed)
+  tab = open_game(seed, moves: player.moves(seed))
+  tab.click("Annual chart")
+  var cash = 900_000
+  for year in 1..=annual.years_reported(house) {
+    tab.click("Year {year}")
+    expect read_pence(tab.texts(css(".accounts dd"))[0]) == cash
+    cash = checked_total(tab, ".accounts dd")
+  }
+
+  expect cash == house.cash
+}
+
+test "six figures of pounds fit the accounts, on a phone too" {
+  set_time_limit(120s)
+  tab = open_game(17, moves: Player.wary.moves(17))
+  tab.resize(each(320, 390, 721, 1280), 800)
+  tab.click("Annual chart")
+  expect_legible(tab, ".accounts")
 }
