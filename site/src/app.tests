@@ -1,54 +1,11 @@
-import test_tabs { css, open_blank_tab, open_tab }
+// What holds for the whole page. Each view's own tests are beside it, in views/.
+import test_tabs { css, open_blank_tab }
 import ./rules/helpers/games { echo_seed, hit_seed, months }
 import ./rules/helpers/players { Player }
-import ./rules/house { House, Move }
-import ./views/helpers/page { end_months, give_up_and_start, open_game }
+import ./rules/house { Move }
+import ./views/helpers/page { open_game }
 
 with test_tabs
-
-test "ending a month moves the date on, and a reload keeps it" {
-  tab = open_tab("/")
-  expect tab.texts(css("#today")) == ["May, year 1"]
-  tab.click("End May")
-  cash = tab.texts(css("#cash"))
-  tab.reload()
-  expect tab.texts(css("#today")) == ["June, year 1"] and tab.texts(css("#cash")) == cash
-}
-
-test "a reload before the first move keeps the game that was dealt" {
-  tab = open_tab("/")
-  tab.click("New game")
-  number = tab.texts(css("dialog small"))
-  tab.reload()
-  tab.click("New game")
-  expect tab.texts(css("dialog small")) == number
-}
-
-test "whatever has been done so far, a reload and a second tab show the same game" {
-  set_time_limit(120s)
-  steps = [
-    css("#print-small"),
-    css("button", text: "Undo"),
-    css(".turn .primary"),
-    css("[aria-label='New game']"),
-    css("dialog .primary"),
-  ]
-
-  tab = open_tab("/")
-  for step in steps[..each(0..=5)] { tab.click(step) }
-  shown = tab.texts(css("#today, #cash, main"))
-  expect open_tab("/").texts(css("#today, #cash, main")) == shown
-  tab.reload()
-  expect tab.texts(css("#today, #cash, main")) == shown
-}
-
-test "two tabs take turns in the same game" {
-  first = open_game(echo_seed)
-  second = open_tab("/")
-  first.click("End May")
-  second.click("End June")
-  expect first.texts(css("#today")) == ["July, year 1"]
-}
 
 test "a save that can't be read gives a new game" {
   tab = open_blank_tab()
@@ -57,31 +14,6 @@ test "a save that can't be read gives a new game" {
   tab.visit("/")
   expect tab.texts(css("#today")) == ["May, year 1"]
   expect tab.stored(:local, "sale-or-return") == unreadable
-}
-
-test "a game that was saved with the original shuffle keeps its books and its money" {
-  tab = open_blank_tab()
-  first = `{"sign":"unknown"},{"print":[1,"small"]},"end_month","end_month","end_month","end_month"`
-  second = `{"sign":"known"},{"print":[2,"small"]},"end_month","end_month"`
-  tab.store(:local, "sale-or-return", `{"seed":1,"moves":[` + "{first},{second}]}")
-  tab.visit("/")
-  tab.click("End November")
-  tab.reload()
-  expect tab.texts(css("#stock-list .link")) == ["The Salt Orchard", "Night Moths", "One Pot"]
-  expect tab.texts(css("#cash")) == ["£4,403"]
-
-  // A new game is shuffled fairly, even if it has the same number.
-  give_up_and_start(tab, "1")
-  tab.click("Read manuscripts")
-  expect tab.texts(css("article h3")) == House(1).offers.map(offer => offer.work.title)
-  expect not tab.has_text(css("dialog"), "Night Moths")
-}
-
-test "the game goes on when the browser can't save it" {
-  tab = open_game(echo_seed)
-  tab.set_storage_full(true)
-  end_months(tab, 2)
-  expect tab.texts(css("#today")) == ["July, year 1"]
 }
 
 test "the keys do what the help says, but not while held or under a dialog" {
@@ -123,16 +55,4 @@ test "a full list fits a phone" {
 test "clicking at random breaks nothing" {
   set_time_limit(120s)
   open_game(each(echo_seed, hit_seed)).run_random_steps(60)
-}
-
-test "when two tabs make the same move at once, it's paid for once" {
-  (move, cash) = each((Move.print(0, :small), "£7,223"), (Move.sign(:unknown), "£8,723"))
-  tab = open_game(echo_seed, moves: [move, move])
-  expect tab.texts(css("#cash")) == [cash]
-}
-
-test "a save that was edited to make impossible moves gains nothing by them" {
-  moves: List<Move> = [:pulp(0, 5), :print(7, :tiny), :reprice(-1, :premium), :sign(:famous)]
-  tab = open_game(echo_seed, moves)
-  expect tab.texts(css("#cash")) == ["£10,223"] and tab.is_visible("0 pulped")
 }

@@ -1,5 +1,6 @@
 import test_tabs { css }
-import ../rules/helpers/games { echo_seed }
+import ../rules/helpers/games { echo_seed, months }
+import ../rules/house { Move }
 import ./helpers/page { open_game, open_overprinted_echo }
 
 with test_tabs
@@ -27,27 +28,6 @@ test "last year's readers are drawn, and this year's are still hidden" {
   tab.press_in(css(".plot"), "left")
   expect tab.texts(css("figcaption > span"))
     == ["December, year 1", "Ordered 6", "Sent 6", "Returned 2,395", "Readers 244"]
-}
-
-test "the copies add up to those printed, and sales are only known to the last year's end" {
-  expect open_overprinted_echo(7).texts(css(".places li")) == [
-    "6,400 copies printed:",
-    "993 in the warehouse",
-    "2,395 in transit",
-    "3,012 in shops or sold",
-    "0 known to be sold",
-    "0 remaindered",
-    "0 pulped",
-  ]
-  expect open_overprinted_echo(9).texts(css(".places li")) == [
-    "6,400 copies printed:",
-    "3,383 in the warehouse",
-    "3 in transit",
-    "645 in shops or sold",
-    "2,369 known to be sold",
-    "0 remaindered",
-    "0 pulped",
-  ]
 }
 
 test "the pointer reads the month under it, and the fog covers only the hidden months" {
@@ -79,4 +59,23 @@ test "the arrow keys say what a star means, as the pointer does" {
   expect tab.has_text(css("figcaption"), "★ Publicity")
   tab.press_in(css(".plot"), "left")
   expect not tab.has_text(css("figcaption"), "★ Publicity")
+}
+
+test "the chart marks each firm month, even one in which nothing was sent" {
+  // In February the chart spans 17 months. May to October were firm, and December and January.
+  first = [Move.sell_firm(0), Move.print(0, :medium)] + months(7)
+  tab = open_game(echo_seed, moves: first + [Move.sell_firm(0)] + months(2))
+  plot = tab.bounding_box(css(".plot"))
+  month = plot.width / 17.0
+  marks = tab.bounding_boxes(css(".plot .firm"))
+  expect tab.texts(css(".plot .firm")) == ["Firm", "Firm"]
+  for i, (from, width) in [(3.0, 6.0), (10.0, 2.0)] {
+    expect (marks[i].x - plot.x - from * month).abs() < 1.0
+    expect (marks[i].width - width * month).abs() < 1.0
+  }
+
+  for when in ["December, year 1 · Firm sale", "November, year 1", "October, year 1 · Firm sale"] {
+    tab.press_in(css(".plot"), "left")
+    expect tab.texts(css(".when")) == [when]
+  }
 }

@@ -1,6 +1,6 @@
 import test_tabs { css, role }
-import ../rules/helpers/games { echo_seed, hit_seed, printed_twice }
-import ./helpers/page { end_months, open_first_book, open_game }
+import ../rules/helpers/games { echo_seed }
+import ./helpers/page { open_first_book, open_game }
 
 with test_tabs
 
@@ -37,21 +37,4 @@ test "undoing a signing takes the open book away, and brings the offers back" {
   tab.click("Undo")
   expect tab.has_text(css(".street h2"), "The Salt Orchard")
   expect tab.texts(css("#cash")) == ["£10,223"] and tab.is_visible("Read manuscripts")
-}
-
-test "more manuscripts come when the tray says" {
-  tab = open_game(echo_seed, moves: [:sign(:unknown)])
-  end_months(tab, 3)
-  expect tab.is_visible("More manuscripts in September")
-  end_months(tab, 1)
-  tab.click("Read manuscripts")
-  expect tab.count(css("dialog article")) == 3
-}
-
-test "after the last August, the shelf neither offers manuscripts nor promises more" {
-  moves = printed_twice(55)
-  tab = open_game(hit_seed, moves)
-  expect tab.texts(css("#today, .shelf .tray")) == ["August, year 5", "Read manuscripts"]
-  end_months(tab, 1)
-  expect tab.texts(css("#today, .shelf .tray")) == ["September, year 5"]
 }

@@ -1,5 +1,5 @@
 import test_tabs { BrowserTab, becomes_true, css }
-import ../rules/helpers/games { echo_seed, hit_seed, late_firm_sale, months }
+import ../rules/helpers/games { echo_seed, hit_seed, late_firm_sale, months, overdrawn }
 import ../rules/house { House, Move }
 import ./helpers/page { end_months, open_game, open_last_book, open_overprinted_echo }
 
@@ -200,4 +200,15 @@ test "once the bank has closed you, the post has one last letter" {
 test "your partner's first letter speaks of returns only for sale or return" {
   tab = open_game(echo_seed, moves: [:sell_firm(0)])
   expect tab.has_text(css(".post"), "on sale or return, a shop that goes short")
+}
+
+test "the bank notices when a remainder brings the house back within its overdraft" {
+  tab = open_game(echo_seed, moves: overdrawn())
+  expect tab.has_text(css(".post"), "beyond your overdraft. If you still are when March ends")
+  tab.click(css("#remainder-half"))
+  expect tab.texts(css(".urgent")) == [
+    "The bank: You are back within your overdraft. If you're beyond it again when March ends, we shall close the account.",
+  ]
+  tab.click("End March")
+  expect tab.texts(css("#today, #cash, #overdraft")) == ["April, year 2", "−£3,357", "£5,000"]
 }

@@ -51,3 +51,14 @@ test "a shop's account is for the open book, and a visit shows each book that wa
   expect (title, other) == ("After Dark", "The Salt Orchard")
   expect [sold, left].sum(count => count.to_int() else panic("not a number")) == 19
 }
+
+test "a shop's account marks its firm invoices, which have no returns or refunds" {
+  tab = open_game(echo_seed, moves: [Move.sell_firm(0), Move.print(0, :medium)] + months(3))
+  tab.click("Stacks")
+  expect tab.has_text(css("dialog"), "gets 50% off the cover price, or 55% on firm sale.")
+  expect tab.texts(css("#invoices td"))[..12] == [
+    "July, year 1 Firm", "174", "£5.40", "£939.60", "–", "–",
+    "March, year 1", "79", "£6.00", "£474.00", "0", "£0.00",
+  ]
+  expect tab.count(css("#invoices .badge")) == 1
+}

@@ -1,7 +1,9 @@
 import test_tabs { css }
-import ../rules/helpers/games { hit_seed, overprinted }
+import ../rules/helpers/games { echo_seed, hit_seed, overprinted }
 import ./helpers/money { read_pence }
-import ./helpers/page { end_months, open_first_book, open_game, open_overprinted_echo }
+import ./helpers/page {
+  end_months, open_first_book, open_game, open_last_book, open_overprinted_echo,
+}
 
 with test_tabs
 
@@ -44,4 +46,17 @@ test "returns leave enough in the warehouse for years" {
   tab.click("Read manuscripts")
   tab.click(css("#offer-unknown button"))
   expect tab.texts(css("#stock-list td"))[1..7] == ["6", "1", "3,382", "years", "0", "£20,377"]
+}
+
+test "the whole list marks the books whose firm sale is running or waiting" {
+  tab = open_game(echo_seed, moves: [:sell_firm(0), :print(0, :medium), :sign(:unknown)])
+  expect tab.texts(css("#stock-list td:has(.firm) .link")) == ["The Salt Orchard"]
+  open_last_book(tab)
+  tab.click("Sell firm")
+  end_months(tab, 5)
+  expect tab.texts(css("#stock-list td:has(.firm) .link")) == ["The Salt Orchard", "After Dark"]
+  end_months(tab, 1)
+  tab.resize(360, 740)
+  expect tab.texts(css("#stock-list td:has(.firm) .link")) == ["After Dark"]
+  expect tab.is_visible(css("#stock-list .firm"))
 }

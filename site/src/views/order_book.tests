@@ -1,12 +1,31 @@
-// What the shops could still ask back, as the page shows it.
+// Where a book's copies are, and what shops could still ask back, both for it and in all.
 import test_tabs { BrowserTab, css }
-import ./rules/helpers/games { echo_seed, months, old_save, overprinted }
-import ./rules/house { Move }
-import ./views/helpers/page {
-  end_months, open_game, open_last_book, open_overprinted_echo, open_save,
-}
+import ../rules/helpers/games { echo_seed, months, old_save, overprinted }
+import ../rules/house { Move }
+import ./helpers/page { end_months, open_game, open_last_book, open_overprinted_echo, open_save }
 
 with test_tabs
+
+test "the copies add up to those printed, and sales are only known to the last year's end" {
+  expect open_overprinted_echo(7).texts(css(".places li")) == [
+    "6,400 copies printed:",
+    "993 in the warehouse",
+    "2,395 in transit",
+    "3,012 in shops or sold",
+    "0 known to be sold",
+    "0 remaindered",
+    "0 pulped",
+  ]
+  expect open_overprinted_echo(9).texts(css(".places li")) == [
+    "6,400 copies printed:",
+    "3,383 in the warehouse",
+    "3 in transit",
+    "645 in shops or sold",
+    "2,369 known to be sold",
+    "0 remaindered",
+    "0 pulped",
+  ]
+}
 
 const nothing = "Nothing can be asked back."
 
