@@ -5,6 +5,7 @@ import ./costs { Cost }
 import ./figures { Figures }
 import ./house { House, founding_cash }
 import ./knowledge { is_out, revealed_until }
+import ./stamps { Stamp, judge }
 import ./units { Month }
 
 // A year that bankruptcy cut short has a report too.
@@ -16,15 +17,6 @@ pub fn years_reported(house: House) -> Int {
   revealed_until(house).ceil_div(12)
 }
 
-pub table Outcome | label: Str {
-  hit             | "A real hit"
-  echo            | "An echo"
-  out_of_print    | "Out of print"
-  steady          | "A steady seller"
-  young           | "Early days"
-  settling        | "Settling down"
-}
-
 // A view can't read the readers and sales in `figures`, so they're given out beside it.
 pub data Entry {
   id: Int,
@@ -33,7 +25,7 @@ pub data Entry {
   readers: Int,
   sold: Int,
   in_shops: Int,
-  outcome: Outcome,
+  stamp: Stamp,
 }
 
 // The part of a book's year that the player may see.
@@ -52,40 +44,11 @@ spec fn Entry.is_true_of(self, house: House, year: Int) -> Bool {
     and @in_shops == last.copies.in_shops
 }
 
-// No stamp contradicts the count of readers who found none, which is shown beside it.
-spec fn Entry.is_fair_to_readers(self) -> Bool {
-  most_found_none = 2 * (@readers - @sold) > @readers
-  match @outcome {
-    :steady => not most_found_none
-    :out_of_print => most_found_none
-    else => true
-  }
-}
-
-// Whether a book ends these months with at most two in the shops, or as a hit whose word of mouth
-// has yet to peak. It's in the shops from the month after it's published.
-spec fn is_early(book: Book, records: [Record]) -> Bool {
-  published = book.published_in else return true
-  appeal = book.manuscript.appeal
-  months = if appeal.swell > 0 { max(2, appeal.crest) } else { 2 }
-  every record in records { record.month - published <= months }
-}
-
-// "Early days" tells the player to reprint, so it's kept for a book whose readers may yet come.
-// Nor is such a book written off.
-spec fn Outcome.is_fair_to_age(self, book: Book, records: [Record]) -> Bool {
-  match self {
-    :young => is_early(book, records)
-    :hit | :out_of_print => true
-    else => not is_early(book, records)
-  }
-}
-
 spec fn Entry.is_fair_to_age(self, house: House, year: Int) -> Bool {
   opaque
 
   book = house.books.get(@id) else return false
-  @outcome.is_fair_to_age(book, shown(book, year, house))
+  @stamp.is_fair_to_age(book, shown(book, year, house))
 }
 
 // Returns the books that traded in a year, with the most read first.
@@ -93,7 +56,7 @@ pub fn ranking(house: House, year: Int) -> List<Entry> {
   // There's nothing for a year until it or the game has ended, and then no book is left out.
   claim if not house.is_over() and year > house.month / 12 { result.is_empty() }
   claim every entry in result { entry.is_true_of(house, year) }
-  claim every entry in result { entry.is_fair_to_readers() }
+  claim every entry in result { entry.stamp.is_fair_to_readers(entry.readers, entry.sold) }
   claim every entry in result { entry.is_fair_to_age(house, year) }
   claim every id, book in house.books {
     shown(book, year, house).is_empty() or any entry in result { entry.id == id }
@@ -126,7 +89,6 @@ fn entry_for(house: House, id: Int, year: Int) -> Entry? {
 
   last = try records.last()
   total = figures.total(records.map(record => record.figures))
-  outcome = judge(book, records, total)
   Entry {
     id,
     title: book.title(),
@@ -134,29 +96,8 @@ fn entry_for(house: House, id: Int, year: Int) -> Entry? {
     readers: total.readers,
     sold: total.sold,
     in_shops: last.copies.in_shops,
-    outcome,
+    stamp: judge(book, records, total),
   }
-}
-
-fn judge(book: Book, records: [Record], total: Figures) -> Outcome {
-  claim result.is_fair_to_age(book, records)
-
-  ages = records.filter_map(record => book.age_in(record.month))
-  most_found_none = total.sold * 2 < total.readers
-  if ages.any(age => book.manuscript.appeal.is_riding_high(age)) { return :hit }
-  if total.sent == 0 and most_found_none { return :out_of_print }
-
-  // A shop orders two months ahead, so a new book's orders are bound to outrun its readers.
-  if ages.all(age => age < 2) { return :young }
-
-  // However far the orders ran ahead, they were no echo if the readers are still on their way.
-  if ages.all(age => book.manuscript.appeal.is_catching_on(age)) { return :young }
-  if total.returned * 2 > total.readers { return :echo }
-  if ages.any(age => age >= costs.backlist_age) {
-    return if most_found_none { :out_of_print } else { :steady }
-  }
-
-  if total.ordered > 2 * total.readers { :echo } else { :settling }
 }
 
 pub data Line { label: Text, amount: Int }

@@ -1,9 +1,9 @@
 import widgets/shortcuts
 import ../commands { commands }
 import ../game
-import ../rules/annual { Outcome }
 import ../rules/choices { Terms, remainder_price }
 import ../rules/costs
+import ../rules/stamps { Stamp }
 import ./format { pounds }
 import ./sheet { Sheet }
 
@@ -72,8 +72,8 @@ pub view Help() {
       <div class="stamps">
         <Topic title="The chart's stamps">
           "Each judges one year of a book."
-          for outcome in Outcome.all {
-            <span class="meaning"><b>"{outcome.label}: "</b> {meaning(outcome)}</span>
+          for stamp in Stamp.all {
+            <span class="meaning"><b>"{stamp.label}: "</b> {meaning(stamp)}</span>
           }
         </Topic>
       </div>
@@ -81,13 +81,13 @@ pub view Help() {
   </Sheet>
 }
 
-table meaning(outcome: Outcome) -> Str {
-  :hit          => "Word of mouth brought it a crowd of readers."
-  :echo         => "Its orders far outran its readers, or many copies came back."
-  :out_of_print => "Most of its readers found none to buy."
-  :steady       => "It's over a year old, and at least half its readers found a copy."
-  :young        => "It's had two months or fewer in the shops, or is a hit that's still catching on."
-  :settling     => "It's past its launch, and isn't catching on."
+table meaning(stamp: Stamp) -> Str {
+  :hit           => "Word of mouth brought it a crowd of readers."
+  :echo          => "Its orders far outran its readers, or many copies came back."
+  :out_of_print  => "Most of its readers found none to buy."
+  :steady        => "It's over a year old, and at least half its readers found a copy."
+  :early_days    => "It's had two months or fewer in the shops, or is a hit that's still catching on."
+  :settling_down => "It's past its launch, and isn't catching on."
 }
 
 view Topic(title: Str, children: view()) {

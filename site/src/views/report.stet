@@ -64,7 +64,7 @@ view Unveiling(entry: Entry, year: Int) {
         ", and {(entry.readers - entry.sold).with_commas()} of them found none to buy."
       </p>
     </div>
-    <strong class="stamp {entry.outcome.name}">{entry.outcome.label}</strong>
+    <strong class="stamp {entry.stamp.name}">{entry.stamp.label}</strong>
   </div>
   <Chart
     history={knowledge.known_months(game.house, book)}
