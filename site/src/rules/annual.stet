@@ -1,9 +1,7 @@
-// The annual report, which uncovers the true readership.
+// The annual chart, which ranks a year's books and uncovers their true readership.
 import ./book { Book, Record }
-import ./choices { remainder_price }
-import ./costs { Cost }
 import ./figures { Figures }
-import ./house { House, founding_cash }
+import ./house { House }
 import ./knowledge { is_out, revealed_until }
 import ./stamps { Stamp, judge }
 import ./units { Month }
@@ -98,37 +96,4 @@ fn entry_for(house: House, id: Int, year: Int) -> Entry? {
     in_shops: last.copies.in_shops,
     stamp: judge(book, records, total),
   }
-}
-
-pub data Line { label: Text, amount: Int }
-
-// Returns the money that came in, and as negative amounts the money that went out.
-fn cash_flow(house: House, from: Month, until: Month) -> List<Line> {
-  records = house.books.flat_map(book => book.history.filter(it => from <= it.month < until))
-  trade = figures.total(records.map(record => record.figures))
-  remainders = house.books.flat_map(book => book.remainders.filter(it => from <= it.month < until))
-  expenses = house.expenses.filter(it => from <= it.month < until)
-  spending = Cost.all.map(cost => Line {
-    label: cost.label,
-    amount: -expenses.filter(it => it.cost == cost).sum(it => it.amount),
-  })
-
-  [
-    Line { label: "Paid by shops", amount: trade.takings },
-    Line { label: "Refunded", amount: -trade.refunds },
-    Line { label: "Remainders", amount: remainders.sum(it => it.copies) * remainder_price },
-  ] + spending
-}
-
-pub fn accounts(house: House, year: Int) -> List<Line> {
-  // The last line is the sum of those above it.
-  claim result.last() is some(last)
-    and last.amount == result[..result.size - 1].sum(it => it.amount)
-
-  opening = founding_cash + cash_flow(house, 0, (year - 1) * 12).sum(line => line.amount)
-  flow = cash_flow(house, (year - 1) * 12, year * 12)
-  closing = opening + flow.sum(line => line.amount)
-  [Line { label: "Opening cash", amount: opening }]
-    + flow
-    + [Line { label: "Closing cash", amount: closing }]
 }

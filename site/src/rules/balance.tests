@@ -1,5 +1,4 @@
 // Whole games, to check that the game rewards what it says it does.
-import ./annual
 import ./costs
 import ./helpers/players { Player }
 import ./house { House }
@@ -33,15 +32,4 @@ test "the bank lends half of a book's takings from its thirteenth month on sale,
   expect costs.overdraft_limit([book], 13) == 500_000
   expect costs.backlist_takings([book], 20) == net[13..19].sum()
   expect costs.overdraft_limit([book], 40) == 500_000 + net[27..39].sum() / 2
-}
-
-test "each year's accounts close on the cash that the house then had" {
-  player = each(Player.credulous, Player.wary)
-  var house = House(3)
-  while not house.is_over() {
-    _ = player.take_turn(edit house)
-    if house.month % 12 == 0 or house.is_over() {
-      expect annual.accounts(house, annual.years_reported(house)).last()?.amount == house.cash
-    }
-  }
 }

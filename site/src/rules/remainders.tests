@@ -1,5 +1,6 @@
 // Whole games in which a book is remaindered.
 import ./annual
+import ./cash_book
 import ./diary { Diary }
 import ./helpers/games { echo_seed, months, overdrawn, overprinted, play }
 import ./helpers/players { established }
@@ -15,7 +16,7 @@ fn readers_of_year_2(house: House) -> List<Int> {
 }
 
 fn remainders_line(house: House, year: Int) -> Int? {
-  annual.accounts(house, year).first_where(line => line.label == "Remainders")?.amount
+  cash_book.accounts(house, year).first_where(line => line.label == "Remainders")?.amount
 }
 
 test "the dealer pays at once, and his copies are shown at once" {
@@ -39,7 +40,7 @@ test "his copies take readers for six months, and aren't counted as bought by re
   expect annual.ranking(house, 2).map(entry => (entry.readers, entry.sold)) == [(1082, 1082)]
   expect knowledge.known_totals(house).sold == 2369 + 1082
   expect remainders_line(house, 1) == 0 and remainders_line(house, 2) == 169_100
-  expect house.cash == -158_869 and annual.accounts(house, 2).last()?.amount == house.cash
+  expect house.cash == -158_869 and cash_book.accounts(house, 2).last()?.amount == house.cash
 }
 
 test "a second remainder restarts the six months and takes no more readers, unless it's undone" {

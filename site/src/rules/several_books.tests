@@ -1,7 +1,7 @@
 // A house with several books, beside a plain model that keeps each book by itself and works out the
 // money from the figures on the help sheet. One book's own trade has its model in book.tests.
-import ./annual
 import ./book { Book }
+import ./cash_book
 import ./helpers/players { Player, established }
 import ./helpers/steps { Step }
 import ./house { House, Move }
@@ -89,7 +89,7 @@ test "a house with several books matches the model, move by move" (months: [[Ste
       expect house.books == model.books
     }
 
-    expect annual.accounts(house, 3).last()?.amount == house.cash
+    expect cash_book.accounts(house, 3).last()?.amount == house.cash
   }
 }
 

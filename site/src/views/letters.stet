@@ -1,9 +1,8 @@
 // The month's post, with the most urgent letters first.
 import ../rules/book { Book }
 import ../rules/calendar { month_of_year, opening_month, selling_up_month }
-import ../rules/choices { remainder_price }
+import ../rules/cash_book { cash_flow }
 import ../rules/costs
-import ../rules/figures
 import ../rules/house { House }
 import ../rules/manuscripts { round_in }
 import ../rules/units { Month }
@@ -158,13 +157,10 @@ fn backlist_note(book: Book, now: Month) -> Letter? {
 
 fn from_bookkeeper(house: House) -> Letter {
   month = house.month - 1
-  trade = figures.total(house.books.map(book => book.last_month()))
-  bills = house.expenses.filter(it => it.month == month and it.cost.is_bill).sum(it => it.amount)
-  remainders = house.books.flat_map(book => book.remainders.filter(it => it.month == month))
-  from_dealer = remainders.sum(it => it.copies) * remainder_price
-  more = if from_dealer > 0 { " Remainders brought in {pounds(from_dealer)}." } else { "" }
+  flow = cash_flow(house, month, house.month)
+  more = if flow.remainders > 0 { " Remainders brought in {pounds(flow.remainders)}." } else { "" }
   Letter {
     from: "The bookkeeper",
-    text: "In {month_name(month)} we took {pounds(trade.takings)}, refunded {pounds(trade.refunds)} and paid {pounds(bills)} in bills.{more}",
+    text: "In {month_name(month)} we took {pounds(flow.takings)}, refunded {pounds(flow.refunds)} and paid {pounds(flow.bills())} in bills.{more}",
   }
 }

@@ -4,6 +4,7 @@ import extra/data_table { column }
 import widgets/tabs
 import ../game
 import ../rules/annual { Entry }
+import ../rules/cash_book
 import ../rules/knowledge
 import ./chart { Chart }
 import ./cover { Cover }
@@ -45,7 +46,7 @@ view Year(year: Int) {
     <Ranking entries={@ranking} current={entry.id} on.choose={@chosen = value}/>
   }
   <dl class="accounts" aria-label="The year's accounts">
-    for line in annual.accounts(game.house, year) key line.label {
+    for line in cash_book.accounts(game.house, year) key line.label {
       <div><dt>{line.label}</dt><dd>{exact_pounds(line.amount)}</dd></div>
     }
   </dl>
