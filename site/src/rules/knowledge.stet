@@ -2,6 +2,7 @@
 // only when the year's chart comes out.
 import ./book { Book, Record }
 import ./choices { Terms }
+import ./figures { Figures }
 import ./house { House }
 import ./units { Copies, Month, Pence }
 import ./valuation { Valuation, unearned }
@@ -12,9 +13,22 @@ pub spec fn is_out(month: Month, house: House) -> Bool {
   house.is_over() and month < house.month or month / 12 < house.month / 12
 }
 
+// One of a book's figures, added up over the months that are out.
+spec fn sum_out(house: House, book: Book, figure: fn(Figures) -> Int) -> Int {
+  book.history.sum(it => if is_out(it.month, house) { figure(it.figures) } else { 0 })
+}
+
 // Readers and sales are known for the months before this one.
 pub fn revealed_until(house: House) -> Month {
   if house.is_over() { house.month } else { house.month / 12 * 12 }
+}
+
+// The code's own way to `sum_out`. They're kept apart, so that one slip can't change both.
+fn known_sum(house: House, book: Book, figure: fn(Figures) -> Int) -> Int {
+  claim result == sum_out(house, book, figure)
+
+  until = revealed_until(house)
+  book.history.sum(it => if it.month < until { figure(it.figures) } else { 0 })
 }
 
 pub data KnownMonth {
@@ -80,8 +94,7 @@ pub fn known_copies(house: House, book: Book) -> KnownCopies {
   claim result.in_transit == book.stock.accounts.sum(it => it.arriving + it.returning)
 
   // The copies known to be sold are just those that readers bought in the years that are out.
-  claim result.sold
-    == book.history.sum(it => if is_out(it.month, house) { it.figures.sold } else { 0 })
+  claim result.sold == sum_out(house, book, it => it.sold)
 
   // So it never says that more are sold than are, or that fewer may yet come back than could.
   claim if book.records_agree() {
@@ -90,7 +103,7 @@ pub fn known_copies(house: House, book: Book) -> KnownCopies {
   }
 
   truth = book.stock.whereabouts()
-  sold = book.history.sum(it => if it.month < revealed_until(house) { it.figures.sold } else { 0 })
+  sold = known_sum(house, book, it => it.sold)
   KnownCopies {
     in_warehouse: truth.in_warehouse,
     in_transit: truth.in_transit,
@@ -105,31 +118,12 @@ pub data KnownTotals { readers: Int, sold: Int }
 
 // Every book's readers and sales, in the years that are out.
 pub fn known_totals(house: House) -> KnownTotals {
-  claim result.readers
-    == house.books.sum(book => book.history.sum(it => if is_out(it.month, house) {
-      it.figures.readers
-    } else {
-      0
-    }))
+  claim result.readers == house.books.sum(book => sum_out(house, book, it => it.readers))
+  claim result.sold == house.books.sum(book => sum_out(house, book, it => it.sold))
 
-  claim result.sold == house.books.sum(book => book.history.sum(it => if is_out(it.month, house) {
-    it.figures.sold
-  } else {
-    0
-  }))
-
-  until = revealed_until(house)
   KnownTotals {
-    readers: house.books.sum(book => book.history.sum(it => if it.month < until {
-      it.figures.readers
-    } else {
-      0
-    })),
-    sold: house.books.sum(book => book.history.sum(it => if it.month < until {
-      it.figures.sold
-    } else {
-      0
-    })),
+    readers: house.books.sum(book => known_sum(house, book, it => it.readers)),
+    sold: house.books.sum(book => known_sum(house, book, it => it.sold)),
   }
 }
 
@@ -166,9 +160,7 @@ proof fn held_is_owed_or_earned(book: Book) {
 pub fn most_to_refund(house: House, book: Book) -> Pence {
   // It goes by the sale-or-return invoices, and the sales of the years that are out, and nothing
   // else.
-  claim result
-    == held(book)
-      - book.history.sum(it => if is_out(it.month, house) { it.figures.earned } else { 0 })
+  claim result == held(book) - sum_out(house, book, it => it.earned)
 
   // It's never low, and is exact whenever all the sales are out.
   claim if book.records_agree() { result >= owed(book) }
@@ -179,21 +171,17 @@ pub fn most_to_refund(house: House, book: Book) -> Pence {
   }
 
   proof held_is_owed_or_earned(book)
-  until = revealed_until(house)
   unrefunded = book.stock.accounts.sum(account => account.parcels.sum(it => if it.terms is :firm {
     0
   } else {
     it.paid - it.refunded
   }))
 
-  unrefunded - book.history.sum(it => if it.month < until { it.figures.earned } else { 0 })
+  unrefunded - known_sum(house, book, it => it.earned)
 }
 
 pub fn most_to_refund_in_all(house: House) -> Pence {
-  claim result == house.books.sum(
-    book => held(book)
-      - book.history.sum(it => if is_out(it.month, house) { it.figures.earned } else { 0 })
-  )
+  claim result == house.books.sum(book => held(book) - sum_out(house, book, it => it.earned))
   claim result >= house.books.sum(owed)
   claim if house.is_over() or house.month % 12 == 0 { result == house.books.sum(owed) }
 
