@@ -4,8 +4,9 @@ import ./book { Book, Record }
 import ./choices { Terms }
 import ./figures { Figures }
 import ./house { House }
+import ./refunds { add_up_held, held, held_is_earned_or_owed, owed }
 import ./units { Copies, Month, Pence }
-import ./valuation { Valuation, unearned }
+import ./valuation { Valuation }
 
 // The rule, for the claims: a month's readers and sales are out once its year or the game has
 // ended.
@@ -127,36 +128,9 @@ pub fn known_totals(house: House) -> KnownTotals {
   }
 }
 
-// What the valuation would take off for a book today.
-spec fn owed(book: Book) -> Int {
-  book.stock.accounts.sum(account => account.parcels.sum(unearned))
-}
-
-// What the shops have paid for a book on sale or return, less their refunds, which is on the
-// invoices.
-spec fn held(book: Book) -> Int {
-  book.stock.accounts.sum(account => account.parcels.sum(it => if it.terms is :sale_or_return {
-    (it.copies - it.returned) * it.price
-  } else {
-    0
-  }))
-}
-
-// What's held is either owed or earned.
-proof fn held_is_owed_or_earned(book: Book) {
-  claim held(book) == owed(book) + book.stock.earned()
-
-  prove every account in book.stock.accounts {
-    account.parcels.sum(it => if it.terms is :sale_or_return {
-      (it.copies - it.returned) * it.price
-    } else {
-      0
-    }) == account.parcels.sum(unearned) + account.earned
-  }
-}
-
 // The most that the shops could still ask back for a book. The exact sum would give away this
-// year's sales, so a copy counts until it's refunded or known to be sold.
+// year's sales, so a copy counts until it's refunded or known to be sold. refunds.stet says what's
+// held, earned and owed.
 pub fn most_to_refund(house: House, book: Book) -> Pence {
   // It goes by the sale-or-return invoices, and the sales of the years that are out, and nothing
   // else.
@@ -170,14 +144,8 @@ pub fn most_to_refund(house: House, book: Book) -> Pence {
     result == owed(book)
   }
 
-  proof held_is_owed_or_earned(book)
-  unrefunded = book.stock.accounts.sum(account => account.parcels.sum(it => if it.terms is :firm {
-    0
-  } else {
-    it.paid - it.refunded
-  }))
-
-  unrefunded - known_sum(house, book, it => it.earned)
+  proof held_is_earned_or_owed(book)
+  add_up_held(book) - known_sum(house, book, it => it.earned)
 }
 
 pub fn most_to_refund_in_all(house: House) -> Pence {

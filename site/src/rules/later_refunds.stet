@@ -7,9 +7,9 @@ import ./consignment { Consignment }
 import ./house { House, Move }
 import ./knowledge { most_to_refund }
 import ./outcomes { has_followed }
+import ./refunds { owed_for }
 import ./stock { shop_count }
 import ./units { Month }
-import ./valuation { unearned }
 
 // Every invoice in `first` stands, whatever has been sent, sold or returned since.
 spec fn is_later_account(later: Account, first: Account) -> Bool {
@@ -58,7 +58,7 @@ proof fn shops_ask_no_more(later: [Account], first: [Account], count: Int) {
   require 0 <= count <= first.size == later.size
   require every id in 0..count { is_later_account(later[id], first[id]) }
   claim range_list(0, count).sum(id => refunds_since(later[id], first[id]))
-    <= first[..count].sum(account => account.parcels.sum(unearned))
+    <= first[..count].sum(account => account.parcels.sum(owed_for))
 
   if count == 0 { return }
   shops_ask_no_more(later, first, count - 1)
@@ -70,10 +70,10 @@ proof fn parcels_refund_no_more(later: [Consignment], first: [Consignment], coun
   require 0 <= count <= first.size <= later.size
   require every i in 0..count { later[i].has_terms_of(first[i]) }
   claim later[..count].sum(it => it.refunded)
-    <= first[..count].sum(it => it.refunded) + first[..count].sum(unearned)
+    <= first[..count].sum(it => it.refunded) + first[..count].sum(owed_for)
 
   if count == 0 { return }
   parcels_refund_no_more(later, first, count - 1)
   (now, then) = (later[count - 1], first[count - 1])
-  prove now.refunded <= then.refunded + unearned(then)
+  prove now.refunded <= then.refunded + owed_for(then)
 }

@@ -1,7 +1,7 @@
 // What the house is worth when the game ends.
 import ./book { Book }
-import ./consignment { Consignment }
 import ./house { House }
+import ./refunds { add_up_owed, owed }
 import ./units { Copies, Month }
 
 // A buyer pays £3 for each steady reader that the coming year will bring.
@@ -13,23 +13,16 @@ pub fn Valuation.of(house: House) -> Valuation {
   // Once the shops are paid off, the house keeps the price of each copy that was sold firm or to
   // a reader, and no more.
   claim result.cash == house.cash
-  claim result.owed_to_shops
-    == house.books.sum(book => book.stock.accounts.sum(it => it.parcels.sum(unearned)))
+  claim result.owed_to_shops == house.books.sum(owed)
 
   // Every book's readers count.
   claim result.steady_readers == house.books.sum(book => readers_if_known(book, house.month) else 0)
 
   Valuation {
     cash: house.cash,
-    owed_to_shops: house.books.sum(
-      book => book.stock.accounts.sum(it => it.parcels.sum(refundable))
-    ),
+    owed_to_shops: house.books.sum(add_up_owed),
     steady_readers: house.books.sum(book => steady_readers(book, house.month)),
   }
-}
-
-pub spec fn unearned(parcel: Consignment) -> Int {
-  if parcel.terms is :firm { 0 } else { parcel.paid - parcel.refunded - parcel.sold * parcel.price }
 }
 
 // A claim can only add up a call that might overflow if its result is optional.
@@ -38,16 +31,6 @@ fn readers_if_known(book: Book, now: Month) -> Copies? { steady_readers(book, no
 pub fn Valuation.goodwill(self) -> Int { @steady_readers * pence_per_steady_reader }
 
 pub fn Valuation.worth(self) -> Int { @cash - @owed_to_shops + @goodwill() }
-
-fn refundable(parcel: Consignment) -> Int {
-  // Stuffing the shops at the last minute gains nothing, since only a sale is left paid for.
-  // Every firm copy is a sale.
-  claim parcel.paid - parcel.refunded - result
-    == (if parcel.terms is :firm { parcel.copies } else { parcel.sold }) * parcel.price
-
-  if parcel.terms is :firm { return 0 }
-  (parcel.arriving + parcel.on_shelf + parcel.returning) * parcel.price
-}
 
 fn steady_readers(book: Book, now: Month) -> Copies {
   // A book that never reached the shelves has no readers to sell.
@@ -88,11 +71,4 @@ test "a book that was never on sale adds nothing, and copies on the road count a
   valuation = Valuation.of(house)
   expect valuation.goodwill() == 95 * 12 * 300
   expect valuation.owed_to_shops == house.books.sum(book => book.last_month().takings)
-}
-
-test "nothing is taken off for firm copies, on the road or on the shelf" {
-  var firm = Consignment(10, 540, :standard, :firm, 0)
-  if each(false, true) { firm.unload() }
-  expect refundable(firm) == 0
-  expect refundable(Consignment(10, 600, :standard, :sale_or_return, 0)) == 6000
 }
