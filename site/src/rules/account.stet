@@ -46,7 +46,7 @@ spec fn returnable(parcels: [Consignment], now: Month) -> Int {
 // No invoice has been added, dropped or rewritten since `before`.
 pub spec fn Account.has_invoices_of(self, before: Account) -> Bool {
   @parcels.size == before.parcels.size
-    and every i in 0..@parcels.size { @parcels[i].has_terms_of(before.parcels[i]) }
+    and every i in 0..@parcels.size { @parcels[i].is_later_state_of(before.parcels[i]) }
 }
 
 // The invoices are those of `before`, and then one for `copies`, unless that's none.
@@ -61,7 +61,7 @@ pub spec fn Account.has_added_invoice(
 ) -> Bool {
   count = before.parcels.size
   @parcels.size == count + min(copies, 1)
-    and (every i in 0..count { @parcels[i].has_terms_of(before.parcels[i]) })
+    and (every i in 0..count { @parcels[i].is_later_state_of(before.parcels[i]) })
     and every added in @parcels[count..] {
       added.copies == copies
         and added.price == price

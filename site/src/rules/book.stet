@@ -13,7 +13,7 @@ import ./shops { Shop }
 import ./stock { ShopId, Stock, Whereabouts, shop_count }
 import ./units { Copies, Month }
 
-part book_terms
+part book_specs
 
 pub data Record {
   month: Month,
@@ -26,7 +26,7 @@ pub data Record {
 pub type Book {
   pub readonly manuscript: Manuscript,
   pub readonly stock: Stock = Stock(),
-  pub readonly price: CoverPrice = :standard,
+  pub readonly cover_price: CoverPrice = :standard,
   pub readonly printings: List<Printing> = [],
   pub readonly campaign: Campaign? = none,
 
@@ -119,7 +119,7 @@ pub fn Book.order_printing(edit self, run: PrintRun, now: Month) {
 
 pub fn Book.promote(edit self, publicity: Publicity) { @campaign = Campaign { publicity } }
 
-pub fn Book.reprice(edit self, price: CoverPrice) { @price = price }
+pub fn Book.reprice(edit self, price: CoverPrice) { @cover_price = price }
 
 pub fn Book.sell_firm(edit self, now: Month) { @chose_firm_in = now }
 
@@ -174,8 +174,8 @@ fn Book.readers(self, rule: PriceRule, age: Month, now: Month) -> List<Copies> {
   claim every id in 0..shop_count { @is_readership(result[id], id, rule, age, now) }
 
   prices = @stock.accounts.map(account => match rule {
-    :on_the_copy => account.oldest_cover() else @price
-    :of_the_day => @price
+    :on_the_copy => account.oldest_cover() else @cover_price
+    :of_the_day => @cover_price
   })
 
   // Most months have only one price in use, and the others aren't worth working out.
@@ -251,7 +251,7 @@ fn Book.fill_orders(edit self, terms: Terms, now: Month) {
   proved require @published_in is not none
   claim @differs_only_in_shops(old self)
   claim every id in 0..shop_count {
-    @at_shop(id).has_ordered(old @at_shop(id), @price_for(id, terms), @price, terms, now)
+    @at_shop(id).has_ordered(old @at_shop(id), @price_for(id, terms), @cover_price, terms, now)
   }
 
   claim @stock.paid == old @stock.paid + @latest.sum(shop => shop.takings)
@@ -267,7 +267,8 @@ fn Book.fill_orders(edit self, terms: Terms, now: Month) {
   shares = ration(@stock.in_warehouse, orders)
   for id, sent in shares {
     invariant every done in 0..id {
-      @at_shop(done).has_ordered(old @at_shop(done), @price_for(done, terms), @price, terms, now)
+      @at_shop(done)
+        .has_ordered(old @at_shop(done), @price_for(done, terms), @cover_price, terms, now)
     }
 
     invariant @stock.paid == old @stock.paid + @latest[..id].sum(done => done.takings)
@@ -295,7 +296,8 @@ fn Book.supply_shop(
     <= ordered
     == @buyers[shop].memory().order(@stock.accounts[shop].on_shelf, terms)
   claim @differs_only_in_shops(old self)
-  claim @at_shop(shop).has_ordered(old @at_shop(shop), @price_for(shop, terms), @price, terms, now)
+  claim @at_shop(shop)
+    .has_ordered(old @at_shop(shop), @price_for(shop, terms), @cover_price, terms, now)
   claim every id in 0..shop_count { id == shop or @at_shop(id) == old @at_shop(id) }
   claim @latest[..shop] == (old @latest)[..shop]
   claim @latest[shop].ordered == ordered and @latest[shop].sent == sent
@@ -307,8 +309,8 @@ fn Book.supply_shop(
   claim @stock.refunded == old @stock.refunded and @stock.copies_sold() == old @stock.copies_sold()
   claim @stock.in_warehouse == old @stock.in_warehouse - sent
 
-  price = Shop.all[shop].trade_price(@price.pence, terms)
-  @stock.send(shop, sent, price, @price, terms, now)
+  price = Shop.all[shop].trade_price(@cover_price.pence, terms)
+  @stock.send(shop, sent, price, @cover_price, terms, now)
   @buyers[shop].note_delivery(ordered, sent)
   @latest[shop] = Figures { ..@latest[shop], ordered, sent, takings: sent * price }
 }

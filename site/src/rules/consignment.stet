@@ -42,9 +42,9 @@ pub fn Consignment.new(
   Consignment { sent_in, terms, price, cover, copies, arriving: copies, paid: copies * price }
 }
 
-// Whether this is the same invoice as `other`, wherever its copies have got to since. Those that
+// Whether this is the same parcel as `other`, wherever its copies have got to since. Those that
 // were sold are still sold.
-pub spec fn Consignment.has_terms_of(self, other: Consignment) -> Bool {
+pub spec fn Consignment.is_later_state_of(self, other: Consignment) -> Bool {
   @sent_in == other.sent_in
     and @terms == other.terms
     and @price == other.price
@@ -55,7 +55,7 @@ pub spec fn Consignment.has_terms_of(self, other: Consignment) -> Bool {
 
 // The copies on the road reach the end of their journey, and those that came back are refunded.
 pub fn Consignment.unload(edit self) {
-  claim @has_terms_of(old self) and @sold == old @sold
+  claim @is_later_state_of(old self) and @sold == old @sold
   claim @on_shelf == old (@on_shelf + @arriving) and @returned == old (@returned + @returning)
 
   @on_shelf += @arriving
@@ -67,7 +67,7 @@ pub fn Consignment.unload(edit self) {
 
 // Returns how many of the readers got a copy.
 pub fn Consignment.sell(edit self, readers: Copies) -> Copies {
-  claim @has_terms_of(old self)
+  claim @is_later_state_of(old self)
   claim result == min(readers, old @on_shelf) and @sold == old @sold + result
 
   copies = min(readers, @on_shelf)
@@ -78,7 +78,7 @@ pub fn Consignment.sell(edit self, readers: Copies) -> Copies {
 
 // Puts up to `unwanted` copies on the road back, and returns how many went.
 pub fn Consignment.send_back(edit self, unwanted: Copies, now: Month) -> Copies {
-  claim @has_terms_of(old self)
+  claim @is_later_state_of(old self)
   claim @returning == old @returning + result and @sold == old @sold
   claim result
     == if @terms is :firm or now - @sent_in < 3 { 0 } else { min(unwanted, old @on_shelf) }

@@ -14,7 +14,7 @@ import ./units { Month }
 // Every invoice in `first` stands, whatever has been sent, sold or returned since.
 spec fn is_later_account(later: Account, first: Account) -> Bool {
   later.parcels.size >= first.parcels.size
-    and every i, parcel in first.parcels { later.parcels[i].has_terms_of(parcel) }
+    and every i, parcel in first.parcels { later.parcels[i].is_later_state_of(parcel) }
 }
 
 spec fn is_later(later: Book, first: Book) -> Bool {
@@ -68,7 +68,7 @@ proof fn shops_ask_no_more(later: [Account], first: [Account], count: Int) {
 
 proof fn parcels_refund_no_more(later: [Consignment], first: [Consignment], count: Int) {
   require 0 <= count <= first.size <= later.size
-  require every i in 0..count { later[i].has_terms_of(first[i]) }
+  require every i in 0..count { later[i].is_later_state_of(first[i]) }
   claim later[..count].sum(it => it.refunded)
     <= first[..count].sum(it => it.refunded) + first[..count].sum(owed_for)
 

@@ -58,9 +58,9 @@ pub spec fn has_followed(
       :promote(named, publicity) if named == id => some(Campaign { publicity, months_left: 3 })
       else => before.campaign
     }
-    and book.price == match move {
+    and book.cover_price == match move {
       :reprice(named, price) if named == id => price
-      else => before.price
+      else => before.cover_price
     }
     and book.chose_firm_in == match move {
       :sell_firm(named) if named == id => some(now)

@@ -126,7 +126,7 @@ test "a new price or a pulping is for the book that the move names, and no other
   house.play(:reprice(id, :premium))
   house.play(:pulp(id, stored))
   for other, book in house.books {
-    expect book.price == if other == id { :premium } else { :standard }
+    expect book.cover_price == if other == id { :premium } else { :standard }
     expect book.stock.pulped == if other == id { stored } else { 0 }
   }
 }

@@ -86,8 +86,8 @@ view Pricing(id: Int, book: Book) {
       for price in CoverPrice.all {
         <button
           id="price-{price.name}"
-          aria-pressed={book.price == price}
-          on.click={if book.price != price { game.play(:reprice(id, price)) }}
+          aria-pressed={book.cover_price == price}
+          on.click={if book.cover_price != price { game.play(:reprice(id, price)) }}
         >
           <b>{pounds(price.pence)}</b>
           <small>{describe_pull(price.pull)}</small>

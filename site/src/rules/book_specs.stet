@@ -1,4 +1,4 @@
-// The terms in which the claims about a book are stated. None of this runs.
+// The spec functions and the lemma that the claims about a book use. None of this runs.
 part of book
 
 // Whether this is `before` after the trade of the month `now`.
@@ -10,7 +10,8 @@ pub spec fn Book.has_traded(self, before: Book, rule: PriceRule, now: Month) -> 
   @stock.printed == before.stock.printed + due.sum(printing => printing.run.copies)
     and @stock.remaindered == before.stock.remaindered
     and @stock.pulped == before.stock.pulped
-    and (@manuscript, @printings, @price) == (before.manuscript, before.printings, before.price)
+    and (@manuscript, @printings, @cover_price)
+      == (before.manuscript, before.printings, before.cover_price)
     and @chose_firm_in == before.chose_firm_in
     and @remainders == before.remainders
     and @stock.paid == before.stock.paid + @latest.sum(shop => shop.takings)
@@ -35,7 +36,7 @@ spec fn Book.shops_have_traded(self, before: Book, now: Month) -> Bool {
       before.at_shop(id),
       was_on_sale,
       before.price_for(id, terms),
-      before.price,
+      before.cover_price,
       terms,
       now,
     )
@@ -76,7 +77,7 @@ fn Book.readers_if_known(self, id: ShopId, price: CoverPrice, age: Month, now: M
 spec fn Book.price_shown(self, id: ShopId, rule: PriceRule) -> CoverPrice {
   parcels = @stock.accounts[id].parcels
   oldest = parcels.first_where(it => it.copies > it.sold + it.returning + it.returned)
-  if rule is :on_the_copy and oldest is some(parcel) { parcel.cover } else { @price }
+  if rule is :on_the_copy and oldest is some(parcel) { parcel.cover } else { @cover_price }
 }
 
 pub spec fn Book.at_shop(self, id: ShopId) -> ShopMonth {
@@ -93,7 +94,8 @@ pub spec fn Book.terms_due(self, now: Month) -> Terms {
 
 // A shop pays the cover price of the day, less its own discount, and five points more if it's firm.
 spec fn Book.price_for(self, id: ShopId, terms: Terms) -> Int {
-  @price.pence - @price.pence * (Shop.all[id].discount + if terms is :firm { 5 } else { 0 }) / 100
+  @cover_price.pence
+    - @cover_price.pence * (Shop.all[id].discount + if terms is :firm { 5 } else { 0 }) / 100
 }
 
 // No shop goes short while there are copies in the warehouse.
@@ -147,7 +149,7 @@ pub spec fn Book.has_trade_of(self, other: Book) -> Bool {
     ..other,
     printings: @printings,
     campaign: @campaign,
-    price: @price,
+    cover_price: @cover_price,
     chose_firm_in: @chose_firm_in,
     remainders: @remainders,
     stock: @stock,
@@ -171,7 +173,7 @@ proof fn shops_complete_the_month(before: Book, midway: Book, after: Book, now: 
   require every id in 0..shop_count {
     terms = before.terms_due(now)
     after.at_shop(id)
-      .has_ordered(midway.at_shop(id), before.price_for(id, terms), before.price, terms, now)
+      .has_ordered(midway.at_shop(id), before.price_for(id, terms), before.cover_price, terms, now)
   }
 
   claim after.shops_have_traded(before, now)
@@ -183,7 +185,7 @@ proof fn shops_complete_the_month(before: Book, midway: Book, after: Book, now: 
       before.at_shop(id),
       was_on_sale,
       before.price_for(id, terms),
-      before.price,
+      before.cover_price,
       terms,
       now,
     )
@@ -195,7 +197,7 @@ proof fn shops_complete_the_month(before: Book, midway: Book, after: Book, now: 
       third,
       was_on_sale,
       before.price_for(id, terms),
-      before.price,
+      before.cover_price,
       terms,
       now,
     )
