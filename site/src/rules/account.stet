@@ -1,7 +1,8 @@
 // One shop's account for one book: every parcel that it has been sent, oldest first, and their
 // totals.
-import ./choices { CoverPrice, Terms }
+import ./choices { CoverPrice }
 import ./consignment { Consignment }
+import ./invoice { Invoice }
 import ./units { Copies, Month, Pence }
 
 pub type Account {
@@ -22,7 +23,11 @@ pub type Account {
   claim @refunded == @parcels.sum(parcel => parcel.refunded)
 
   // Money that was paid on sale or return is earned when a reader buys the copy.
-  claim @earned == @parcels.sum(it => if it.terms is :firm { 0 } else { it.sold * it.price })
+  claim @earned == @parcels.sum(it => if it.invoice.terms is :firm {
+    0
+  } else {
+    it.sold * it.invoice.trade_price
+  })
 
 // Some copies that changed hands, and the money that went the other way.
 pub data Trade { copies: Copies = 0, money: Pence = 0 }
@@ -36,11 +41,13 @@ pub spec fn Account.copies_out(self) -> Int { @arriving + @on_shelf + @sold + @r
 pub spec fn Account.returnable(self, now: Month) -> Int { returnable(@parcels, now) }
 
 spec fn returnable(parcels: [Consignment], now: Month) -> Int {
-  parcels.sum(parcel => if parcel.terms is :sale_or_return and parcel.sent_in + 3 <= now {
-    parcel.on_shelf
-  } else {
-    0
-  })
+  parcels.sum(
+    parcel => if parcel.invoice.terms is :sale_or_return and parcel.invoice.sent_in + 3 <= now {
+      parcel.on_shelf
+    } else {
+      0
+    }
+  )
 }
 
 // No invoice has been added, dropped or rewritten since `before`.
@@ -49,26 +56,17 @@ pub spec fn Account.has_invoices_of(self, before: Account) -> Bool {
     and every i in 0..@parcels.size { @parcels[i].is_later_state_of(before.parcels[i]) }
 }
 
-// The invoices are those of `before`, and then one for `copies`, unless that's none.
+// The invoices are those of `before`, and then `invoice` for `copies`, unless that's none.
 pub spec fn Account.has_added_invoice(
   self,
   before: Account,
   copies: Copies,
-  price: Int,
-  cover: CoverPrice,
-  terms: Terms,
-  now: Month,
+  invoice: Invoice,
 ) -> Bool {
   count = before.parcels.size
   @parcels.size == count + min(copies, 1)
     and (every i in 0..count { @parcels[i].is_later_state_of(before.parcels[i]) })
-    and every added in @parcels[count..] {
-      added.copies == copies
-        and added.price == price
-        and added.cover == cover
-        and added.terms == terms
-        and added.sent_in == now
-    }
+    and every added in @parcels[count..] { added.copies == copies and added.invoice == invoice }
 }
 
 // Whether this is `before` with some more copies on their way to it.
@@ -81,40 +79,34 @@ pub spec fn Account.has_bought(self, before: Account, copies: Copies) -> Bool {
     and @earned == before.earned
 }
 
-pub fn Account.buy(
-  edit self,
-  copies: Copies,
-  price: Pence,
-  cover: CoverPrice,
-  terms: Terms,
-  now: Month,
-) {
-  claim @parcels
-    == old @parcels + if copies > 0 { [Consignment(copies, price, cover, terms, now)] } else { [] }
-  claim @has_bought(old self, copies)
-    and @has_added_invoice(old self, copies, price, cover, terms, now)
-  claim @paid == old @paid + copies * price and @returnable(now) == old @returnable(now)
+pub fn Account.buy(edit self, copies: Copies, invoice: Invoice) {
+  claim @parcels == old @parcels + if copies > 0 { [Consignment(copies, invoice)] } else { [] }
+  claim @has_bought(old self, copies) and @has_added_invoice(old self, copies, invoice)
+  claim @paid == old @paid + copies * invoice.trade_price
+  claim @returnable(invoice.sent_in) == old @returnable(invoice.sent_in)
 
   if copies == 0 { return }
-  @parcels.push(Consignment(copies, price, cover, terms, now))
+  @parcels.push(Consignment(copies, invoice))
   @arriving += copies
-  @paid += copies * price
+  @paid += copies * invoice.trade_price
 }
 
 // The price on the oldest copy that the shop will have once its van has arrived, if it will have
 // any.
 pub fn Account.oldest_cover(self) -> CoverPrice? {
-  @parcels.first_where(parcel => parcel.on_shelf + parcel.arriving > 0)?.cover
+  @parcels.first_where(parcel => parcel.on_shelf + parcel.arriving > 0)?.invoice.cover_price
 }
 
 // What will be refunded when the copies that are on their way back arrive.
-pub fn Account.refund_due(self) -> Int { @parcels.sum(parcel => parcel.returning * parcel.price) }
+pub fn Account.refund_due(self) -> Int {
+  @parcels.sum(parcel => parcel.returning * parcel.invoice.trade_price)
+}
 
 // Unloads the vans at both ends, and returns what reached the warehouse with its refund.
 pub fn Account.unload(edit self) -> Trade {
   claim @has_invoices_of(old self)
   claim result.copies == old @returning
-  claim result.money == (old @parcels).sum(parcel => parcel.returning * parcel.price)
+  claim result.money == (old @parcels).sum(parcel => parcel.returning * parcel.invoice.trade_price)
   claim @arriving == 0 and @returning == 0
   claim @on_shelf == old (@on_shelf + @arriving) and @sold == old @sold
   claim @paid == old @paid and @refunded == old @refunded + result.money
@@ -146,7 +138,7 @@ pub fn Account.sell(edit self, readers: Copies) -> Copies {
 
     copies = parcel.sell(readers - served)
     served += copies
-    if parcel.terms is :sale_or_return { earned += copies * parcel.price }
+    if parcel.invoice.terms is :sale_or_return { earned += copies * parcel.invoice.trade_price }
   }
 
   @on_shelf -= served

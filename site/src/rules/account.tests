@@ -1,8 +1,10 @@
+import ./helpers/invoices { charged }
+
 // Ten copies were sent in January at £7.20, and ten in February at £6.
 fn two_parcels() -> Account {
   var account = Account()
-  account.buy(10, 720, :standard, :sale_or_return, 0)
-  account.buy(10, 600, :bargain, :sale_or_return, 1)
+  account.buy(10, charged(720, sent_in: 0))
+  account.buy(10, charged(600, sent_in: 1, cover_price: :bargain))
   _ = account.unload()
   account
 }
@@ -26,7 +28,7 @@ test "a parcel can't go back until three months after it was sent" {
 
 test "copies on the road can't be sold, and sold copies can't go back" {
   var account = two_parcels()
-  account.buy(10, 600, :bargain, :sale_or_return, 2)
+  account.buy(10, charged(600, sent_in: 2, cover_price: :bargain))
   expect account.sell(25) == 20
   expect account.send_back(30, 9) == 0
 }
@@ -40,16 +42,16 @@ test "the oldest copy's price stands until the last of its parcel is sold or sen
   _ = account.sell(10)
   expect account.oldest_cover() is none
 
-  account.buy(5, 900, :premium, :sale_or_return, 3)
+  account.buy(5, charged(900, sent_in: 3, cover_price: :premium))
   expect account.oldest_cover() == :premium
 }
 
 test "a shop sells its oldest copies whatever their terms, and sends back none that's firm" {
   var account = Account()
-  account.buy(10, 540, :standard, :firm, 0)
-  account.buy(10, 600, :standard, :sale_or_return, 1)
-  account.buy(10, 540, :standard, :firm, 2)
-  account.buy(10, 750, :premium, :sale_or_return, 3)
+  account.buy(10, charged(540, sent_in: 0, terms: :firm))
+  account.buy(10, charged(600, sent_in: 1))
+  account.buy(10, charged(540, sent_in: 2, terms: :firm))
+  account.buy(10, charged(750, sent_in: 3, cover_price: :premium))
   _ = account.unload()
   expect account.sell(4) == 4 and account.send_back(30, 3) == 0
   expect account.send_back(12, 6) == 12
@@ -60,8 +62,8 @@ test "a shop sells its oldest copies whatever their terms, and sends back none t
 
 test "a sale earns what the shop paid for that copy, unless it was bought firm" {
   var account = two_parcels()
-  account.buy(10, 540, :standard, :firm, 2)
-  account.buy(10, 750, :premium, :sale_or_return, 3)
+  account.buy(10, charged(540, sent_in: 2, terms: :firm))
+  account.buy(10, charged(750, sent_in: 3, cover_price: :premium))
   expect account.send_back(4, 3) == 4 and account.unload().money == 4 * 720
   expect account.earned == 0
   expect account.sell(8) == 8 and account.earned == 6 * 720 + 2 * 600

@@ -5,6 +5,7 @@ import ./choices {
   remainder_months,
 }
 import ./figures { Figures }
+import ./invoice { Invoice }
 import ./manuscripts { Manuscript }
 import ./memory { Memory }
 import ./rationing { is_fair_share, ration }
@@ -251,7 +252,7 @@ fn Book.fill_orders(edit self, terms: Terms, now: Month) {
   proved require @published_in is not none
   claim @differs_only_in_shops(old self)
   claim every id in 0..shop_count {
-    @at_shop(id).has_ordered(old @at_shop(id), @price_for(id, terms), @cover_price, terms, now)
+    @at_shop(id).has_ordered(old @at_shop(id), @invoice_due(id, terms, now))
   }
 
   claim @stock.paid == old @stock.paid + @latest.sum(shop => shop.takings)
@@ -267,8 +268,7 @@ fn Book.fill_orders(edit self, terms: Terms, now: Month) {
   shares = ration(@stock.in_warehouse, orders)
   for id, sent in shares {
     invariant every done in 0..id {
-      @at_shop(done)
-        .has_ordered(old @at_shop(done), @price_for(done, terms), @cover_price, terms, now)
+      @at_shop(done).has_ordered(old @at_shop(done), @invoice_due(done, terms, now))
     }
 
     invariant @stock.paid == old @stock.paid + @latest[..id].sum(done => done.takings)
@@ -296,8 +296,7 @@ fn Book.supply_shop(
     <= ordered
     == @buyers[shop].memory().order(@stock.accounts[shop].on_shelf, terms)
   claim @differs_only_in_shops(old self)
-  claim @at_shop(shop)
-    .has_ordered(old @at_shop(shop), @price_for(shop, terms), @cover_price, terms, now)
+  claim @at_shop(shop).has_ordered(old @at_shop(shop), @invoice_due(shop, terms, now))
   claim every id in 0..shop_count { id == shop or @at_shop(id) == old @at_shop(id) }
   claim @latest[..shop] == (old @latest)[..shop]
   claim @latest[shop].ordered == ordered and @latest[shop].sent == sent
@@ -309,10 +308,10 @@ fn Book.supply_shop(
   claim @stock.refunded == old @stock.refunded and @stock.copies_sold() == old @stock.copies_sold()
   claim @stock.in_warehouse == old @stock.in_warehouse - sent
 
-  price = Shop.all[shop].trade_price(@cover_price.pence, terms)
-  @stock.send(shop, sent, price, @cover_price, terms, now)
+  trade_price = Shop.all[shop].trade_price(@cover_price.pence, terms)
+  @stock.send(shop, sent, Invoice { sent_in: now, terms, trade_price, cover_price: @cover_price })
   @buyers[shop].note_delivery(ordered, sent)
-  @latest[shop] = Figures { ..@latest[shop], ordered, sent, takings: sent * price }
+  @latest[shop] = Figures { ..@latest[shop], ordered, sent, takings: sent * trade_price }
 }
 
 fn Book.count_down_campaign(edit self) {

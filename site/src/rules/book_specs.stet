@@ -32,14 +32,7 @@ spec fn Book.shops_have_traded(self, before: Book, now: Month) -> Bool {
   was_on_sale = before.published_in is not none
   terms = before.terms_due(now)
   every id in 0..shop_count {
-    @at_shop(id).has_traded(
-      before.at_shop(id),
-      was_on_sale,
-      before.price_for(id, terms),
-      before.cover_price,
-      terms,
-      now,
-    )
+    @at_shop(id).has_traded(before.at_shop(id), was_on_sale, before.invoice_due(id, terms, now))
   }
 }
 
@@ -77,7 +70,11 @@ fn Book.readers_if_known(self, id: ShopId, price: CoverPrice, age: Month, now: M
 spec fn Book.price_shown(self, id: ShopId, rule: PriceRule) -> CoverPrice {
   parcels = @stock.accounts[id].parcels
   oldest = parcels.first_where(it => it.copies > it.sold + it.returning + it.returned)
-  if rule is :on_the_copy and oldest is some(parcel) { parcel.cover } else { @cover_price }
+  if rule is :on_the_copy and oldest is some(parcel) {
+    parcel.invoice.cover_price
+  } else {
+    @cover_price
+  }
 }
 
 pub spec fn Book.at_shop(self, id: ShopId) -> ShopMonth {
@@ -93,9 +90,10 @@ pub spec fn Book.terms_due(self, now: Month) -> Terms {
 }
 
 // A shop pays the cover price of the day, less its own discount, and five points more if it's firm.
-spec fn Book.price_for(self, id: ShopId, terms: Terms) -> Int {
-  @cover_price.pence
-    - @cover_price.pence * (Shop.all[id].discount + if terms is :firm { 5 } else { 0 }) / 100
+spec fn Book.invoice_due(self, id: ShopId, terms: Terms, now: Month) -> Invoice {
+  discount = Shop.all[id].discount + if terms is :firm { 5 } else { 0 }
+  trade_price = @cover_price.pence - @cover_price.pence * discount / 100
+  Invoice { sent_in: now, terms, trade_price, cover_price: @cover_price }
 }
 
 // No shop goes short while there are copies in the warehouse.
@@ -172,8 +170,7 @@ proof fn shops_complete_the_month(before: Book, midway: Book, after: Book, now: 
 
   require every id in 0..shop_count {
     terms = before.terms_due(now)
-    after.at_shop(id)
-      .has_ordered(midway.at_shop(id), before.price_for(id, terms), before.cover_price, terms, now)
+    after.at_shop(id).has_ordered(midway.at_shop(id), before.invoice_due(id, terms, now))
   }
 
   claim after.shops_have_traded(before, now)
@@ -181,25 +178,10 @@ proof fn shops_complete_the_month(before: Book, midway: Book, after: Book, now: 
   was_on_sale = before.published_in is not none
   terms = before.terms_due(now)
   prove every id in 0..shop_count {
-    after.at_shop(id).has_traded(
-      before.at_shop(id),
-      was_on_sale,
-      before.price_for(id, terms),
-      before.cover_price,
-      terms,
-      now,
-    )
+    after.at_shop(id)
+      .has_traded(before.at_shop(id), was_on_sale, before.invoice_due(id, terms, now))
   } by {
     (first, second, third) = (before.at_shop(id), midway.at_shop(id), after.at_shop(id))
-    halves_make_a_month(
-      first,
-      second,
-      third,
-      was_on_sale,
-      before.price_for(id, terms),
-      before.cover_price,
-      terms,
-      now,
-    )
+    halves_make_a_month(first, second, third, was_on_sale, before.invoice_due(id, terms, now))
   }
 }

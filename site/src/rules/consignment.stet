@@ -1,18 +1,13 @@
-// A consignment is one parcel of one book, sent to one shop at one price and on one set of terms.
+// A consignment is one parcel of one book, sent to one shop on one invoice.
 // Its copies stay on its record for good, which is how a return finds the price that was paid.
-import ./choices { CoverPrice, Terms }
+import ./invoice { Invoice }
 import ./units { Copies, Month, Pence }
 
 // A shop has to give a parcel this long before it may send any of it back.
 pub const months_before_return = 3
 
 pub type Consignment {
-  pub readonly sent_in: Month,
-  pub readonly terms: Terms,
-
-  // The shop paid `price` for each copy, and `cover` is what's printed on it for the readers.
-  pub readonly price: Pence,
-  pub readonly cover: CoverPrice,
+  pub readonly invoice: Invoice,
   pub readonly copies: Copies,
   pub readonly arriving: Copies,
   internal readonly on_shelf: Copies = 0,
@@ -24,33 +19,20 @@ pub type Consignment {
 }
   claim @copies == @arriving + @on_shelf + @sold + @returning + @returned
   // A copy is refunded at exactly the price that was paid for it.
-  claim @paid == @copies * @price and @refunded == @returned * @price
+  claim @paid == @copies * @invoice.trade_price and @refunded == @returned * @invoice.trade_price
   // A copy that was sold firm never comes back, and is never refunded.
-  claim if @terms is :firm { @returning == 0 and @returned == 0 and @refunded == 0 }
+  claim if @invoice.terms is :firm { @returning == 0 and @returned == 0 and @refunded == 0 }
 
-pub fn Consignment.new(
-  copies: Copies,
-  price: Pence,
-  cover: CoverPrice,
-  terms: Terms,
-  sent_in: Month,
-) -> Consignment {
-  claim result.copies == copies and result.arriving == copies
-  claim result.price == price and result.cover == cover and result.sent_in == sent_in
-  claim result.terms == terms
+pub fn Consignment.new(copies: Copies, invoice: Invoice) -> Consignment {
+  claim result.copies == copies and result.arriving == copies and result.invoice == invoice
 
-  Consignment { sent_in, terms, price, cover, copies, arriving: copies, paid: copies * price }
+  Consignment { invoice, copies, arriving: copies, paid: copies * invoice.trade_price }
 }
 
 // Whether this is the same parcel as `other`, wherever its copies have got to since. Those that
 // were sold are still sold.
 pub spec fn Consignment.is_later_state_of(self, other: Consignment) -> Bool {
-  @sent_in == other.sent_in
-    and @terms == other.terms
-    and @price == other.price
-    and @cover == other.cover
-    and @copies == other.copies
-    and @sold >= other.sold
+  @invoice == other.invoice and @copies == other.copies and @sold >= other.sold
 }
 
 // The copies on the road reach the end of their journey, and those that came back are refunded.
@@ -60,7 +42,7 @@ pub fn Consignment.unload(edit self) {
 
   @on_shelf += @arriving
   @arriving = 0
-  @refunded += @returning * @price
+  @refunded += @returning * @invoice.trade_price
   @returned += @returning
   @returning = 0
 }
@@ -81,9 +63,13 @@ pub fn Consignment.send_back(edit self, unwanted: Copies, now: Month) -> Copies 
   claim @is_later_state_of(old self)
   claim @returning == old @returning + result and @sold == old @sold
   claim result
-    == if @terms is :firm or now - @sent_in < 3 { 0 } else { min(unwanted, old @on_shelf) }
+    == if @invoice.terms is :firm or now - @invoice.sent_in < 3 {
+      0
+    } else {
+      min(unwanted, old @on_shelf)
+    }
 
-  if @terms is :firm or now - @sent_in < months_before_return { return 0 }
+  if @invoice.terms is :firm or now - @invoice.sent_in < months_before_return { return 0 }
   copies = min(unwanted, @on_shelf)
   @on_shelf -= copies
   @returning += copies
@@ -92,5 +78,5 @@ pub fn Consignment.send_back(edit self, unwanted: Copies, now: Month) -> Copies 
 
 // However prices change, a shop can't profit by a return, or get money back for a copy it sold.
 pub proof fn sold_copies_stay_paid_for(parcel: Consignment) {
-  claim parcel.paid - parcel.refunded >= parcel.sold * parcel.price
+  claim parcel.paid - parcel.refunded >= parcel.sold * parcel.invoice.trade_price
 }

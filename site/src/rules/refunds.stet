@@ -16,11 +16,19 @@ import ./book { Book }
 import ./consignment { Consignment }
 
 spec fn held_for(parcel: Consignment) -> Int {
-  if parcel.terms is :sale_or_return { (parcel.copies - parcel.returned) * parcel.price } else { 0 }
+  if parcel.invoice.terms is :sale_or_return {
+    (parcel.copies - parcel.returned) * parcel.invoice.trade_price
+  } else {
+    0
+  }
 }
 
 pub spec fn owed_for(parcel: Consignment) -> Int {
-  if parcel.terms is :firm { 0 } else { parcel.paid - parcel.refunded - parcel.sold * parcel.price }
+  if parcel.invoice.terms is :firm {
+    0
+  } else {
+    parcel.paid - parcel.refunded - parcel.sold * parcel.invoice.trade_price
+  }
 }
 
 pub spec fn held(book: Book) -> Int {
@@ -42,7 +50,7 @@ pub proof fn held_is_earned_or_owed(book: Book) {
 pub fn add_up_held(book: Book) -> Int {
   claim result == held(book)
 
-  book.stock.accounts.sum(account => account.parcels.sum(it => if it.terms is :firm {
+  book.stock.accounts.sum(account => account.parcels.sum(it => if it.invoice.terms is :firm {
     0
   } else {
     it.paid - it.refunded
@@ -60,15 +68,9 @@ fn refundable(parcel: Consignment) -> Int {
   // Stuffing the shops at the last minute gains nothing, since only a sale is left paid for.
   // Every firm copy is a sale.
   claim parcel.paid - parcel.refunded - result
-    == (if parcel.terms is :firm { parcel.copies } else { parcel.sold }) * parcel.price
+    == (if parcel.invoice.terms is :firm { parcel.copies } else { parcel.sold })
+      * parcel.invoice.trade_price
 
-  if parcel.terms is :firm { return 0 }
-  (parcel.arriving + parcel.on_shelf + parcel.returning) * parcel.price
-}
-
-test "nothing is owed for firm copies, on the road or on the shelf" {
-  var firm = Consignment(10, 540, :standard, :firm, 0)
-  if each(false, true) { firm.unload() }
-  expect refundable(firm) == 0
-  expect refundable(Consignment(10, 600, :standard, :sale_or_return, 0)) == 6000
+  if parcel.invoice.terms is :firm { return 0 }
+  (parcel.arriving + parcel.on_shelf + parcel.returning) * parcel.invoice.trade_price
 }

@@ -1,8 +1,9 @@
 // What a month has to do at one shop. This is only for the proofs, which show that every shop keeps
 // it for every book.
 import ./account { Account }
-import ./choices { CoverPrice, Terms }
+import ./choices { Terms }
 import ./figures { Figures }
+import ./invoice { Invoice }
 import ./memory { Memory }
 import ./units { Month }
 
@@ -23,23 +24,16 @@ spec fn ShopMonth.has_moved_copies(self, before: ShopMonth) -> Bool {
 // The refund in the figures is the one that the account paid out, with each copy at the price on
 // its own invoice.
 spec fn ShopMonth.is_refunded(self, before: ShopMonth) -> Bool {
-  @figures.refunds == before.account.parcels.sum(parcel => parcel.returning * parcel.price)
+  @figures.refunds
+      == before.account.parcels.sum(parcel => parcel.returning * parcel.invoice.trade_price)
     and @account.refunded == before.account.refunded + @figures.refunds
 }
 
-// What was sent is marked `cover`, and is on one new invoice at `price` and on `terms`, which is
-// paid. The older invoices stand.
-spec fn ShopMonth.is_charged(
-  self,
-  before: ShopMonth,
-  price: Int,
-  cover: CoverPrice,
-  terms: Terms,
-  now: Month,
-) -> Bool {
-  @figures.takings == @figures.sent * price
+// What was sent is on one new invoice, which is paid. The older invoices stand.
+spec fn ShopMonth.is_charged(self, before: ShopMonth, invoice: Invoice) -> Bool {
+  @figures.takings == @figures.sent * invoice.trade_price
     and @account.paid == before.account.paid + @figures.takings
-    and @account.has_added_invoice(before.account, @figures.sent, price, cover, terms, now)
+    and @account.has_added_invoice(before.account, @figures.sent, invoice)
 }
 
 // The shop's memory once it has counted its own sales and shelf. There are none to count in the
@@ -62,23 +56,21 @@ spec fn ShopMonth.is_ordered_by(self, memory: Memory, terms: Terms) -> Bool {
     and @memory == memory.after_delivery(@figures.ordered, @figures.sent)
 }
 
-// The whole month. Shops order from their own sales and past shortages, and learn nothing else.
+// The whole month, which is the one that `invoice` is dated. Shops order from their own sales and
+// past shortages, and learn nothing else.
 pub spec fn ShopMonth.has_traded(
   self,
   before: ShopMonth,
   was_on_sale: Bool,
-  price: Int,
-  cover: CoverPrice,
-  terms: Terms,
-  now: Month,
+  invoice: Invoice,
 ) -> Bool {
   opaque
 
   @has_moved_copies(before)
     and @is_refunded(before)
-    and @is_charged(before, price, cover, terms, now)
-    and @is_cleared_by(@recall(before, was_on_sale), now)
-    and @is_ordered_by(@recall(before, was_on_sale), terms)
+    and @is_charged(before, invoice)
+    and @is_cleared_by(@recall(before, was_on_sale), invoice.sent_in)
+    and @is_ordered_by(@recall(before, was_on_sale), invoice.terms)
 }
 
 // The month's first half, in which the shop sells and sends back, but hasn't yet ordered.
@@ -95,22 +87,15 @@ pub spec fn ShopMonth.has_opened(self, before: ShopMonth, was_on_sale: Bool, now
 }
 
 // The second half, in which it orders and is sent what can be spared.
-pub spec fn ShopMonth.has_ordered(
-  self,
-  before: ShopMonth,
-  price: Int,
-  cover: CoverPrice,
-  terms: Terms,
-  now: Month,
-) -> Bool {
+pub spec fn ShopMonth.has_ordered(self, before: ShopMonth, invoice: Invoice) -> Bool {
   opaque
 
   (ordered, sent, takings) = (@figures.ordered, @figures.sent, @figures.takings)
   @figures == Figures { ..before.figures, ordered, sent, takings }
     and @account.has_bought(before.account, sent)
-    and @account.returnable(now) == before.account.returnable(now)
-    and @is_charged(before, price, cover, terms, now)
-    and @is_ordered_by(before.memory, terms)
+    and @account.returnable(invoice.sent_in) == before.account.returnable(invoice.sent_in)
+    and @is_charged(before, invoice)
+    and @is_ordered_by(before.memory, invoice.terms)
 }
 
 pub proof fn halves_make_a_month(
@@ -118,12 +103,9 @@ pub proof fn halves_make_a_month(
   midway: ShopMonth,
   after: ShopMonth,
   was_on_sale: Bool,
-  price: Int,
-  cover: CoverPrice,
-  terms: Terms,
-  now: Month,
+  invoice: Invoice,
 ) {
-  require midway.has_opened(before, was_on_sale, now)
-    and after.has_ordered(midway, price, cover, terms, now)
-  claim after.has_traded(before, was_on_sale, price, cover, terms, now)
+  require midway.has_opened(before, was_on_sale, invoice.sent_in)
+    and after.has_ordered(midway, invoice)
+  claim after.has_traded(before, was_on_sale, invoice)
 }

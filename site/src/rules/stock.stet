@@ -1,6 +1,6 @@
 // Every copy of one book that has been printed, and where it is now.
 import ./account { Account, Trade }
-import ./choices { CoverPrice, Terms }
+import ./invoice { Invoice }
 import ./units { Copies, Month, Pence }
 
 pub const shop_count = 20
@@ -110,23 +110,15 @@ pub spec fn Stock.differs_only_at(self, before: Stock, shop: ShopId) -> Bool {
     and every id in 0..shop_count { id == shop or @accounts[id] == before.accounts[id] }
 }
 
-pub fn Stock.send(
-  edit self,
-  shop: ShopId,
-  copies: Copies,
-  price: Pence,
-  cover: CoverPrice,
-  terms: Terms,
-  now: Month,
-) {
+pub fn Stock.send(edit self, shop: ShopId, copies: Copies, invoice: Invoice) {
   require copies <= @in_warehouse
   claim @differs_only_at(old self, shop) and @in_warehouse == old @in_warehouse - copies
   claim @accounts[shop].has_bought(old @accounts[shop], copies)
-  claim @paid == old @paid + copies * price and @refunded == old @refunded
+  claim @paid == old @paid + copies * invoice.trade_price and @refunded == old @refunded
 
   @in_warehouse -= copies
-  @accounts[shop].buy(copies, price, cover, terms, now)
-  @paid += copies * price
+  @accounts[shop].buy(copies, invoice)
+  @paid += copies * invoice.trade_price
 }
 
 // Ends the journeys to and from one shop, and returns what came back.

@@ -64,7 +64,7 @@ view Shelves(shop: Shop) {
   <data_table.Table table={@table} label="On the shelves" id="shelves"/>
 }
 
-data Invoice {
+data InvoiceRow {
   month: Int,
   is_firm: Bool,
   copies: Int,
@@ -74,14 +74,14 @@ data Invoice {
   refunded: Int,
 }
 
-Invoice is fields.Fields
+InvoiceRow is fields.Fields
 
 view Invoices(shop: Shop, book: Book) {
-  live rows = book.stock.accounts[shop.id()].parcels.map(it => Invoice {
-    month: it.sent_in,
-    is_firm: it.terms is :firm,
+  live rows = book.stock.accounts[shop.id()].parcels.map(it => InvoiceRow {
+    month: it.invoice.sent_in,
+    is_firm: it.invoice.terms is :firm,
     copies: it.copies,
-    price: it.price,
+    price: it.invoice.trade_price,
     paid: it.paid,
     returned: it.returned,
     refunded: it.refunded,
