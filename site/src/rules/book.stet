@@ -99,13 +99,23 @@ pub fn Book.age_in(self, month: Month) -> Month? { Month.of(month - try @publish
 // What the shops have paid for this book, less what they've been refunded.
 pub fn Book.net_takings(self) -> Int { @stock.paid - @stock.refunded }
 
-// The terms of this month's orders. A firm sale waits for a book that isn't out.
+// The month of the book's first orders, past or to come. There's none until it goes to the printer.
+pub fn Book.first_orders_in(self, now: Month) -> Month? {
+  @published_in else @at_printer(now).first()?.due()
+}
+
+// The first month of a firm sale that's chosen in `chosen`, which waits for a book that isn't out.
+// With nothing at the printer, it's the soonest that the sale could start.
+pub fn Book.firm_start(self, chosen: Month, now: Month) -> Month {
+  max(chosen, @first_orders_in(now) else now)
+}
+
+// The terms of this month's orders.
 pub fn Book.terms(self, now: Month) -> Terms {
   claim result == @terms_due(now)
 
   chosen = @chose_firm_in else return :sale_or_return
-  start = max(chosen, @published_in else now)
-  if now <= last_firm_month(start) { :firm } else { :sale_or_return }
+  if now <= last_firm_month(@firm_start(chosen, now)) { :firm } else { :sale_or_return }
 }
 
 // The last month in which the dealer's copies take readers, if they're taking any now.

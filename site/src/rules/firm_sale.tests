@@ -1,5 +1,5 @@
 // Whole games in which a book is sold firm.
-import ./book { Book, surplus_at }
+import ./book { surplus_at }
 import ./helpers/games {
   echo_seed, hit_seed, late_firm_sale, months, old_save, play, play_save, printed_twice,
 }
@@ -105,4 +105,28 @@ test "a firm sale that's still waiting when the last June ends covers no orders"
   moves = until_may + [Move.sign(:unknown), Move.sell_firm(1), Move.print(1, :medium)] + months(8)
   book = play(hit_seed, moves).books[1]
   expect book.chose_firm_in == 52 and book.published_in == 54 and firm_months(book) == []
+}
+
+test "a new book's state follows its signing, its sale and its printing" {
+  (sign, sell, print) = (Move.sign(:unknown), Move.sell_firm(1), Move.print(1, :medium))
+
+  // The printing takes three months. June of year 5 is month 53.
+  (moves, expected) = each<(List<Move>, State)>(
+    ([sign], :on_offer(none)),
+    ([sign, print], :on_offer(11)),
+    ([sign, sell], :waiting(none)),
+    ([sign, sell, print], :waiting(11)),
+    ([sign, sell, print] + months(3), :running(11)),
+    ([sign, sell, print] + months(8), :on_offer(17)),
+    (printed_twice(47) + [sign, sell], :waiting(none)),
+    (printed_twice(48) + [sign, sell], :waiting(53)),
+    (printed_twice(51) + [sign, sell, print], :waiting(53)),
+    (printed_twice(52) + [sign, print], :too_late),
+    (printed_twice(52) + [sign, sell, print], :too_late),
+    (late_firm_sale(53), :running(53)),
+    (late_firm_sale(54), :selling_up),
+  )
+
+  house = play(hit_seed, moves)
+  expect state(house.books[1], house.month) == expected
 }

@@ -3,10 +3,11 @@ import ../game
 import ../rules/book { Book }
 import ../rules/calendar { closing_month, selling_up_month }
 import ../rules/choices {
-  CoverPrice, PrintRun, Printing, Publicity, Terms, campaign_months, firm_months, last_firm_month,
-  remainder_months, remainder_price,
+  CoverPrice, PrintRun, Printing, Publicity, Terms, campaign_months, firm_months, remainder_months,
+  remainder_price,
 }
 import ../rules/costs
+import ../rules/firm_sale
 import ../rules/house { Refusal }
 import ../rules/units { Copies, Month }
 import ./format { copies, exact_pounds, month_name, pounds, short_month }
@@ -120,43 +121,23 @@ view FirmSale(id: Int, book: Book) {
         "Sell firm"
       </MoveButton>
     </div>
-    <p id="firm-sale">{describe_firm_sale(book, game.house.month)}</p>
+    <p id="firm-sale">{describe_firm_sale(firm_sale.state(book, game.house.month))}</p>
   </div>
 }
 
-fn describe_firm_sale(book: Book, now: Month) -> Text {
-  if now >= selling_up_month { return Refusal.selling_up.reason }
-
+fn describe_firm_sale(state: firm_sale.State) -> Text {
   deal = "order only what they need and can't return it, for {Terms.firm.extra_discount} more points of discount."
-  chosen = if book.terms(now) is :firm { book.chose_firm_in } else { none }
-  first_orders = book.published_in else book.at_printer(now).first()?.due()
-  start = max(chosen else now, first_orders else now)
-  if start >= selling_up_month {
-    return "Firm sale ends with June, before this book's first orders."
+  offer = "shops {deal} It's free, but can't be stopped."
+  match state {
+    :on_offer(some(last)) => "Until the end of {month_name(last)}, {offer}"
+    :on_offer(none) => "For {firm_months} months from its first orders, {offer}"
+    :waiting(some(last)) =>
+      "It starts with the first orders, and ends with {month_name(last)}. Shops {deal}"
+    :waiting(none) => "It runs {firm_months} months from the first orders, but not past June of year 5. Shops {deal}"
+    :running(last) => "It ends with {month_name(last)}. Shops {deal}"
+    :too_late => "Firm sale ends with June, before this book's first orders."
+    :selling_up => Refusal.selling_up.reason
   }
-
-  // With nothing at the printer, the last month is only known if June would cut it short anyway.
-  last = last_firm_month(start)
-  is_known = first_orders is not none or last + 1 == selling_up_month
-  if chosen is none {
-    span = if is_known {
-      "Until the end of {month_name(last)}"
-    } else {
-      "For {firm_months} months from its first orders"
-    }
-
-    return "{span}, shops {deal} It's free, but can't be stopped."
-  }
-
-  span = if book.published_in is not none {
-    "It ends with {month_name(last)}"
-  } else if is_known {
-    "It starts with the first orders, and ends with {month_name(last)}"
-  } else {
-    "It runs {firm_months} months from the first orders, but not past June of year 5"
-  }
-
-  "{span}. Shops {deal}"
 }
 
 view Remainders(id: Int, book: Book) {
