@@ -1,20 +1,11 @@
 // What holds for the whole page. Each view's own tests are beside it, in views/.
-import test_tabs { css, open_blank_tab }
+import test_tabs { css }
 import ./rules/helpers/games { echo_seed, hit_seed, months }
 import ./rules/helpers/players { Player }
 import ./rules/house { Move }
 import ./views/helpers/page { open_game }
 
 with test_tabs
-
-test "a save that can't be read gives a new game" {
-  tab = open_blank_tab()
-  unreadable = each("nonsense", `{"seed": 0}`)
-  tab.store(:local, "sale-or-return", unreadable)
-  tab.visit("/")
-  expect tab.texts(css("#today")) == ["May, year 1"]
-  expect tab.stored(:local, "sale-or-return") == unreadable
-}
 
 test "the keys do what the help says, but not while held or under a dialog" {
   tab = open_game(echo_seed, moves: [:print(0, :small)])

@@ -24,9 +24,11 @@ test "the page says that a save can't be read, until a move is made or another g
   expect tab.stored(:local, "sale-or-return.unread") == "nonsense"
 }
 
-test "it says so of any kind of damage" {
-  tab = open_save(each("", `{"seed": 0}`, `{"seed": 1, "price_rule": "haggled"}`))
-  expect tab.is_visible(sentence)
+test "any kind of damage gives a new game and that sentence, and the save is left alone" {
+  damaged = each("", "nonsense", `{"seed": 0}`, `{"seed": 1, "price_rule": "haggled"}`)
+  tab = open_save(damaged)
+  expect tab.is_visible(sentence) and tab.texts(css("#today")) == ["May, year 1"]
+  expect tab.stored(:local, "sale-or-return") == damaged
 }
 
 test "it doesn't say so on a first visit, or of a save that can be read" {

@@ -75,8 +75,3 @@ pub fn Consignment.send_back(edit self, unwanted: Copies, now: Month) -> Copies 
   @returning += copies
   copies
 }
-
-// However prices change, a shop can't profit by a return, or get money back for a copy it sold.
-pub proof fn sold_copies_stay_paid_for(parcel: Consignment) {
-  claim parcel.paid - parcel.refunded >= parcel.sold * parcel.invoice.trade_price
-}

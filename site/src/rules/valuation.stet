@@ -48,12 +48,12 @@ pub fn reputation(worth: Int) -> Str {
   }
 }
 
-expect reputation(-1) == "A labour of love" and reputation(10_000_000) == "A respected imprint"
-
 test reputation {
+  -1         => "A labour of love"
   2_999_999  => "A labour of love"
   3_000_000  => "A going concern"
   9_999_999  => "A going concern"
+  10_000_000 => "A respected imprint"
   19_999_999 => "A respected imprint"
   20_000_000 => "A great house"
   39_999_999 => "A great house"
