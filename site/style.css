@@ -19,6 +19,16 @@
   --returned: light-dark(#bf2f38, #f0757b);
   --readers: light-dark(#12806f, #45c4ae);
   --for-good: light-dark(#74479b, #c3a0e2);
+
+  /* These two are measured from other things, so change them if those grow. messages.tests fails
+     if a message then covers End, Undo or another message. */
+
+  /* The bar that holds End and Undo in a narrow window, which is .turn in views/masthead.css. It's
+     tallest on a touch screen, with 2.75rem of button and 0.6rem of padding above and below. */
+  --turn-bar-height: 4rem;
+
+  /* Stet's notice that a save has failed, which is 4.25rem tall on a phone, and a 0.5rem gap. */
+  --room-for-notice: 4.75rem;
 }
 
 h1, h2, h3 { font-family: var(--font-heading) }
@@ -43,14 +53,14 @@ h1, h2, h3 { font-family: var(--font-heading) }
 /* A refusal goes above the notice that a save has failed, if that's showing. */
 #notices { bottom: calc(var(--foot, 0rem) + 1rem) }
 .toasts { --toasts-inset: auto 1rem calc(var(--foot, 0rem) + 1rem) auto }
-:root:has(#notices > *) .toasts { margin-bottom: 4.75rem }
+:root:has(#notices > *) .toasts { margin-bottom: var(--room-for-notice) }
 
 /* A refusal has a button only so that the next one can replace it. Its × does the same job. */
 .toast > :is(button:not(.toast-dismiss), kbd) { display: none }
 
 /* End and Undo are along the foot of a narrow window, and messages have to keep above them. */
 @media (max-width: 1000px) {
-  :root { --foot: 4rem }
+  :root { --foot: var(--turn-bar-height) }
 }
 
 @media (prefers-reduced-motion: reduce) {

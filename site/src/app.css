@@ -19,7 +19,7 @@ main {
 }
 
 @media (max-width: 1000px) {
-  main { grid-template-columns: minmax(0, 1fr); padding-bottom: 5rem }
+  main { grid-template-columns: minmax(0, 1fr); padding-bottom: calc(var(--turn-bar-height) + 1rem) }
 
   /* The masthead scrolls away here, and an alert stays in sight by itself. */
   .top, .office { display: contents }

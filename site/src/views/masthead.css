@@ -32,6 +32,8 @@ nav { display: flex }
   dl { order: 1; gap: 1rem; width: 100%; justify-content: space-between }
   svg { width: 150px }
 
+  /* Messages and the end of the page keep above this bar by --turn-bar-height in style.css. If you
+     change its padding or its buttons, change that too. */
   .turn {
     position: fixed;
     inset: auto 0 0;
