@@ -33,10 +33,7 @@ fn read_stacks_account(tab: BrowserTab, book: Book) -> Text {
   others = tab.texts(css("body *:not({size_cells}):not({size_cells} *)"))
   var text = "{tab.screen()} {others.join(" ")} "
   for it in invoices {
-    text = text.replace(
-      "{date(it.invoice.sent_in)} {it.copies.with_commas()} £",
-      "{date(it.invoice.sent_in)} £",
-    )
+    text = text.replace("{date(it.sent_in)} {it.copies.with_commas()} £", "{date(it.sent_in)} £")
   }
 
   text

@@ -23,11 +23,7 @@ pub type Account {
   claim @refunded == @parcels.sum(parcel => parcel.refunded)
 
   // Money that was paid on sale or return is earned when a reader buys the copy.
-  claim @earned == @parcels.sum(it => if it.invoice.terms is :firm {
-    0
-  } else {
-    it.sold * it.invoice.trade_price
-  })
+  claim @earned == @parcels.sum(it => if it.terms is :firm { 0 } else { it.sold * it.trade_price })
 
 // Some copies that changed hands, and the money that went the other way.
 pub data Trade { copies: Copies = 0, money: Pence = 0 }
@@ -41,13 +37,11 @@ pub spec fn Account.copies_out(self) -> Int { @arriving + @on_shelf + @sold + @r
 pub spec fn Account.returnable(self, now: Month) -> Int { returnable(@parcels, now) }
 
 spec fn returnable(parcels: [Consignment], now: Month) -> Int {
-  parcels.sum(
-    parcel => if parcel.invoice.terms is :sale_or_return and parcel.invoice.sent_in + 3 <= now {
-      parcel.on_shelf
-    } else {
-      0
-    }
-  )
+  parcels.sum(parcel => if parcel.terms is :sale_or_return and parcel.sent_in + 3 <= now {
+    parcel.on_shelf
+  } else {
+    0
+  })
 }
 
 // No invoice has been added, dropped or rewritten since `before`.
@@ -66,7 +60,7 @@ pub spec fn Account.has_added_invoice(
   count = before.parcels.size
   @parcels.size == count + min(copies, 1)
     and (every i in 0..count { @parcels[i].is_later_state_of(before.parcels[i]) })
-    and every added in @parcels[count..] { added.copies == copies and added.invoice == invoice }
+    and every added in @parcels[count..] { added.copies == copies and added.invoice() == invoice }
 }
 
 // Whether this is `before` with some more copies on their way to it.
@@ -94,19 +88,19 @@ pub fn Account.buy(edit self, copies: Copies, invoice: Invoice) {
 // The price on the oldest copy that the shop will have once its van has arrived, if it will have
 // any.
 pub fn Account.oldest_cover(self) -> CoverPrice? {
-  @parcels.first_where(parcel => parcel.on_shelf + parcel.arriving > 0)?.invoice.cover_price
+  @parcels.first_where(parcel => parcel.on_shelf + parcel.arriving > 0)?.cover_price
 }
 
 // What will be refunded when the copies that are on their way back arrive.
 pub fn Account.refund_due(self) -> Int {
-  @parcels.sum(parcel => parcel.returning * parcel.invoice.trade_price)
+  @parcels.sum(parcel => parcel.returning * parcel.trade_price)
 }
 
 // Unloads the vans at both ends, and returns what reached the warehouse with its refund.
 pub fn Account.unload(edit self) -> Trade {
   claim @has_invoices_of(old self)
   claim result.copies == old @returning
-  claim result.money == (old @parcels).sum(parcel => parcel.returning * parcel.invoice.trade_price)
+  claim result.money == (old @parcels).sum(parcel => parcel.returning * parcel.trade_price)
   claim @arriving == 0 and @returning == 0
   claim @on_shelf == old (@on_shelf + @arriving) and @sold == old @sold
   claim @paid == old @paid and @refunded == old @refunded + result.money
@@ -138,7 +132,7 @@ pub fn Account.sell(edit self, readers: Copies) -> Copies {
 
     copies = parcel.sell(readers - served)
     served += copies
-    if parcel.invoice.terms is :sale_or_return { earned += copies * parcel.invoice.trade_price }
+    if parcel.terms is :sale_or_return { earned += copies * parcel.trade_price }
   }
 
   @on_shelf -= served

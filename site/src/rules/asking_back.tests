@@ -13,9 +13,7 @@ fn by_book(house: House) -> List<Int> { house.books.map(book => Int(most_to_refu
 // The copies that are in shops or in transit on these terms.
 fn unsold(book: Book, terms: Terms) -> Int {
   parcels = book.stock.accounts.flat_map(account => account.parcels)
-  parcels
-    .filter(it => it.invoice.terms == terms)
-    .sum(it => it.arriving + it.on_shelf + it.returning)
+  parcels.filter(it => it.terms == terms).sum(it => it.arriving + it.on_shelf + it.returning)
 }
 
 test "in January it's for the copies in shops and in transit, and no move changes it that month" {

@@ -70,11 +70,7 @@ fn Book.readers_if_known(self, id: ShopId, price: CoverPrice, age: Month, now: M
 spec fn Book.price_shown(self, id: ShopId, rule: PriceRule) -> CoverPrice {
   parcels = @stock.accounts[id].parcels
   oldest = parcels.first_where(it => it.copies > it.sold + it.returning + it.returned)
-  if rule is :on_the_copy and oldest is some(parcel) {
-    parcel.invoice.cover_price
-  } else {
-    @cover_price
-  }
+  if rule is :on_the_copy and oldest is some(parcel) { parcel.cover_price } else { @cover_price }
 }
 
 pub spec fn Book.at_shop(self, id: ShopId) -> ShopMonth {

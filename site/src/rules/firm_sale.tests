@@ -27,9 +27,9 @@ test "for six months, shops order what they need at five more points off, and ke
   expect orders_from_may_to_july(play(echo_seed, moves[1..])) == [3879, 4845, 4445]
 
   book = house.books[0]
-  july = book.stock.accounts[Shop.stacks.id()].parcels.first_where(it => it.invoice.sent_in == 6)
+  july = book.stock.accounts[Shop.stacks.id()].parcels.first_where(it => it.sent_in == 6)
     else panic("no invoice")
-  expect july.copies == 174 and july.invoice.trade_price == 540 and july.invoice.terms == :firm
+  expect july.copies == 174 and july.trade_price == 540 and july.terms == :firm
   expect firm_months(book) == [4, 5, 6, 7, 8, 9]
   expect book.history.all(record => record.figures.sent_back == 0) and house.cash == 877_352
 }
@@ -40,7 +40,7 @@ test "a shop with a mixed shelf sends back only the sale-or-return copies that a
   stacks = Shop.stacks.id()
   unsold =
     house.books[0].stock.accounts[stacks].parcels.filter(it => it.on_shelf + it.returning > 0)
-  expect unsold.map(it => (it.invoice.sent_in, it.invoice.terms, it.on_shelf, it.returning))
+  expect unsold.map(it => (it.sent_in, it.terms, it.on_shelf, it.returning))
     == [(7, :firm, 13, 0), (10, :sale_or_return, 0, 9), (11, :sale_or_return, 42, 0)]
   expect surplus_at(house.books[0], stacks) == 15
 
@@ -84,7 +84,7 @@ test "a firm sale ends with the last June, and its copies aren't taken off the v
   expect (july.month, july.figures.sent, july.figures.takings) == (54, 21, 15_072)
 
   parcels = house.books.flat_map(it => it.stock.accounts.flat_map(account => account.parcels))
-  unsold = parcels.map(it => (it.invoice.terms, it.arriving + it.on_shelf + it.returning))
+  unsold = parcels.map(it => (it.terms, it.arriving + it.on_shelf + it.returning))
   expect unsold.sum(it => it.1) == 146 and unsold.filter(it => it.0 is :firm).sum(it => it.1) == 95
   valuation = knowledge.final_valuation(house) else panic("the game isn't over")
   expect valuation.owed_to_shops == 35_628 and valuation.worth() == 807_265

@@ -16,18 +16,18 @@ import ./book { Book }
 import ./consignment { Consignment }
 
 spec fn held_for(parcel: Consignment) -> Int {
-  if parcel.invoice.terms is :sale_or_return {
-    (parcel.copies - parcel.returned) * parcel.invoice.trade_price
+  if parcel.terms is :sale_or_return {
+    (parcel.copies - parcel.returned) * parcel.trade_price
   } else {
     0
   }
 }
 
 pub spec fn owed_for(parcel: Consignment) -> Int {
-  if parcel.invoice.terms is :firm {
+  if parcel.terms is :firm {
     0
   } else {
-    parcel.paid - parcel.refunded - parcel.sold * parcel.invoice.trade_price
+    parcel.paid - parcel.refunded - parcel.sold * parcel.trade_price
   }
 }
 
@@ -50,7 +50,7 @@ pub proof fn held_is_earned_or_owed(book: Book) {
 pub fn add_up_held(book: Book) -> Int {
   claim result == held(book)
 
-  book.stock.accounts.sum(account => account.parcels.sum(it => if it.invoice.terms is :firm {
+  book.stock.accounts.sum(account => account.parcels.sum(it => if it.terms is :firm {
     0
   } else {
     it.paid - it.refunded
@@ -68,9 +68,8 @@ fn refundable(parcel: Consignment) -> Int {
   // Stuffing the shops at the last minute gains nothing, since only a sale is left paid for.
   // Every firm copy is a sale.
   claim parcel.paid - parcel.refunded - result
-    == (if parcel.invoice.terms is :firm { parcel.copies } else { parcel.sold })
-      * parcel.invoice.trade_price
+    == (if parcel.terms is :firm { parcel.copies } else { parcel.sold }) * parcel.trade_price
 
-  if parcel.invoice.terms is :firm { return 0 }
-  (parcel.arriving + parcel.on_shelf + parcel.returning) * parcel.invoice.trade_price
+  if parcel.terms is :firm { return 0 }
+  (parcel.arriving + parcel.on_shelf + parcel.returning) * parcel.trade_price
 }

@@ -111,7 +111,7 @@ test "no more is ever refunded for the copies already sent than shops could stil
 
   for (id, month, most) in promises {
     accounts = house.books[id].stock.accounts
-    expect accounts.sum(it => it.parcels.sum(sent => if sent.invoice.sent_in < month {
+    expect accounts.sum(it => it.parcels.sum(sent => if sent.sent_in < month {
       sent.refunded
     } else {
       0
@@ -138,9 +138,7 @@ test "the final score counts every book's steady readers and unsold copies" {
     if book.history.size < 2 { continue }
     readers += 12 * book.manuscript.appeal.steady_at(book.history.size - 1)
     for account in book.stock.accounts {
-      unsold += account.parcels.sum(
-        it => (it.copies - it.sold - it.returned) * it.invoice.trade_price
-      )
+      unsold += account.parcels.sum(it => (it.copies - it.sold - it.returned) * it.trade_price)
     }
   }
 

@@ -24,8 +24,7 @@ spec fn ShopMonth.has_moved_copies(self, before: ShopMonth) -> Bool {
 // The refund in the figures is the one that the account paid out, with each copy at the price on
 // its own invoice.
 spec fn ShopMonth.is_refunded(self, before: ShopMonth) -> Bool {
-  @figures.refunds
-      == before.account.parcels.sum(parcel => parcel.returning * parcel.invoice.trade_price)
+  @figures.refunds == before.account.parcels.sum(parcel => parcel.returning * parcel.trade_price)
     and @account.refunded == before.account.refunded + @figures.refunds
 }
 

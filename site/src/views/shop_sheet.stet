@@ -78,10 +78,10 @@ InvoiceRow is fields.Fields
 
 view Invoices(shop: Shop, book: Book) {
   live rows = book.stock.accounts[shop.id()].parcels.map(it => InvoiceRow {
-    month: it.invoice.sent_in,
-    is_firm: it.invoice.terms is :firm,
+    month: it.sent_in,
+    is_firm: it.terms is :firm,
     copies: it.copies,
-    price: it.invoice.trade_price,
+    price: it.trade_price,
     paid: it.paid,
     returned: it.returned,
     refunded: it.refunded,
