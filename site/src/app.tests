@@ -1,9 +1,9 @@
 // What holds for the whole page. Each view's own tests are beside it, in views/.
-import test_tabs { css }
+import test_tabs { css, open_tab }
 import ./rules/helpers/games { echo_seed, hit_seed, months }
 import ./rules/helpers/players { Player }
 import ./rules/house { Move }
-import ./views/helpers/page { open_game }
+import ./views/helpers/page { end_months, give_up_and_start, open_game }
 
 with test_tabs
 
@@ -46,4 +46,28 @@ test "a full list fits a phone" {
 test "clicking at random breaks nothing" {
   set_time_limit(120s)
   open_game(each(echo_seed, hit_seed)).run_random_steps(60)
+}
+
+test "the first year in README.md runs as it's shown there" {
+  tab = open_tab("/")
+  give_up_and_start(tab, "1")
+  expect tab.texts(css("#cash, #summary"))
+    == ["£10,223", "Shops ordered 2,507 copies in April. You sent none."]
+  tab.click(css("button", showing: "5,000 copies"))
+  expect tab.texts(css("#print-large > span")) == ["£1.90", "£9,500", "end Aug"]
+  expect tab.texts(css("#cash")) == ["£723"]
+
+  end_months(tab, 4)
+  expect tab.texts(css("#summary")) == ["Shops ordered 4,007 copies in August. You sent every one."]
+  expect tab.has_text(css(".post"), "In August we took £26,724,")
+  end_months(tab, 1)
+  expect tab.texts(css("#summary")) == ["No shop ordered it in September."]
+  end_months(tab, 2)
+  expect tab.has_text(css(".post"), "2,395 copies of “The Salt Orchard” are on their way back.")
+  expect tab.has_text(css(".post"), "You'll refund £15,815 this month.")
+
+  end_months(tab, 1)
+  expect tab.texts(css(".stamp")) == ["An echo"]
+  expect tab.has_text(css("#story"), "Shops ordered 21,730 copies. The readers numbered 5,013,")
+  expect tab.texts(css("#cash, #warehouse .count")) == ["£2,956", "3,382"]
 }
